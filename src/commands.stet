@@ -1,0 +1,13 @@
+// The requests that write. Each one edits a draft of the State, which is discarded if the request
+// is rejected, so it doesn't have to undo its earlier edits.
+import ./protocol { Command }
+import ./state { State }
+
+// Returns the reply.
+pub fn run(edit state: State, command: Command) -> Text {
+  match command {
+    :set_service(name, required) => state.fleet.set_service(name, required)
+  }
+
+  "OK"
+}

@@ -1,0 +1,48 @@
+// These tests run the real main on a simulated network, disk and clock.
+import server/scenarios { checkpoint, power_loss, send_sigterm, start, write_bytes }
+
+with scenarios
+
+fn with_server(scenario: fn()) {
+  scenarios.run(main, settings: ["--listen", "127.0.0.1:8090", "--data", "data"], scenario)
+}
+
+// Sends a request on the named connection, which stays open. Returns the reply, which is empty if
+// there wasn't one.
+fn send(connection: Str, request: Str) -> Text {
+  write_bytes(connection, "{request}\n", 10s).bytes().utf8_lossy().trim_end()
+}
+
+test "a service survives a power failure" {
+  with_server(() => {
+    expect send("before", "SERVICE db 2") == "OK"
+    power_loss()
+    start([])
+    expect send("after", "SERVICES") == "OK 1\ndb required=2"
+  })
+}
+
+test "a line that isn't a command closes the connection, and the lines after it aren't run" {
+  with_server(() => {
+    reply = write_bytes("stranger", "SERVICE db\nHELLO\nSERVICE db 2\n", 1s)
+    expect reply.bytes() == "ERR bad_arguments\nERR unknown_command\n"
+    expect reply.is_closed()
+    expect send("client", "SERVICES") == "OK 0"
+  })
+}
+
+test "a line that's too long is refused" {
+  with_server(() => {
+    expect send("client", "x".repeat(40_001)) == "ERR line_too_long"
+  })
+}
+
+test "a shutdown doesn't wait for an idle client" {
+  with_server(() => {
+    expect send("client", "SERVICES") == "OK 0"
+    since = checkpoint()
+    send_sigterm()
+    expect since.exit_codes() == [0]
+    expect checkpoint().at - since.at < 1000
+  })
+}
