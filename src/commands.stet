@@ -7,6 +7,9 @@ import ./state { State }
 pub fn run(edit state: State, command: Command) -> Text {
   match command {
     :set_service(name, required) => state.fleet.set_service(name, required)
+    :drop_service(name) => state.fleet.drop_service(name)
+    :set_machine(name, rack, replicas) => state.fleet.set_machine(name, rack, replicas)
+    :retire_machine(name) => state.fleet.retire_machine(name)
   }
 
   "OK"

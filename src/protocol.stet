@@ -4,21 +4,38 @@ import ./rejection { Rejection }
 
 pub type Request = query(Query) | command(Command)
 
-pub type Query = | services
+pub type Query = services | machines | show(machine: Name) | rack(rack: Name) | hosts(service: Name)
 
-pub type Command = | set_service(name: Name, required: Size)
+pub type Command =
+  | set_service(name: Name, required: Size)
+  | drop_service(name: Name)
+  | set_machine(name: Name, rack: Name, replicas: List<Name>)
+  | retire_machine(name: Name)
 
 pub fn parse(line: [u8]) -> Request {
   text = line.utf8() else fail Rejection.unknown_command
-  match text.words().list()[..] {
+  words = text.words().list()
+  match words[..] {
     ["SERVICE", name, required] => :command(:set_service(parse_name(name), parse_number(required)))
+    ["DROP", name] => :command(:drop_service(parse_name(name)))
+    ["MACHINE", name, rack, ..] => :command(
+      :set_machine(parse_name(name), parse_name(rack), words[3..].map(word => parse_name(word)))
+    )
+    ["RETIRE", name] => :command(:retire_machine(parse_name(name)))
     ["SERVICES"] => :query(:services)
+    ["MACHINES"] => :query(:machines)
+    ["SHOW", machine] => :query(:show(parse_name(machine)))
+    ["RACK", rack] => :query(:rack(parse_name(rack)))
+    ["HOSTS", service] => :query(:hosts(parse_name(service)))
     [word, ..] if is_command(word) => fail Rejection.bad_arguments
     else => fail Rejection.unknown_command
   }
 }
 
-fn is_command(word: Str) -> Bool { word is "SERVICE" | "SERVICES" }
+fn is_command(word: Str) -> Bool {
+  word is "SERVICE" | "DROP" | "MACHINE" | "RETIRE" | "SERVICES" | "MACHINES" | "SHOW" | "RACK"
+    | "HOSTS"
+}
 
 fn parse_name(word: Str) -> Name { Name.of(word) else fail Rejection.bad_arguments }
 

@@ -1,4 +1,5 @@
 // The requests that only read.
+import ./names { Name }
 import ./protocol { Query }
 import ./state { State }
 
@@ -7,6 +8,10 @@ pub fn run(state: State, query: Query) -> Text {
   lines = match query {
     :services =>
       state.fleet.services.all().map(row => "{row.key()} required={row.value().required}")
+    :machines => machine_lines(state, state.fleet.machines.all().keys())
+    :show(machine) => [machine_line(state, machine)]
+    :rack(rack) => machine_lines(state, state.fleet.machines_in(rack))
+    :hosts(service) => machine_lines(state, state.fleet.hosts_of(service))
   }
 
   var reply = "OK {lines.size}"
@@ -14,3 +19,9 @@ pub fn run(state: State, query: Query) -> Text {
 
   reply
 }
+
+fn machine_lines(state: State, names: [Name]) -> List<Text> {
+  names.map(name => machine_line(state, name))
+}
+
+fn machine_line(state: State, name: Name) -> Text { "{name} rack={state.fleet.machine(name).rack}" }

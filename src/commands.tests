@@ -1,0 +1,59 @@
+import ./bench { Bench }
+
+fn small_map() -> Bench {
+  Bench(["SERVICE db 1", "SERVICE web 0", "MACHINE a r1 db web", "MACHINE b r2 db"])
+}
+
+test "machines are listed by rack and by service" {
+  var bench = small_map()
+  expect bench.operator("MACHINES") == "OK 2\na rack=r1\nb rack=r2"
+  expect bench.operator("RACK r2") == "OK 1\nb rack=r2"
+  expect bench.operator("HOSTS web") == "OK 1\na rack=r1"
+}
+
+test "loading a machine again replaces its rack and its replicas" {
+  var bench = small_map()
+  expect bench.operator("MACHINE a r2 db") == "OK"
+  expect bench.operator("SHOW a") == "OK 1\na rack=r2"
+  expect bench.operator("RACK r1") == "ERR no_such_rack"
+  expect bench.operator("HOSTS web") == "OK 0"
+}
+
+test "a service can be dropped once nothing hosts it" {
+  var bench = small_map()
+  expect bench.operator("DROP web") == "ERR in_use"
+  expect bench.operator("RETIRE a") == "OK"
+  expect bench.operator("DROP web") == "OK"
+  expect bench.operator("HOSTS web") == "ERR no_such_service"
+}
+
+test "a rejected request is told why" {
+  var bench = small_map()
+  for (line, reason) in [
+    ("", "unknown_command"),
+    ("service db 1", "unknown_command"),
+    ("SERVICE db", "bad_arguments"),
+    ("SERVICE db -1", "bad_arguments"),
+    ("SERVICE db 99999999999999999999", "bad_arguments"),
+    ("SERVICE d:b 1", "bad_arguments"),
+    ("MACHINE c", "bad_arguments"),
+    ("MACHINE c r1 db mail", "no_such_service"),
+    ("DROP mail", "no_such_service"),
+    ("RETIRE c", "no_such_machine"),
+    ("SHOW c", "no_such_machine"),
+  ] {
+    expect bench.operator(line) == "ERR {reason}"
+  }
+}
+
+test "names, replicas and racks can fill their quotas, and no more" {
+  var bench = small_map()
+  expect bench.operator("SERVICE {"s".repeat(128)} 1") == "OK"
+  expect bench.operator("SERVICE {"s".repeat(129)} 1") == "ERR bad_arguments"
+  expect bench.operator("MACHINE a r1{" db".repeat(256)}") == "OK"
+  expect bench.operator("MACHINE a r1{" db".repeat(257)}") == "ERR over_quota"
+
+  for i in 0..1_000 { expect bench.operator("MACHINE m{i} full") == "OK" }
+  expect bench.operator("MACHINE m0 full db") == "OK"
+  expect bench.operator("MACHINE a full") == "ERR over_quota"
+}
