@@ -1,10 +1,17 @@
 // These tests run the real main on a simulated network, disk and clock.
-import server/scenarios { checkpoint, power_loss, send_sigterm, start, write_bytes }
+import server/scenarios { checkpoint, close, power_loss, send_sigterm, start, wait, write_bytes }
 
 with scenarios
 
+fn token_of(name: Str) -> Text { "token-for-tests-{name}" }
+
+// Starts the server, with an operator who is signed in on the connection "ann".
 fn with_server(scenario: fn()) {
-  scenarios.run(main, settings: ["--listen", "127.0.0.1:8090", "--data", "data"], scenario)
+  tokens = "OPERATOR_TOKENS=ann:{token_of("ann")}"
+  scenarios.run(main, settings: [tokens, "--listen", "127.0.0.1:8090", "--data", "data"], () => {
+    sign_in("ann")
+    scenario()
+  })
 }
 
 // Sends a request on the named connection, which stays open. Returns the reply, which is empty if
@@ -13,33 +20,62 @@ fn send(connection: Str, request: Str) -> Text {
   write_bytes(connection, "{request}\n", 10s).bytes().utf8_lossy().trim_end()
 }
 
+// Opens a new connection, which is named after its caller.
+fn sign_in(name: Str) {
+  expect send(name, "AUTH {token_of(name)}").ends_with(" {name}")
+}
+
+fn reconnect(name: Str) {
+  close(name)
+  sign_in(name)
+}
+
 test "a service survives a power failure" {
   with_server(() => {
-    expect send("before", "SERVICE db 2") == "OK"
+    expect send("ann", "SERVICE db 2") == "OK"
     power_loss()
     start([])
-    expect send("after", "SERVICES") == "OK 1\ndb required=2"
+    reconnect("ann")
+    expect send("ann", "SERVICES") == "OK 1\ndb required=2"
+  })
+}
+
+test "nothing runs without a good token" {
+  with_server(() => {
+    first_line = each("SERVICE db 2", "AUTH", "AUTH {token_of("eve")}")
+    reply = write_bytes("stranger", "{first_line}\nSERVICE db 2\n", 1s)
+    expect reply.bytes() == "ERR bad_token\n"
+    expect reply.is_closed()
+    expect send("ann", "SERVICES") == "OK 0"
+  })
+}
+
+test "a client has ten seconds to sign in, and may then be idle for longer" {
+  with_server(() => {
+    expect write_bytes("stranger", "", 11s).is_closed()
+    wait(4m)
+    expect send("ann", "SERVICES") == "OK 0"
   })
 }
 
 test "a line that isn't a command closes the connection, and the lines after it aren't run" {
   with_server(() => {
-    reply = write_bytes("stranger", "SERVICE db\nHELLO\nSERVICE db 2\n", 1s)
+    reply = write_bytes("ann", "SERVICE db\nHELLO\nSERVICE db 2\n", 1s)
     expect reply.bytes() == "ERR bad_arguments\nERR unknown_command\n"
     expect reply.is_closed()
-    expect send("client", "SERVICES") == "OK 0"
+    reconnect("ann")
+    expect send("ann", "SERVICES") == "OK 0"
   })
 }
 
 test "a line that's too long is refused" {
   with_server(() => {
-    expect send("client", "x".repeat(40_001)) == "ERR line_too_long"
+    expect send("ann", "x".repeat(40_001)) == "ERR line_too_long"
   })
 }
 
 test "a shutdown doesn't wait for an idle client" {
   with_server(() => {
-    expect send("client", "SERVICES") == "OK 0"
     since = checkpoint()
     send_sigterm()
     expect since.exit_codes() == [0]

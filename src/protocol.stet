@@ -12,6 +12,13 @@ pub type Command =
   | set_machine(name: Name, rack: Name, replicas: List<Name>)
   | retire_machine(name: Name)
 
+// Returns the token in a connection's first line.
+pub fn parse_sign_in(line: [u8]) -> Text {
+  text = line.utf8() else fail Rejection.bad_token
+  ["AUTH", token] = text.words().list()[..] else fail Rejection.bad_token
+  token
+}
+
 pub fn parse(line: [u8]) -> Request {
   text = line.utf8() else fail Rejection.unknown_command
   words = text.words().list()

@@ -1,9 +1,15 @@
 // Why a request was rejected. The client gets "ERR" and the case's name.
-pub type Rejection =
-  | unknown_command
-  | bad_arguments  // There are too many or too few, or one is malformed or out of range.
-  | over_quota
-  | no_such_service
-  | no_such_machine
-  | no_such_rack
-  | in_use  // A machine still hosts the service.
+//
+// After some of them, the lines that follow mustn't run. The client may be a stranger or speak
+// another protocol, or its later requests may depend on one that wasn't saved.
+pub table Rejection | ends_connection: Bool {
+  bad_token         | true
+  unknown_command   | true
+  try_again         | true
+  bad_arguments     | false  // There are too many or too few, or one is malformed or out of range.
+  over_quota        | false
+  no_such_service   | false
+  no_such_machine   | false
+  no_such_rack      | false
+  in_use            | false  // A machine still hosts the service.
+}

@@ -2,8 +2,10 @@
 // only what's on disk.
 import error
 import net
+import server/config
 import server/listener
 import server/rules
+import ./access
 import ./commands
 import ./protocol
 import ./queries
@@ -11,6 +13,7 @@ import ./rejection { Rejection }
 import ./state { database }
 
 const max_line_size = 40_000
+const sign_in_timeout = 10s
 
 pub const options: listener.Options = listener.Options {
   idle_timeout: 5m,
@@ -18,25 +21,39 @@ pub const options: listener.Options = listener.Options {
   shutdown_timeout: 4s,
 }
 
-pub fn handle_connection(edit connection: listener.Connection) {
+pub fn handle_connection(edit connection: listener.Connection, operators: config.Tokens) {
+  converse(edit connection, operators) catch Rejection(reason) {
+    connection.send("ERR {reason.name}\n")
+  }
+}
+
+// Fails with a Rejection if it's one that ends the connection.
+fn converse(edit connection: listener.Connection, operators: config.Tokens) {
+  connection.idle_timeout = sign_in_timeout
+  token = protocol.parse_sign_in(next_line(edit connection))
+  :operator(name) = access.identify(connection.socket, token, operators)
+  connection.send("OK operator {name}\n")
+  connection.idle_timeout = options.idle_timeout
+
   loop {
-    connection.mark_idle()  // A shutdown doesn't wait for a connection that is between requests.
-    line = connection.read_line(max_line_size)
+    line = next_line(edit connection)
     reply = respond(line) catch e {
       match e {
-        // The client may be speaking another protocol, so its later lines mustn't run as commands.
-        Rejection(:unknown_command) => return connection.send("ERR unknown_command\n")
-        Rejection(reason) => "ERR {reason.name}"
-        // Later lines may depend on the one that wasn't saved, so they mustn't run either.
+        Rejection(reason) => if reason.ends_connection { fail reason } else { "ERR {reason.name}" }
         error.Error(failure) => {
           Log.line("can't save a change: {failure}")
-          return connection.send("ERR try_again\n")
+          fail Rejection.try_again
         }
       }
     }
 
     connection.send("{reply}\n")
   }
+}
+
+fn next_line(edit connection: listener.Connection) -> List<u8> {
+  connection.mark_idle()  // A shutdown doesn't wait for a connection that is between requests.
+  connection.read_line(max_line_size)
 }
 
 pub fn send_goodbye(socket: net.Conn, reason: listener.EndReason) {
