@@ -1,4 +1,5 @@
-// The map of the data center: its services, and the machines that host their replicas.
+// The map of the data center: its services, the machines that host their replicas, and which of
+// those machines are healthy.
 import server/store
 import ./names { Name }
 import ./rejection { Rejection }
@@ -10,18 +11,30 @@ const max_replicas_per_machine = 256
 
 pub data Service { required: Size }
 
-// `replicas` names a service once for each copy of it that the machine hosts.
-pub data Machine { rack: Name, replicas: List<Name> }
+// A machine counts as down unless it's `healthy`.
+pub type Health =
+  | healthy(last_heard: Moment)
+  | silent  // Its agent hasn't called lately, or ever.
 
-pub data MachineIndexes { rack: store.Index<Name> }
+// `replicas` names a service once for each copy of it that the machine hosts.
+pub data Machine { rack: Name, replicas: List<Name>, health: Health }
+
+pub data MachineIndexes { rack: store.Index<Name>, last_heard: store.Index<Moment> }
 
 pub MachineIndexes is store.Indexes<Name, Machine> {
-  fn add_keys(edit self, _name: Name, machine: Machine) { @rack.add(machine.rack) }
+  fn add_keys(edit self, _name: Name, machine: Machine) {
+    @rack.add(machine.rack)
+    if machine.health is :healthy(last_heard) { @last_heard.add(last_heard) }
+  }
 }
 
 pub type Fleet {
   pub readonly services: store.Table<Name, Service> = store.Table(),
   pub readonly machines: store.Table<Name, Machine, store.InMemory, MachineIndexes> = store.Table(),
+
+  // Each service's healthy copies, so that a call doesn't have to visit all of the service's hosts.
+  // A service that has none has no row.
+  healthy_counts: store.Table<Name, Int> = store.Table(),
 }
 
 pub Fleet is store.Tables
@@ -39,6 +52,8 @@ pub fn Fleet.drop_service(edit self, name: Name) {
   if not @hosts_of(name).is_empty() { fail Rejection.in_use }
   @services.remove(name)
 }
+
+pub fn Fleet.healthy_count(self, service: Name) -> Int { @healthy_counts.get(service) else 0 }
 
 pub fn Fleet.hosts_of(self, service: Name) -> List<Name> {
   if not @services.has(service) { fail Rejection.no_such_service }
@@ -62,16 +77,63 @@ pub fn Fleet.machines_in(self, rack: Name) -> List<Name> {
   names
 }
 
-// Adds a machine, or replaces its rack and its replicas.
+// Adds a machine, or replaces its rack and its replicas and leaves its health as it is.
 pub fn Fleet.set_machine(edit self, name: Name, rack: Name, take replicas: List<Name>) {
   if replicas.size > max_replicas_per_machine { fail Rejection.over_quota }
   if not replicas.all(service => @services.has(service)) { fail Rejection.no_such_service }
-  @machines.put(name, Machine { rack, replicas })
+  @put_machine(name, Machine { rack, replicas, health: @machines.get(name)?.health else :silent })
   if @machines.size() > max_machines { fail Rejection.over_quota }
   if @machines.count_by(it => it.rack, rack) > max_machines_per_rack { fail Rejection.over_quota }
 }
 
 pub fn Fleet.retire_machine(edit self, name: Name) {
-  _ = @machine(name)
+  count_copies(edit @healthy_counts, @machine(name), -1)
   @machines.remove(name)
+}
+
+// ## Health
+
+pub fn Fleet.set_health(edit self, name: Name, health: Health) {
+  @put_machine(name, Machine { ..@machine(name), health })
+}
+
+// Returns up to `most` of the machines that count as healthy but have been quiet for too long. A
+// time that's later than now means that the clock was set back, so that machine may have been quiet
+// for any length of time.
+pub fn Fleet.overdue(self, now: Moment, silence_limit: Duration, most: Size) -> List<Name> {
+  quiet = @machines.all_by(it => it.last_heard).before(now - silence_limit).limit(most).keys()
+  quiet + @machines.all_by(it => it.last_heard).after(now).limit(most - quiet.size).keys()
+}
+
+// Marks up to `most` overdue machines as silent, and returns whether that was all of them.
+pub fn Fleet.mark_silent(edit self, now: Moment, silence_limit: Duration, most: Size) -> Bool {
+  for name in @overdue(now, silence_limit, most) { @set_health(name, :silent) }
+
+  @overdue(now, silence_limit, 1).is_empty()
+}
+
+fn Fleet.put_machine(edit self, name: Name, take machine: Machine) {
+  match @machines.get(name) {
+    none => count_copies(edit @healthy_counts, machine, 1)
+    // Most calls change only the time that the machine was last heard, and so no count.
+    some(was) => if was.serving() != machine.serving() {
+      count_copies(edit @healthy_counts, was, -1)
+      count_copies(edit @healthy_counts, machine, 1)
+    }
+  }
+
+  @machines.put(name, machine)
+}
+
+// The replicas that count as healthy.
+fn Machine.serving(self) -> [Name] {
+  if @health is :healthy(_) { @replicas } else { [] }
+}
+
+// Adds `step` to a service's count for each healthy copy that the machine hosts.
+fn count_copies(edit counts: store.Table<Name, Int>, machine: Machine, step: Int) {
+  for service in machine.serving() {
+    count = (counts.get(service) else 0) + step
+    if count == 0 { counts.remove(service) } else { counts.put(service, count) }
+  }
 }
