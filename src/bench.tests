@@ -1,11 +1,16 @@
 // Runs requests as talk.stet does, but with no network or disk, and checks State.rules after each.
 import server/saved_state
+import ./agents
 import ./commands
+import ./names { Name }
 import ./protocol
 import ./queries
+import ./rejection { Rejection }
 import ./state { State }
 
-pub type Bench { pub state: State = State {} }
+const silence_limit = 2m
+
+pub type Bench { pub state: State = State {}, pub now: Moment = Moment.epoch() }
 
 // Makes a bench from an operator's requests, which all have to succeed.
 pub fn Bench.new(requests: [Str]) -> Bench {
@@ -16,17 +21,32 @@ pub fn Bench.new(requests: [Str]) -> Bench {
 }
 
 pub fn Bench.operator(edit self, line: Str) -> Text {
-  var draft = copy @state, tx = saved_state.fake_tx("", Moment.epoch())
-  reply = respond(edit draft, line) catch e { return "ERR {e.name}" }
+  now = @now
+  @change(state => match protocol.parse(line) {
+    :query(query) => {
+      while not state.fleet.mark_silent(now, silence_limit) {}
+      queries.run(state, query)
+    }
+    :command(command) => commands.run(edit state, command)
+    :report(_) => fail Rejection.not_allowed
+  })
+}
+
+pub fn Bench.agent(edit self, machine: Name, line: Str) -> Text {
+  now = @now
+  @change(state => {
+    :report(report) = protocol.parse(line) else fail Rejection.not_allowed
+    loop {
+      return agents.run(edit state, machine, report, now, silence_limit) else continue
+    }
+  })
+}
+
+fn Bench.change(edit self, respond: fn(edit State) -> Text fails Rejection) -> Text {
+  var draft = copy @state, tx = saved_state.fake_tx("", @now)
+  reply = respond(edit draft) catch e { return "ERR {e.name}" }
   saved_state.run_rules(@state, draft, edit tx)
   expect tx.broken_rule is none
   @state = draft
   reply
-}
-
-fn respond(edit state: State, line: Str) -> Text {
-  match protocol.parse(line) {
-    :query(query) => queries.run(state, query)
-    :command(command) => commands.run(edit state, command)
-  }
 }

@@ -1,4 +1,4 @@
-// The requests that write. Each one edits a draft of the State, which is discarded if the request
+// An operator's commands. Each one edits a draft of the State, which is discarded if the command
 // is rejected, so it doesn't have to undo its earlier edits.
 import ./protocol { Command }
 import ./state { State }

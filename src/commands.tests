@@ -6,15 +6,15 @@ fn small_map() -> Bench {
 
 test "machines are listed by rack and by service" {
   var bench = small_map()
-  expect bench.operator("MACHINES") == "OK 2\na rack=r1\nb rack=r2"
-  expect bench.operator("RACK r2") == "OK 1\nb rack=r2"
-  expect bench.operator("HOSTS web") == "OK 1\na rack=r1"
+  expect bench.operator("MACHINES") == "OK 2\na rack=r1 health=silent\nb rack=r2 health=silent"
+  expect bench.operator("RACK r2") == "OK 1\nb rack=r2 health=silent"
+  expect bench.operator("HOSTS web") == "OK 1\na rack=r1 health=silent"
 }
 
 test "loading a machine again replaces its rack and its replicas" {
   var bench = small_map()
   expect bench.operator("MACHINE a r2 db") == "OK"
-  expect bench.operator("SHOW a") == "OK 1\na rack=r2"
+  expect bench.operator("SHOW a") == "OK 1\na rack=r2 health=silent"
   expect bench.operator("RACK r1") == "ERR no_such_rack"
   expect bench.operator("HOSTS web") == "OK 0"
 }

@@ -9,6 +9,9 @@ const max_machines = 50_000
 const max_machines_per_rack = 1_000
 const max_replicas_per_machine = 256
 
+// This many of the largest machines fit well within one change to the store.
+const silence_batch = 200
+
 pub data Service { required: Size }
 
 // A machine counts as down unless it's `healthy`.
@@ -106,7 +109,12 @@ pub fn Fleet.overdue(self, now: Moment, silence_limit: Duration, most: Size) -> 
 }
 
 // Marks up to `most` overdue machines as silent, and returns whether that was all of them.
-pub fn Fleet.mark_silent(edit self, now: Moment, silence_limit: Duration, most: Size) -> Bool {
+pub fn Fleet.mark_silent(
+  edit self,
+  now: Moment,
+  silence_limit: Duration,
+  most: Size = silence_batch,
+) -> Bool {
   for name in @overdue(now, silence_limit, most) { @set_health(name, :silent) }
 
   @overdue(now, silence_limit, 1).is_empty()

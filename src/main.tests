@@ -1,15 +1,41 @@
 // These tests run the real main on a simulated network, disk and clock.
-import server/scenarios { checkpoint, close, power_loss, send_sigterm, start, wait, write_bytes }
+import server/scenarios {
+  checkpoint, close, power_loss, send_sigterm, start, wait, write_bytes, write_file,
+}
 
 with scenarios
 
 fn token_of(name: Str) -> Text { "token-for-tests-{name}" }
 
-// Starts the server, with an operator who is signed in on the connection "ann".
+fn agent_tokens(machines: [Str]) -> Text {
+  machines.map(machine => "{machine} 0 {token_of(machine)}\n").join("")
+}
+
+// Starts the server, with an operator who is signed in on the connection "ann". The machines a, b
+// and c have tokens.
 fn with_server(scenario: fn()) {
-  tokens = "OPERATOR_TOKENS=ann:{token_of("ann")}"
-  scenarios.run(main, settings: [tokens, "--listen", "127.0.0.1:8090", "--data", "data"], () => {
-    sign_in("ann")
+  operators = "OPERATOR_TOKENS=ann:{token_of("ann")}"
+  scenarios.run(
+    main,
+    settings: [operators, "--listen", "127.0.0.1:8090", "--data", "data", "--agents", "agents"],
+    files: [("agents", agent_tokens(["a", "b", "c"]))],
+    () => {
+      sign_in("ann")
+      scenario()
+    },
+  )
+}
+
+// The service db needs two of its three copies, and all three machines have called in.
+fn with_three_copies(scenario: fn()) {
+  with_server(() => {
+    expect send("ann", "SERVICE db 2") == "OK"
+    for machine in ["a", "b", "c"] {
+      expect send("ann", "MACHINE {machine} r1 db") == "OK"
+      sign_in(machine)
+      expect send(machine, "CALL") == "OK IDLE"
+    }
+
     scenario()
   })
 }
@@ -22,7 +48,8 @@ fn send(connection: Str, request: Str) -> Text {
 
 // Opens a new connection, which is named after its caller.
 fn sign_in(name: Str) {
-  expect send(name, "AUTH {token_of(name)}").ends_with(" {name}")
+  role = if name == "ann" { "OPERATOR" } else { "AGENT" }
+  expect send(name, "AUTH {role} {token_of(name)}") == "OK"
 }
 
 fn reconnect(name: Str) {
@@ -36,17 +63,44 @@ test "a service survives a power failure" {
     power_loss()
     start([])
     reconnect("ann")
-    expect send("ann", "SERVICES") == "OK 1\ndb required=2"
+    expect send("ann", "SERVICES") == "OK 1\ndb required=2 healthy=0"
   })
 }
 
 test "nothing runs without a good token" {
   with_server(() => {
-    first_line = each("SERVICE db 2", "AUTH", "AUTH {token_of("eve")}")
+    first_line =
+      each("SERVICE db 2", "AUTH", "AUTH OPERATOR {token_of("a")}", "AUTH AGENT {token_of("ann")}")
     reply = write_bytes("stranger", "{first_line}\nSERVICE db 2\n", 1s)
     expect reply.bytes() == "ERR bad_token\n"
     expect reply.is_closed()
     expect send("ann", "SERVICES") == "OK 0"
+  })
+}
+
+test "neither role can use the other's commands" {
+  with_three_copies(() => {
+    expect send("ann", "CALL") == "ERR not_allowed"
+    for request in ["SERVICE db 0", "SERVICES"] { expect send("a", request) == "ERR not_allowed" }
+  })
+}
+
+test "agents' tokens can be added and withdrawn while the server runs" {
+  with_three_copies(() => {
+    write_file("agents", agent_tokens(["b", "d"]))
+    wait(3s)
+    expect send("a", "CALL") == "ERR bad_token"
+    expect send("b", "CALL") == "OK IDLE"
+    sign_in("d")
+  })
+}
+
+test "operators see machines go silent even when no agent is calling" {
+  with_three_copies(() => {
+    wait(110s)
+    expect send("ann", "SERVICES") == "OK 1\ndb required=2 healthy=3"
+    wait(20s)
+    expect send("ann", "SERVICES") == "OK 1\ndb required=2 healthy=0"
   })
 }
 

@@ -1,8 +1,9 @@
 // Parses a line into a request. README.md lists the commands.
+import ./access { Credential }
 import ./names { Name }
 import ./rejection { Rejection }
 
-pub type Request = query(Query) | command(Command)
+pub type Request = query(Query) | command(Command) | report(Report)
 
 pub type Query = services | machines | show(machine: Name) | rack(rack: Name) | hosts(service: Name)
 
@@ -12,11 +13,17 @@ pub type Command =
   | set_machine(name: Name, rack: Name, replicas: List<Name>)
   | retire_machine(name: Name)
 
-// Returns the token in a connection's first line.
-pub fn parse_sign_in(line: [u8]) -> Text {
+// What an agent says about its own machine.
+pub type Report = | call
+
+// Parses a connection's first line.
+pub fn parse_sign_in(line: [u8]) -> Credential {
   text = line.utf8() else fail Rejection.bad_token
-  ["AUTH", token] = text.words().list()[..] else fail Rejection.bad_token
-  token
+  match text.words().list()[..] {
+    ["AUTH", "OPERATOR", token] => Credential { role: :operator, token }
+    ["AUTH", "AGENT", token] => Credential { role: :agent, token }
+    else => fail Rejection.bad_token
+  }
 }
 
 pub fn parse(line: [u8]) -> Request {
@@ -34,6 +41,7 @@ pub fn parse(line: [u8]) -> Request {
     ["SHOW", machine] => :query(:show(parse_name(machine)))
     ["RACK", rack] => :query(:rack(parse_name(rack)))
     ["HOSTS", service] => :query(:hosts(parse_name(service)))
+    ["CALL"] => :report(:call)
     [word, ..] if is_command(word) => fail Rejection.bad_arguments
     else => fail Rejection.unknown_command
   }
@@ -41,7 +49,7 @@ pub fn parse(line: [u8]) -> Request {
 
 fn is_command(word: Str) -> Bool {
   word is "SERVICE" | "DROP" | "MACHINE" | "RETIRE" | "SERVICES" | "MACHINES" | "SHOW" | "RACK"
-    | "HOSTS"
+    | "HOSTS" | "CALL"
 }
 
 fn parse_name(word: Str) -> Name { Name.of(word) else fail Rejection.bad_arguments }

@@ -1,4 +1,5 @@
 // The requests that only read.
+import ./fleet { Health }
 import ./names { Name }
 import ./protocol { Query }
 import ./state { State }
@@ -6,8 +7,7 @@ import ./state { State }
 // Returns the reply, which is a count and then that many lines.
 pub fn run(state: State, query: Query) -> Text {
   lines = match query {
-    :services =>
-      state.fleet.services.all().map(row => "{row.key()} required={row.value().required}")
+    :services => service_lines(state)
     :machines => machine_lines(state, state.fleet.machines.all().keys())
     :show(machine) => [machine_line(state, machine)]
     :rack(rack) => machine_lines(state, state.fleet.machines_in(rack))
@@ -20,8 +20,22 @@ pub fn run(state: State, query: Query) -> Text {
   reply
 }
 
+fn service_lines(state: State) -> List<Text> {
+  state.fleet.services.all().to_list().map(((name, service)) => {
+    "{name} required={service.required} healthy={state.fleet.healthy_count(name)}"
+  })
+}
+
 fn machine_lines(state: State, names: [Name]) -> List<Text> {
   names.map(name => machine_line(state, name))
 }
 
-fn machine_line(state: State, name: Name) -> Text { "{name} rack={state.fleet.machine(name).rack}" }
+fn machine_line(state: State, name: Name) -> Text {
+  machine = state.fleet.machine(name)
+  "{name} rack={machine.rack} health={describe(machine.health)}"
+}
+
+table describe(health: Health) -> Str {
+  :healthy(_) => "healthy"
+  :silent     => "silent"
+}

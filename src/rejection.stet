@@ -7,6 +7,7 @@ pub table Rejection | ends_connection: Bool {
   unknown_command   | true
   try_again         | true
   bad_arguments     | false  // There are too many or too few, or one is malformed or out of range.
+  not_allowed       | false  // The command is for the other role.
   over_quota        | false
   no_such_service   | false
   no_such_machine   | false

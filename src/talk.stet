@@ -5,9 +5,11 @@ import net
 import server/config
 import server/listener
 import server/rules
-import ./access
+import ./access { Caller }
+import ./agents
 import ./commands
-import ./protocol
+import ./names { Name }
+import ./protocol { Report }
 import ./queries
 import ./rejection { Rejection }
 import ./state { database }
@@ -21,23 +23,28 @@ pub const options: listener.Options = listener.Options {
   shutdown_timeout: 4s,
 }
 
-pub fn handle_connection(edit connection: listener.Connection, operators: config.Tokens) {
-  converse(edit connection, operators) catch Rejection(reason) {
+pub data Settings { operators: config.Tokens, silence_limit: Duration }
+
+pub fn handle_connection(edit connection: listener.Connection, settings: Settings) {
+  converse(edit connection, settings) catch Rejection(reason) {
     connection.send("ERR {reason.name}\n")
   }
 }
 
 // Fails with a Rejection if it's one that ends the connection.
-fn converse(edit connection: listener.Connection, operators: config.Tokens) {
+fn converse(edit connection: listener.Connection, settings: Settings) {
   connection.idle_timeout = sign_in_timeout
-  token = protocol.parse_sign_in(next_line(edit connection))
-  :operator(name) = access.identify(connection.socket, token, operators)
-  connection.send("OK operator {name}\n")
+  credential = protocol.parse_sign_in(next_line(edit connection))
+  _ = access.identify(connection.socket, credential, settings.operators)
+  connection.send("OK\n")
   connection.idle_timeout = options.idle_timeout
 
   loop {
     line = next_line(edit connection)
-    reply = respond(line) catch e {
+
+    // The token may have been withdrawn since the last request.
+    caller = access.identify(connection.socket, credential, settings.operators)
+    reply = respond(caller, line, settings.silence_limit) catch e {
       match e {
         Rejection(reason) => if reason.ends_connection { fail reason } else { "ERR {reason.name}" }
         error.Error(failure) => {
@@ -64,10 +71,36 @@ pub fn send_goodbye(socket: net.Conn, reason: listener.EndReason) {
   }
 }
 
-fn respond(line: [u8]) -> Text {
-  match protocol.parse(line) {
-    :query(query) => queries.run(database.state(), query)
-    :command(command) =>
+fn respond(caller: Caller, line: [u8], silence_limit: Duration) -> Text {
+  match (caller, protocol.parse(line)) {
+    (:operator, :query(query)) => {
+      mark_silent_machines(silence_limit)
+      queries.run(database.state(), query)
+    }
+    (:operator, :command(command)) =>
       database.change(rules.no_caller(), (state, _) => commands.run(edit state, command))
+    (:agent(machine), :report(report)) => save_report(machine, report, silence_limit)
+    (:operator, :report(_)) | (:agent(_), :query(_) | :command(_)) => fail Rejection.not_allowed
+  }
+}
+
+fn save_report(machine: Name, report: Report, silence_limit: Duration) -> Text {
+  loop {
+    reply = database.change(rules.no_caller(), (state, tx) => {
+      agents.run(edit state, machine, report, tx.now, silence_limit)
+    })
+
+    return reply else continue
+  }
+}
+
+// Agents' reports do this too, but a query has to be right even when no agent is calling.
+fn mark_silent_machines(silence_limit: Duration) {
+  var is_done = database.state().fleet.overdue(Clock.now(), silence_limit, 1).is_empty()
+  while not is_done {
+    is_done = database.change(rules.no_caller(), (state, tx) => {
+      tx.allow_when_full()
+      state.fleet.mark_silent(tx.now, silence_limit)
+    })
   }
 }
