@@ -1,6 +1,7 @@
 // An operator's commands. Each one edits a draft of the State, which is discarded if the command
 // is rejected, so it doesn't have to undo its earlier edits.
 import ./protocol { Command }
+import ./rejection { Rejection }
 import ./state { State }
 
 // Returns the reply.
@@ -9,7 +10,15 @@ pub fn run(edit state: State, command: Command) -> Text {
     :set_service(name, required) => state.fleet.set_service(name, required)
     :drop_service(name) => state.fleet.drop_service(name)
     :set_machine(name, rack, replicas) => state.fleet.set_machine(name, rack, replicas)
-    :retire_machine(name) => state.fleet.retire_machine(name)
+    :retire_machine(name) => {
+      if state.orders.pending_count(name) > 0 { fail Rejection.in_use }
+      state.fleet.retire_machine(name)
+    }
+    :order(machine, id, kind) => {
+      _ = state.fleet.machine(machine)
+      return "OK {state.orders.submit(machine, id, kind).name}"
+    }
+    :cancel(machine, id) => state.orders.cancel(machine, id)
   }
 
   "OK"

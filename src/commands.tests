@@ -6,15 +6,16 @@ fn small_map() -> Bench {
 
 test "machines are listed by rack and by service" {
   var bench = small_map()
-  expect bench.operator("MACHINES") == "OK 2\na rack=r1 health=silent\nb rack=r2 health=silent"
-  expect bench.operator("RACK r2") == "OK 1\nb rack=r2 health=silent"
-  expect bench.operator("HOSTS web") == "OK 1\na rack=r1 health=silent"
+  expect bench.operator("MACHINES")
+    == "OK 2\na rack=r1 health=silent pending=0\nb rack=r2 health=silent pending=0"
+  expect bench.operator("RACK r2") == "OK 1\nb rack=r2 health=silent pending=0"
+  expect bench.operator("HOSTS web") == "OK 1\na rack=r1 health=silent pending=0"
 }
 
 test "loading a machine again replaces its rack and its replicas" {
   var bench = small_map()
   expect bench.operator("MACHINE a r2 db") == "OK"
-  expect bench.operator("SHOW a") == "OK 1\na rack=r2 health=silent"
+  expect bench.operator("SHOW a") == "OK 1\na rack=r2 health=silent pending=0"
   expect bench.operator("RACK r1") == "ERR no_such_rack"
   expect bench.operator("HOSTS web") == "OK 0"
 }
@@ -25,6 +26,41 @@ test "a service can be dropped once nothing hosts it" {
   expect bench.operator("RETIRE a") == "OK"
   expect bench.operator("DROP web") == "OK"
   expect bench.operator("HOSTS web") == "ERR no_such_service"
+}
+
+test "a machine's orders are listed oldest first" {
+  var bench = small_map()
+  for request in ["ORDER a kernel reboot", "ORDER a disk repair", "ORDER b kernel reboot"] {
+    expect bench.operator(request) == "OK pending"
+  }
+
+  expect bench.operator("CANCEL a kernel") == "OK"
+  expect bench.operator("ORDERS a") == "OK 2\nkernel reboot canceled\ndisk repair pending"
+  expect bench.operator("SHOW b") == "OK 1\nb rack=r2 health=silent pending=1"
+}
+
+test "sending an order again queues nothing" {
+  var bench = small_map()
+  for _ in 0..2 { expect bench.operator("ORDER a x reboot") == "OK pending" }
+  expect bench.operator("ORDER a x repair") == "ERR id_taken"
+  for _ in 0..2 { expect bench.operator("CANCEL a x") == "OK" }
+  expect bench.operator("ORDER a x reboot") == "OK canceled"
+  expect bench.operator("ORDERS a") == "OK 1\nx reboot canceled"
+}
+
+test "a machine can't be retired while an order is waiting for it" {
+  var bench = small_map()
+  expect bench.operator("ORDER a x reboot") == "OK pending"
+  expect bench.operator("RETIRE a") == "ERR in_use"
+  expect bench.operator("CANCEL a x") == "OK"
+  expect bench.operator("RETIRE a") == "OK"
+}
+
+test "a machine can have a thousand pending orders, and no more" {
+  var bench = small_map()
+  for i in 0..1_000 { expect bench.operator("ORDER a {i} reboot") == "OK pending" }
+  expect bench.operator("ORDER a x reboot") == "ERR over_quota"
+  expect bench.operator("ORDER a 0 reboot") == "OK pending"
 }
 
 test "a rejected request is told why" {
@@ -41,6 +77,10 @@ test "a rejected request is told why" {
     ("DROP mail", "no_such_service"),
     ("RETIRE c", "no_such_machine"),
     ("SHOW c", "no_such_machine"),
+    ("ORDER a x paint", "bad_arguments"),
+    ("ORDER c x reboot", "no_such_machine"),
+    ("ORDERS c", "no_such_machine"),
+    ("CANCEL a x", "no_such_order"),
   ] {
     expect bench.operator(line) == "ERR {reason}"
   }

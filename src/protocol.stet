@@ -1,17 +1,26 @@
 // Parses a line into a request. README.md lists the commands.
 import ./access { Credential }
 import ./names { Name }
+import ./orders { Kind }
 import ./rejection { Rejection }
 
 pub type Request = query(Query) | command(Command) | report(Report)
 
-pub type Query = services | machines | show(machine: Name) | rack(rack: Name) | hosts(service: Name)
+pub type Query =
+  | services
+  | machines
+  | show(machine: Name)
+  | rack(rack: Name)
+  | hosts(service: Name)
+  | orders(machine: Name)
 
 pub type Command =
   | set_service(name: Name, required: Size)
   | drop_service(name: Name)
   | set_machine(name: Name, rack: Name, replicas: List<Name>)
   | retire_machine(name: Name)
+  | order(machine: Name, id: Name, kind: Kind)
+  | cancel(machine: Name, id: Name)
 
 // What an agent says about its own machine.
 pub type Report = | call
@@ -36,11 +45,15 @@ pub fn parse(line: [u8]) -> Request {
       :set_machine(parse_name(name), parse_name(rack), words[3..].map(word => parse_name(word)))
     )
     ["RETIRE", name] => :command(:retire_machine(parse_name(name)))
+    ["ORDER", machine, id, kind] =>
+      :command(:order(parse_name(machine), parse_name(id), parse_kind(kind)))
+    ["CANCEL", machine, id] => :command(:cancel(parse_name(machine), parse_name(id)))
     ["SERVICES"] => :query(:services)
     ["MACHINES"] => :query(:machines)
     ["SHOW", machine] => :query(:show(parse_name(machine)))
     ["RACK", rack] => :query(:rack(parse_name(rack)))
     ["HOSTS", service] => :query(:hosts(parse_name(service)))
+    ["ORDERS", machine] => :query(:orders(parse_name(machine)))
     ["CALL"] => :report(:call)
     [word, ..] if is_command(word) => fail Rejection.bad_arguments
     else => fail Rejection.unknown_command
@@ -49,10 +62,12 @@ pub fn parse(line: [u8]) -> Request {
 
 fn is_command(word: Str) -> Bool {
   word is "SERVICE" | "DROP" | "MACHINE" | "RETIRE" | "SERVICES" | "MACHINES" | "SHOW" | "RACK"
-    | "HOSTS" | "CALL"
+    | "HOSTS" | "ORDER" | "CANCEL" | "ORDERS" | "CALL"
 }
 
 fn parse_name(word: Str) -> Name { Name.of(word) else fail Rejection.bad_arguments }
+
+fn parse_kind(word: Str) -> Kind { Kind.from_name(word) else fail Rejection.bad_arguments }
 
 fn parse_number(word: Str) -> Size {
   number = word.parse_digits(10) else fail Rejection.bad_arguments

@@ -12,6 +12,7 @@ pub fn run(state: State, query: Query) -> Text {
     :show(machine) => [machine_line(state, machine)]
     :rack(rack) => machine_lines(state, state.fleet.machines_in(rack))
     :hosts(service) => machine_lines(state, state.fleet.hosts_of(service))
+    :orders(machine) => order_lines(state, machine)
   }
 
   var reply = "OK {lines.size}"
@@ -26,13 +27,20 @@ fn service_lines(state: State) -> List<Text> {
   })
 }
 
+fn order_lines(state: State, machine: Name) -> List<Text> {
+  _ = state.fleet.machine(machine)
+  state.orders.history(machine)
+    .map(((key, order)) => "{key.1} {order.kind.name} {order.status.name}")
+}
+
 fn machine_lines(state: State, names: [Name]) -> List<Text> {
   names.map(name => machine_line(state, name))
 }
 
 fn machine_line(state: State, name: Name) -> Text {
   machine = state.fleet.machine(name)
-  "{name} rack={machine.rack} health={describe(machine.health)}"
+  pending = state.orders.pending_count(name)
+  "{name} rack={machine.rack} health={describe(machine.health)} pending={pending}"
 }
 
 table describe(health: Health) -> Str {

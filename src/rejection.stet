@@ -12,5 +12,7 @@ pub table Rejection | ends_connection: Bool {
   no_such_service   | false
   no_such_machine   | false
   no_such_rack      | false
-  in_use            | false  // A machine still hosts the service.
+  no_such_order     | false
+  id_taken          | false  // The machine has an order of the other kind with that id.
+  in_use            | false  // A machine still hosts the service, or the machine still has open orders.
 }

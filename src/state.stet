@@ -2,8 +2,9 @@
 import server/saved_state
 import server/store
 import ./fleet { Fleet }
+import ./orders { Orders }
 
-pub data State { fleet: Fleet = Fleet.new() }
+pub data State { fleet: Fleet = Fleet.new(), orders: Orders = Orders.new() }
 
 pub State is store.Tables
 
