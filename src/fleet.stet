@@ -56,6 +56,10 @@ pub fn Fleet.drop_service(edit self, name: Name) {
   @services.remove(name)
 }
 
+pub fn Fleet.required(self, service: Name) -> Size {
+  @services.get(service)?.required else panic("a service stays in the map while it has a host")
+}
+
 pub fn Fleet.healthy_count(self, service: Name) -> Int { @healthy_counts.get(service) else 0 }
 
 pub fn Fleet.hosts_of(self, service: Name) -> List<Name> {
@@ -92,6 +96,24 @@ pub fn Fleet.set_machine(edit self, name: Name, rack: Name, take replicas: List<
 pub fn Fleet.retire_machine(edit self, name: Name) {
   count_copies(edit @healthy_counts, @machine(name), -1)
   @machines.remove(name)
+}
+
+// ## What a service can spare
+
+// The healthy copies that a service would have left without this machine.
+pub fn Fleet.healthy_elsewhere(self, machine: Machine, service: Name) -> Int {
+  @healthy_count(service) - machine.serving().count(replica => replica == service)
+}
+
+// Returns the services that can't spare a machine. A silent machine has to pass the same test as a
+// healthy one, since it may have been serving all along.
+pub fn Fleet.blockers(self, machine: Machine) -> List<Name> {
+  var blockers = List<Name>()
+  for service in machine.replicas {
+    if @healthy_elsewhere(machine, service) < @required(service) { blockers.push_unique(service) }
+  }
+
+  blockers
 }
 
 // ## Health

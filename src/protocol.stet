@@ -13,6 +13,7 @@ pub type Query =
   | rack(rack: Name)
   | hosts(service: Name)
   | orders(machine: Name)
+  | why(machine: Name)
 
 pub type Command =
   | set_service(name: Name, required: Size)
@@ -54,6 +55,7 @@ pub fn parse(line: [u8]) -> Request {
     ["RACK", rack] => :query(:rack(parse_name(rack)))
     ["HOSTS", service] => :query(:hosts(parse_name(service)))
     ["ORDERS", machine] => :query(:orders(parse_name(machine)))
+    ["WHY", machine] => :query(:why(parse_name(machine)))
     ["CALL"] => :report(:call)
     [word, ..] if is_command(word) => fail Rejection.bad_arguments
     else => fail Rejection.unknown_command
@@ -62,7 +64,7 @@ pub fn parse(line: [u8]) -> Request {
 
 fn is_command(word: Str) -> Bool {
   word is "SERVICE" | "DROP" | "MACHINE" | "RETIRE" | "SERVICES" | "MACHINES" | "SHOW" | "RACK"
-    | "HOSTS" | "ORDER" | "CANCEL" | "ORDERS" | "CALL"
+    | "HOSTS" | "ORDER" | "CANCEL" | "ORDERS" | "WHY" | "CALL"
 }
 
 fn parse_name(word: Str) -> Name { Name.of(word) else fail Rejection.bad_arguments }

@@ -1,5 +1,5 @@
 // The requests that only read.
-import ./fleet { Health }
+import ./fleet { Fleet, Health }
 import ./names { Name }
 import ./protocol { Query }
 import ./state { State }
@@ -13,6 +13,7 @@ pub fn run(state: State, query: Query) -> Text {
     :rack(rack) => machine_lines(state, state.fleet.machines_in(rack))
     :hosts(service) => machine_lines(state, state.fleet.hosts_of(service))
     :orders(machine) => order_lines(state, machine)
+    :why(machine) => blocker_lines(state.fleet, machine)
   }
 
   var reply = "OK {lines.size}"
@@ -24,6 +25,14 @@ pub fn run(state: State, query: Query) -> Text {
 fn service_lines(state: State) -> List<Text> {
   state.fleet.services.all().to_list().map(((name, service)) => {
     "{name} required={service.required} healthy={state.fleet.healthy_count(name)}"
+  })
+}
+
+fn blocker_lines(fleet: Fleet, name: Name) -> List<Text> {
+  machine = fleet.machine(name)
+  fleet.blockers(machine).map(service => {
+    elsewhere = fleet.healthy_elsewhere(machine, service)
+    "{service} required={fleet.required(service)} elsewhere={elsewhere}"
   })
 }
 
