@@ -1,5 +1,6 @@
 // What an agent's reports do. Like an operator's commands, they edit a draft of the State.
 import ./names { Name }
+import ./outages { Answer }
 import ./protocol { Report }
 import ./state { State }
 
@@ -14,9 +15,27 @@ pub fn run(
 ) -> Text? {
   if not state.fleet.mark_silent(now, silence_limit) { return none }
   match report {
-    :call => {
-      state.fleet.set_health(machine, :healthy(now))
-      "OK IDLE"
+    :call => reply_for(outages.call_in(edit state, machine, now))
+    :confirm(id) => {
+      state.orders.confirm(machine, id)
+      "OK"
+    }
+    :healthy(outage) => {
+      outages.report_healthy(edit state, machine, outage, now)
+      "OK"
+    }
+  }
+}
+
+fn reply_for(answer: Answer) -> Text {
+  match answer {
+    :idle => "OK IDLE"
+    :wait(blockers) => "OK WAIT {blockers.join(" ")}"
+    :outage(number, bundle) => {
+      var reply = "OK OUTAGE {number}"
+      for (key, order) in bundle { reply.add(" {key.1}:{order.kind.name}") }
+
+      reply
     }
   }
 }

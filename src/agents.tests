@@ -8,6 +8,16 @@ fn three_copies() -> Bench {
   bench
 }
 
+// The same, with a reboot pending for each machine.
+fn three_reboots() -> Bench {
+  var bench = three_copies()
+  for machine in ["a", "b", "c"] {
+    expect bench.operator("ORDER {machine} kernel reboot") == "OK pending"
+  }
+
+  bench
+}
+
 test "a machine counts as healthy only while its agent keeps calling" {
   var bench = three_copies()
   expect bench.operator("SERVICES") == "OK 1\ndb required=2 healthy=3"
@@ -20,4 +30,83 @@ test "a machine counts as healthy only while its agent keeps calling" {
 test "a machine has to be in the map" {
   var bench = three_copies()
   expect bench.agent("d", "CALL") == "ERR no_such_machine"
+}
+
+test "pending orders go out as one outage, and the next machine waits for its end" {
+  var bench = three_reboots()
+  expect bench.operator("ORDER a disk repair") == "OK pending"
+  expect bench.agent("a", "CALL") == "OK OUTAGE 1 kernel:reboot disk:repair"
+  expect bench.agent("b", "CALL") == "OK WAIT db"
+
+  expect bench.agent("a", "CONFIRM kernel") == "OK"
+  expect bench.agent("a", "HEALTHY 1") == "ERR unconfirmed"
+  expect bench.agent("a", "CONFIRM disk") == "OK"
+  expect bench.agent("b", "CALL") == "OK WAIT db"
+
+  expect bench.agent("a", "HEALTHY 1") == "OK"
+  expect bench.agent("b", "CALL") == "OK OUTAGE 2 kernel:reboot"
+  expect bench.agent("a", "CALL") == "OK IDLE"
+}
+
+test "a machine that goes silent after taking an order still counts as down" {
+  var bench = three_reboots()
+  expect bench.agent("a", "CALL") == "OK OUTAGE 1 kernel:reboot"
+
+  bench.now += 24h * 365
+  for machine in ["b", "c", "b"] { expect bench.agent(machine, "CALL") == "OK WAIT db" }
+
+  expect bench.operator("MACHINE a r3 db") == "OK"
+  expect bench.operator("RETIRE a") == "ERR in_use"
+  expect bench.operator("SHOW a") == "OK 1\na rack=r3 health=maintenance pending=0 unconfirmed=1"
+}
+
+test "machines that come back from silence aren't released as if they were down" {
+  var bench = three_reboots()
+  bench.now += 3m
+  for machine in ["a", "b"] { expect bench.agent(machine, "CALL") == "OK WAIT db" }
+
+  expect bench.agent("c", "CALL") == "OK OUTAGE 1 kernel:reboot"
+}
+
+test "a confirmed order is never sent again, even if it's queued again" {
+  var bench = three_reboots()
+  expect bench.operator("ORDER a disk repair") == "OK pending"
+  expect bench.agent("a", "CONFIRM kernel") == "ERR not_released"
+  for _ in 0..2 {
+    expect bench.agent("a", "CALL") == "OK OUTAGE 1 kernel:reboot disk:repair"
+  }
+
+  for _ in 0..2 { expect bench.agent("a", "CONFIRM kernel") == "OK" }
+
+  expect bench.operator("ORDER a kernel reboot") == "OK confirmed"
+  expect bench.operator("CANCEL a kernel") == "ERR confirmed"
+  expect bench.operator("ORDER a bios reboot") == "OK pending"
+  expect bench.agent("a", "CALL") == "OK OUTAGE 1 disk:repair"
+
+  expect bench.agent("a", "CONFIRM disk") == "OK"
+  for _ in 0..2 { expect bench.agent("a", "HEALTHY 1") == "OK" }
+  expect bench.agent("a", "CALL") == "OK OUTAGE 2 bios:reboot"
+}
+
+test "a late report can't end a later outage" {
+  var bench = three_reboots()
+  for request in ["CALL", "CONFIRM kernel", "HEALTHY 1"] {
+    expect bench.agent("a", request).starts_with("OK")
+  }
+
+  expect bench.operator("ORDER a bios reboot") == "OK pending"
+  for request in ["CALL", "CONFIRM bios"] { expect bench.agent("a", request).starts_with("OK") }
+
+  expect bench.agent("a", "HEALTHY 1") == "ERR stale_outage"
+  expect bench.agent("b", "CALL") == "OK WAIT db"
+}
+
+test "canceling a released order doesn't end its outage" {
+  var bench = three_reboots()
+  expect bench.agent("a", "CALL") == "OK OUTAGE 1 kernel:reboot"
+  expect bench.operator("CANCEL a kernel") == "OK"
+  expect bench.agent("b", "CALL") == "OK WAIT db"
+  expect bench.agent("a", "CONFIRM kernel") == "ERR canceled"
+  expect bench.agent("a", "CALL") == "OK OUTAGE 1"
+  expect bench.agent("a", "HEALTHY 1") == "OK"
 }

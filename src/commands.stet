@@ -11,7 +11,8 @@ pub fn run(edit state: State, command: Command) -> Text {
     :drop_service(name) => state.fleet.drop_service(name)
     :set_machine(name, rack, replicas) => state.fleet.set_machine(name, rack, replicas)
     :retire_machine(name) => {
-      if state.orders.pending_count(name) > 0 { fail Rejection.in_use }
+      open_orders = state.orders.pending_count(name) + state.orders.unconfirmed_count(name)
+      if open_orders > 0 { fail Rejection.in_use }
       state.fleet.retire_machine(name)
     }
     :order(machine, id, kind) => {

@@ -7,15 +7,15 @@ fn small_map() -> Bench {
 test "machines are listed by rack and by service" {
   var bench = small_map()
   expect bench.operator("MACHINES")
-    == "OK 2\na rack=r1 health=silent pending=0\nb rack=r2 health=silent pending=0"
-  expect bench.operator("RACK r2") == "OK 1\nb rack=r2 health=silent pending=0"
-  expect bench.operator("HOSTS web") == "OK 1\na rack=r1 health=silent pending=0"
+    == "OK 2\na rack=r1 health=silent pending=0 unconfirmed=0\nb rack=r2 health=silent pending=0 unconfirmed=0"
+  expect bench.operator("RACK r2") == "OK 1\nb rack=r2 health=silent pending=0 unconfirmed=0"
+  expect bench.operator("HOSTS web") == "OK 1\na rack=r1 health=silent pending=0 unconfirmed=0"
 }
 
 test "loading a machine again replaces its rack and its replicas" {
   var bench = small_map()
   expect bench.operator("MACHINE a r2 db") == "OK"
-  expect bench.operator("SHOW a") == "OK 1\na rack=r2 health=silent pending=0"
+  expect bench.operator("SHOW a") == "OK 1\na rack=r2 health=silent pending=0 unconfirmed=0"
   expect bench.operator("RACK r1") == "ERR no_such_rack"
   expect bench.operator("HOSTS web") == "OK 0"
 }
@@ -36,7 +36,7 @@ test "a machine's orders are listed oldest first" {
 
   expect bench.operator("CANCEL a kernel") == "OK"
   expect bench.operator("ORDERS a") == "OK 2\nkernel reboot canceled\ndisk repair pending"
-  expect bench.operator("SHOW b") == "OK 1\nb rack=r2 health=silent pending=1"
+  expect bench.operator("SHOW b") == "OK 1\nb rack=r2 health=silent pending=1 unconfirmed=0"
 }
 
 test "sending an order again queues nothing" {

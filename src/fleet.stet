@@ -14,10 +14,21 @@ const silence_batch = 200
 
 pub data Service { required: Size }
 
+// Outages are numbered from 1, across the whole fleet.
+pub type Outage = distinct Int
+
 // A machine counts as down unless it's `healthy`.
 pub type Health =
   | healthy(last_heard: Moment)
-  | silent  // Its agent hasn't called lately, or ever.
+  | silent               // Its agent hasn't called lately, or ever.
+  | maintenance(Outage)  // It has taken a bundle of orders, and hasn't reported healthy since.
+
+pub fn Health.outage(self) -> Outage? {
+  match self {
+    :healthy(_) | :silent => none
+    :maintenance(outage) => outage
+  }
+}
 
 // `replicas` names a service once for each copy of it that the machine hosts.
 pub data Machine { rack: Name, replicas: List<Name>, health: Health }
@@ -38,6 +49,8 @@ pub type Fleet {
   // Each service's healthy copies, so that a call doesn't have to visit all of the service's hosts.
   // A service that has none has no row.
   healthy_counts: store.Table<Name, Int> = store.Table(),
+
+  outages_begun: Int = 0,
 }
 
 pub Fleet is store.Tables
@@ -106,9 +119,11 @@ pub fn Fleet.healthy_elsewhere(self, machine: Machine, service: Name) -> Int {
 }
 
 // Returns the services that can't spare a machine. A silent machine has to pass the same test as a
-// healthy one, since it may have been serving all along.
+// healthy one, since it may have been serving all along. Nothing blocks one that's already in an
+// outage.
 pub fn Fleet.blockers(self, machine: Machine) -> List<Name> {
   var blockers = List<Name>()
+  if machine.health.outage() is not none { return blockers }
   for service in machine.replicas {
     if @healthy_elsewhere(machine, service) < @required(service) { blockers.push_unique(service) }
   }
@@ -120,6 +135,11 @@ pub fn Fleet.blockers(self, machine: Machine) -> List<Name> {
 
 pub fn Fleet.set_health(edit self, name: Name, health: Health) {
   @put_machine(name, Machine { ..@machine(name), health })
+}
+
+pub fn Fleet.new_outage(edit self) -> Outage {
+  @outages_begun += 1
+  Outage(@outages_begun)
 }
 
 // Returns up to `most` of the machines that count as healthy but have been quiet for too long. A

@@ -7,7 +7,7 @@ import ./rejection { Rejection }
 const max_pending_per_machine = 1_000
 
 pub type Kind = reboot | repair
-pub type Status = pending | canceled
+pub type Status = pending | released | confirmed | canceled
 
 // The operator chooses the id, so one campaign can use the same id on every machine.
 pub type Key = (Name, Name)  // the machine and the id
@@ -16,11 +16,12 @@ pub type Key = (Name, Name)  // the machine and the id
 pub data Order { kind: Kind, status: Status, position: Int }
 
 // Each index finds a machine's orders that have one status.
-pub data OrderIndexes { pending: store.Index<Name> }
+pub data OrderIndexes { pending: store.Index<Name>, released: store.Index<Name> }
 
 pub OrderIndexes is store.Indexes<Key, Order> {
   fn add_keys(edit self, key: Key, order: Order) {
     if order.status is :pending { @pending.add(key.0) }
+    if order.status is :released { @released.add(key.0) }
   }
 }
 
@@ -36,9 +37,21 @@ pub fn Orders.pending_count(self, machine: Name) -> Int {
   @rows.count_by(it => it.pending, machine)
 }
 
-// Returns all of a machine's orders, oldest first.
+pub fn Orders.unconfirmed_count(self, machine: Name) -> Int {
+  @rows.count_by(it => it.released, machine)
+}
+
 pub fn Orders.history(self, machine: Name) -> List<(Key, Order)> {
-  @rows.all().under(machine).to_list().sorted_by(((_, order)) => order.position)
+  oldest_first(@rows.all().under(machine).to_list())
+}
+
+// Returns the orders that a machine has taken and has yet to confirm.
+pub fn Orders.bundle(self, machine: Name) -> List<(Key, Order)> {
+  oldest_first(@rows.all_with_key(it => it.released, machine).to_list())
+}
+
+fn oldest_first(orders: [(Key, Order)]) -> List<(Key, Order)> {
+  orders.sorted_by(((_, order)) => order.position)
 }
 
 // Queues an order, unless the machine has been given it before. Returns its status either way.
@@ -58,7 +71,24 @@ pub fn Orders.submit(edit self, machine: Name, id: Name, kind: Kind) -> Status {
   :pending
 }
 
+pub fn Orders.release_pending(edit self, machine: Name) {
+  for key in @rows.all_with_key(it => it.pending, machine).keys() {
+    _ = @rows.update(key, order => { order.status = :released })
+  }
+}
+
+pub fn Orders.confirm(edit self, machine: Name, id: Name) {
+  order = @rows.get((machine, id)) else fail Rejection.no_such_order
+  match order.status {
+    :pending => fail Rejection.not_released
+    :canceled => fail Rejection.canceled
+    :released | :confirmed => @rows.put((machine, id), Order { ..order, status: :confirmed })
+  }
+}
+
+// A released order can be canceled too, since a machine that can't do one would be stuck.
 pub fn Orders.cancel(edit self, machine: Name, id: Name) {
   order = @rows.get((machine, id)) else fail Rejection.no_such_order
+  if order.status is :confirmed { fail Rejection.confirmed }
   @rows.put((machine, id), Order { ..order, status: :canceled })
 }

@@ -1,5 +1,6 @@
 // Parses a line into a request. README.md lists the commands.
 import ./access { Credential }
+import ./fleet { Outage }
 import ./names { Name }
 import ./orders { Kind }
 import ./rejection { Rejection }
@@ -24,7 +25,7 @@ pub type Command =
   | cancel(machine: Name, id: Name)
 
 // What an agent says about its own machine.
-pub type Report = | call
+pub type Report = call | confirm(id: Name) | healthy(Outage)
 
 // Parses a connection's first line.
 pub fn parse_sign_in(line: [u8]) -> Credential {
@@ -57,6 +58,8 @@ pub fn parse(line: [u8]) -> Request {
     ["ORDERS", machine] => :query(:orders(parse_name(machine)))
     ["WHY", machine] => :query(:why(parse_name(machine)))
     ["CALL"] => :report(:call)
+    ["CONFIRM", id] => :report(:confirm(parse_name(id)))
+    ["HEALTHY", outage] => :report(:healthy(Outage(parse_number(outage))))
     [word, ..] if is_command(word) => fail Rejection.bad_arguments
     else => fail Rejection.unknown_command
   }
@@ -64,7 +67,7 @@ pub fn parse(line: [u8]) -> Request {
 
 fn is_command(word: Str) -> Bool {
   word is "SERVICE" | "DROP" | "MACHINE" | "RETIRE" | "SERVICES" | "MACHINES" | "SHOW" | "RACK"
-    | "HOSTS" | "ORDER" | "CANCEL" | "ORDERS" | "WHY" | "CALL"
+    | "HOSTS" | "ORDER" | "CANCEL" | "ORDERS" | "WHY" | "CALL" | "CONFIRM" | "HEALTHY"
 }
 
 fn parse_name(word: Str) -> Name { Name.of(word) else fail Rejection.bad_arguments }

@@ -49,10 +49,12 @@ fn machine_lines(state: State, names: [Name]) -> List<Text> {
 fn machine_line(state: State, name: Name) -> Text {
   machine = state.fleet.machine(name)
   pending = state.orders.pending_count(name)
-  "{name} rack={machine.rack} health={describe(machine.health)} pending={pending}"
+  unconfirmed = state.orders.unconfirmed_count(name)
+  "{name} rack={machine.rack} health={describe(machine.health)} pending={pending} unconfirmed={unconfirmed}"
 }
 
 table describe(health: Health) -> Str {
-  :healthy(_) => "healthy"
-  :silent     => "silent"
+  :healthy(_)     => "healthy"
+  :silent         => "silent"
+  :maintenance(_) => "maintenance"
 }

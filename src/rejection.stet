@@ -15,4 +15,9 @@ pub table Rejection | ends_connection: Bool {
   no_such_order     | false
   id_taken          | false  // The machine has an order of the other kind with that id.
   in_use            | false  // A machine still hosts the service, or the machine still has open orders.
+  not_released      | false  // The order is still pending, so it can't be confirmed.
+  canceled          | false  // The order was canceled, so it can't be confirmed.
+  confirmed         | false  // The order was confirmed, so it can't be canceled.
+  unconfirmed       | false  // The machine has yet to confirm an order of this outage.
+  stale_outage      | false  // That isn't the machine's current outage.
 }

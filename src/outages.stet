@@ -1,0 +1,41 @@
+// How a machine goes into an outage, and how it comes back.
+import ./fleet { Outage }
+import ./names { Name }
+import ./orders { Key, Order }
+import ./rejection { Rejection }
+import ./state { State }
+
+// What an agent is told to do.
+pub type Answer =
+  | idle
+  | wait(blockers: List<Name>)
+  | outage(number: Outage, bundle: List<(Key, Order)>)
+
+// A machine that's in an outage is told about that one again, in case it missed the reply or has
+// rebooted since. Orders that came later wait for its next outage.
+pub fn call_in(edit state: State, name: Name, now: Moment) -> Answer {
+  machine = state.fleet.machine(name)
+  if machine.health.outage() is some(outage) { return :outage(outage, state.orders.bundle(name)) }
+
+  state.fleet.set_health(name, :healthy(now))
+  if state.orders.pending_count(name) == 0 { return :idle }
+
+  blockers = state.fleet.blockers(state.fleet.machine(name))
+  if blockers.is_empty() { release(edit state, name) } else { :wait(blockers) }
+}
+
+fn release(edit state: State, name: Name) -> Answer {
+  outage = state.fleet.new_outage()
+  state.fleet.set_health(name, :maintenance(outage))
+  state.orders.release_pending(name)
+  :outage(outage, state.orders.bundle(name))
+}
+
+// The report names its outage, so that one which was delayed can't end a later outage.
+pub fn report_healthy(edit state: State, name: Name, outage: Outage, now: Moment) {
+  // With no outage to end, this is a retry of a report whose reply was lost.
+  current = state.fleet.machine(name).health.outage() else return
+  if current != outage { fail Rejection.stale_outage }
+  if state.orders.unconfirmed_count(name) > 0 { fail Rejection.unconfirmed }
+  state.fleet.set_health(name, :healthy(now))
+}
