@@ -24,6 +24,11 @@ pub fn run(
       outages.report_healthy(edit state, machine, outage, now)
       "OK"
     }
+    :broken(outage) => reply_for(outages.report_broken(edit state, machine, outage))
+    :down => {
+      outages.report_down(edit state, machine)
+      "OK"
+    }
   }
 }
 

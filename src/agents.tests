@@ -110,3 +110,56 @@ test "canceling a released order doesn't end its outage" {
   expect bench.agent("a", "CALL") == "OK OUTAGE 1"
   expect bench.agent("a", "HEALTHY 1") == "OK"
 }
+
+test "a machine that's down by accident blocks the others until it reports healthy" {
+  var bench = three_reboots()
+  reply = if each(true, false) {
+    bench.operator("DOWN MACHINE a")
+  } else {
+    bench.agent("a", "DOWN")
+  }
+
+  expect reply == "OK"
+  expect bench.agent("a", "CALL") == "OK OUTAGE 1"
+  expect bench.agent("b", "CALL") == "OK WAIT db"
+  expect bench.agent("a", "HEALTHY 1") == "OK"
+  expect bench.agent("b", "CALL") == "OK OUTAGE 2 kernel:reboot"
+}
+
+test "a rack that comes back isn't rebooted just because it was reported down" {
+  var bench = three_reboots()
+  expect bench.operator("DOWN RACK r1") == "OK"
+  expect bench.operator("SERVICES") == "OK 1\ndb required=2 healthy=1"
+  expect bench.agent("a", "CALL") == "OK OUTAGE 1"
+  expect bench.agent("a", "HEALTHY 1") == "OK"
+  expect bench.agent("a", "CALL") == "OK WAIT db"
+}
+
+test "a broken machine gets its repair even though its service is short" {
+  var bench = three_copies()
+  expect bench.agent("a", "BROKEN 1") == "ERR stale_outage"
+  expect bench.operator("DOWN RACK r1") == "OK"
+  expect bench.agent("a", "BROKEN 1") == "OK OUTAGE 1"
+
+  expect bench.operator("ORDER a disk repair") == "OK pending"
+  expect bench.operator("WHY a") == "OK 0"
+  expect bench.agent("a", "BROKEN 1") == "OK OUTAGE 3 disk:repair"
+  expect bench.operator("ORDER a board repair") == "OK pending"
+  expect bench.agent("a", "BROKEN 3") == "OK OUTAGE 3 disk:repair"
+
+  // The first repair didn't help.
+  expect bench.agent("a", "CONFIRM disk") == "OK"
+  expect bench.agent("a", "BROKEN 3") == "OK OUTAGE 4 board:repair"
+}
+
+test "a health check that was made before an accident can't undo it" {
+  var bench = three_reboots()
+  expect bench.agent("a", "CALL") == "OK OUTAGE 1 kernel:reboot"
+  expect bench.operator("DOWN MACHINE a") == "OK"
+  expect bench.agent("a", "CALL") == "OK OUTAGE 1 kernel:reboot"
+  expect bench.agent("a", "CONFIRM kernel") == "OK"
+
+  expect bench.operator("DOWN MACHINE a") == "OK"
+  expect bench.agent("a", "HEALTHY 1") == "ERR stale_outage"
+  expect bench.operator("SHOW a") == "OK 1\na rack=r1 health=failed pending=0 unconfirmed=0"
+}

@@ -1,5 +1,6 @@
 // An operator's commands. Each one edits a draft of the State, which is discarded if the command
 // is rejected, so it doesn't have to undo its earlier edits.
+import ./outages
 import ./protocol { Command }
 import ./rejection { Rejection }
 import ./state { State }
@@ -20,6 +21,10 @@ pub fn run(edit state: State, command: Command) -> Text {
       return "OK {state.orders.submit(machine, id, kind).name}"
     }
     :cancel(machine, id) => state.orders.cancel(machine, id)
+    :machine_down(name) => outages.report_down(edit state, name)
+    :rack_down(rack) => for name in state.fleet.machines_in(rack) {
+      outages.report_down(edit state, name)
+    }
   }
 
   "OK"

@@ -79,6 +79,9 @@ test "a rejected request is told why" {
     ("SHOW c", "no_such_machine"),
     ("ORDER a x paint", "bad_arguments"),
     ("ORDER c x reboot", "no_such_machine"),
+    ("DOWN a", "bad_arguments"),
+    ("DOWN MACHINE c", "no_such_machine"),
+    ("DOWN RACK r3", "no_such_rack"),
     ("ORDERS c", "no_such_machine"),
     ("CANCEL a x", "no_such_order"),
   ] {

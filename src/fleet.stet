@@ -22,11 +22,12 @@ pub type Health =
   | healthy(last_heard: Moment)
   | silent               // Its agent hasn't called lately, or ever.
   | maintenance(Outage)  // It has taken a bundle of orders, and hasn't reported healthy since.
+  | failed(Outage)       // It was reported down, and hasn't reported healthy since.
 
 pub fn Health.outage(self) -> Outage? {
   match self {
     :healthy(_) | :silent => none
-    :maintenance(outage) => outage
+    :maintenance(outage) | :failed(outage) => outage
   }
 }
 

@@ -39,3 +39,23 @@ pub fn report_healthy(edit state: State, name: Name, outage: Outage, now: Moment
   if state.orders.unconfirmed_count(name) > 0 { fail Rejection.unconfirmed }
   state.fleet.set_health(name, :healthy(now))
 }
+
+// The machine already counts as down, and its agent has checked that it really is. So its orders
+// cost its services nothing, and they go out even if a service is short of copies.
+pub fn report_broken(edit state: State, name: Name, outage: Outage) -> Answer {
+  if state.fleet.machine(name).health.outage() != outage { fail Rejection.stale_outage }
+  if state.orders.unconfirmed_count(name) == 0 {
+    if state.orders.pending_count(name) > 0 { return release(edit state, name) }
+    state.fleet.set_health(name, :failed(outage))
+  }
+
+  :outage(outage, state.orders.bundle(name))
+}
+
+// Even a machine that's down already gets a new outage, so that a health check which was made
+// before this report can't undo it. One that has orders to confirm has yet to make that check.
+pub fn report_down(edit state: State, name: Name) {
+  if state.orders.unconfirmed_count(name) > 0 { return }
+  outage = state.fleet.new_outage()
+  state.fleet.set_health(name, :failed(outage))
+}

@@ -23,9 +23,11 @@ pub type Command =
   | retire_machine(name: Name)
   | order(machine: Name, id: Name, kind: Kind)
   | cancel(machine: Name, id: Name)
+  | machine_down(name: Name)
+  | rack_down(name: Name)
 
 // What an agent says about its own machine.
-pub type Report = call | confirm(id: Name) | healthy(Outage)
+pub type Report = call | confirm(id: Name) | healthy(Outage) | broken(Outage) | down
 
 // Parses a connection's first line.
 pub fn parse_sign_in(line: [u8]) -> Credential {
@@ -50,6 +52,8 @@ pub fn parse(line: [u8]) -> Request {
     ["ORDER", machine, id, kind] =>
       :command(:order(parse_name(machine), parse_name(id), parse_kind(kind)))
     ["CANCEL", machine, id] => :command(:cancel(parse_name(machine), parse_name(id)))
+    ["DOWN", "MACHINE", name] => :command(:machine_down(parse_name(name)))
+    ["DOWN", "RACK", name] => :command(:rack_down(parse_name(name)))
     ["SERVICES"] => :query(:services)
     ["MACHINES"] => :query(:machines)
     ["SHOW", machine] => :query(:show(parse_name(machine)))
@@ -59,7 +63,9 @@ pub fn parse(line: [u8]) -> Request {
     ["WHY", machine] => :query(:why(parse_name(machine)))
     ["CALL"] => :report(:call)
     ["CONFIRM", id] => :report(:confirm(parse_name(id)))
-    ["HEALTHY", outage] => :report(:healthy(Outage(parse_number(outage))))
+    ["HEALTHY", outage] => :report(:healthy(parse_outage(outage)))
+    ["BROKEN", outage] => :report(:broken(parse_outage(outage)))
+    ["DOWN"] => :report(:down)
     [word, ..] if is_command(word) => fail Rejection.bad_arguments
     else => fail Rejection.unknown_command
   }
@@ -67,12 +73,15 @@ pub fn parse(line: [u8]) -> Request {
 
 fn is_command(word: Str) -> Bool {
   word is "SERVICE" | "DROP" | "MACHINE" | "RETIRE" | "SERVICES" | "MACHINES" | "SHOW" | "RACK"
-    | "HOSTS" | "ORDER" | "CANCEL" | "ORDERS" | "WHY" | "CALL" | "CONFIRM" | "HEALTHY"
+    | "HOSTS" | "ORDER" | "CANCEL" | "ORDERS" | "WHY" | "CALL" | "CONFIRM" | "HEALTHY" | "BROKEN"
+    | "DOWN"
 }
 
 fn parse_name(word: Str) -> Name { Name.of(word) else fail Rejection.bad_arguments }
 
 fn parse_kind(word: Str) -> Kind { Kind.from_name(word) else fail Rejection.bad_arguments }
+
+fn parse_outage(word: Str) -> Outage { Outage(parse_number(word)) }
 
 fn parse_number(word: Str) -> Size {
   number = word.parse_digits(10) else fail Rejection.bad_arguments

@@ -57,4 +57,5 @@ table describe(health: Health) -> Str {
   :healthy(_)     => "healthy"
   :silent         => "silent"
   :maintenance(_) => "maintenance"
+  :failed(_)      => "failed"
 }
