@@ -2,6 +2,7 @@
 import server/saved_state
 import server/store
 import ./fleet { Fleet }
+import ./names { Name }
 import ./orders { Orders }
 
 pub data State { fleet: Fleet = Fleet.new(), orders: Orders = Orders.new() }
@@ -12,5 +13,39 @@ pub const database = saved_state.Database<State>.new()
 
 pub State is saved_state.Stored {
   // This runs after every change, and nothing is saved if a rule is broken.
-  fn rules(_before: State, _after: State, edit _tx: saved_state.Tx) {}
+  fn rules(before: State, after: State, edit tx: saved_state.Tx) {
+    releases_are_spared = after.fleet.machines.all_changes(before.fleet.machines, (_, was, now) => {
+      machine = now else return true
+      if machine.health is not :maintenance(_)
+          or was?.health is some(:maintenance(_) | :failed(_)) {
+        return true
+      }
+
+      machine.replicas.all(name => after.fleet.healthy_count(name) >= after.fleet.required(name))
+    })
+
+    tx.guard_rule("a release leaves each service its required copies", releases_are_spared)
+
+    // This takes two tests, since either the order or the machine may be the one that changes.
+    takers_are_down = after.orders.rows.all_changes(before.orders.rows, (key, _, now) => {
+      now?.status != :released or after.is_in_maintenance(key.0)
+    })
+
+    takers_stay_down = after.fleet.machines.all_changes(before.fleet.machines, (name, _, _) => {
+      after.is_in_maintenance(name) or after.orders.unconfirmed_count(name) == 0
+    })
+
+    tx.guard_rule(
+      "a machine with an unconfirmed order counts as down",
+      takers_are_down and takers_stay_down,
+    )
+
+    confirmed_are_final =
+      after.orders.rows.all_old_rows(before.orders.rows, order => order.status is not :confirmed)
+    tx.guard_rule("a confirmed order stays confirmed", confirmed_are_final)
+  }
+}
+
+fn State.is_in_maintenance(self, name: Name) -> Bool {
+  @fleet.machines.get(name)?.health is some(:maintenance(_))
 }
