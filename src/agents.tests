@@ -163,3 +163,16 @@ test "a health check that was made before an accident can't undo it" {
   expect bench.agent("a", "HEALTHY 1") == "ERR stale_outage"
   expect bench.operator("SHOW a") == "OK 1\na rack=r1 health=failed pending=0 unconfirmed=0"
 }
+
+test "no call is answered until all of the quiet machines have been marked" {
+  var bench = Bench(["SERVICE db 1"])
+  for i in 0..450 {
+    name = Name("m{i}")
+    expect bench.operator("MACHINE {name} r1 db") == "OK"
+    expect bench.agent(name, "CALL") == "OK IDLE"
+  }
+
+  expect bench.operator("ORDER m0 kernel reboot") == "OK pending"
+  bench.now += 3m
+  expect bench.agent("m0", "CALL") == "OK WAIT db"
+}

@@ -29,3 +29,13 @@ pub fn run(edit state: State, command: Command) -> Text {
 
   "OK"
 }
+
+// When the server runs short of room, it refuses these first, so that it can still hear of
+// accidents.
+pub fn adds_data(command: Command) -> Bool {
+  match command {
+    :set_service(_, _) | :set_machine(_, _, _) | :order(_, _, _) => true
+    :drop_service(_) | :retire_machine(_) | :cancel(_, _) | :machine_down(_) | :rack_down(_) =>
+      false
+  }
+}

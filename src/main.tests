@@ -1,6 +1,8 @@
 // These tests run the real main on a simulated network, disk and clock.
+import tasks
 import server/scenarios {
-  checkpoint, close, power_loss, send_sigterm, start, wait, write_bytes, write_file,
+  checkpoint, close, move_clock, power_loss, send_sigterm, set_disk_fault, start, wait, write_bytes,
+  write_file,
 }
 
 with scenarios
@@ -34,6 +36,17 @@ fn with_three_copies(scenario: fn()) {
       expect send("ann", "MACHINE {machine} r1 db") == "OK"
       sign_in(machine)
       expect send(machine, "CALL") == "OK IDLE"
+    }
+
+    scenario()
+  })
+}
+
+// The same, with a reboot pending for each machine.
+fn with_three_reboots(scenario: fn()) {
+  with_three_copies(() => {
+    for machine in ["a", "b", "c"] {
+      expect send("ann", "ORDER {machine} kernel reboot") == "OK pending"
     }
 
     scenario()
@@ -134,5 +147,73 @@ test "a shutdown doesn't wait for an idle client" {
     send_sigterm()
     expect since.exit_codes() == [0]
     expect checkpoint().at - since.at < 1000
+  })
+}
+
+test "when three machines call at once and one can be spared, just one is released" {
+  with_three_reboots(() => {
+    replies = simulate(only: [], () => tasks.map(["a", "b", "c"], machine => send(machine, "CALL")))
+    expect replies.sorted() == ["OK OUTAGE 1 kernel:reboot", "OK WAIT db", "OK WAIT db"]
+  })
+}
+
+test "when an accident is reported during a call, it blocks the release or comes after it" {
+  with_three_reboots(() => {
+    (reply, _) = simulate(
+      only: [],
+      () => tasks.all(() => send("a", "CALL"), () => send("ann", "DOWN MACHINE b")),
+    )
+    expect (reply, send("b", "CALL")) is ("OK WAIT db", "OK OUTAGE 1")
+      | ("OK OUTAGE 1 kernel:reboot", "OK OUTAGE 2")
+  })
+}
+
+// These two run many times, each with a different fault inside `simulate`: a crash, a power loss,
+// a full disk or a failed sync, at each write and sync in turn.
+test "whatever fails, a machine that was sent an order counts as down" {
+  with_three_reboots(() => {
+    reply = simulate(() => send("a", "CALL"))
+
+    reconnect("ann")
+    shown = send("ann", "SHOW a")
+    was_saved = shown == "OK 1\na rack=r1 health=maintenance pending=0 unconfirmed=1"
+    was_dropped = shown == "OK 1\na rack=r1 health=healthy pending=1 unconfirmed=0"
+    expect was_saved or (was_dropped and reply is "" | "ERR try_again")
+  })
+}
+
+test "whatever fails, an order whose confirmation was acknowledged isn't sent again" {
+  with_three_reboots(() => {
+    expect send("a", "CALL") == "OK OUTAGE 1 kernel:reboot"
+    reply = simulate(() => send("a", "CONFIRM kernel"))
+
+    reconnect("a")
+    bundle = send("a", "CALL")
+    expect bundle == "OK OUTAGE 1"
+      or (bundle == "OK OUTAGE 1 kernel:reboot" and reply is "" | "ERR try_again")
+  })
+}
+
+test "a release that can't be saved isn't sent" {
+  with_three_reboots(() => {
+    set_disk_fault(:full)
+    expect send("a", "CALL") == "ERR try_again"
+    expect send("ann", "ORDERS a") == "OK 1\nkernel reboot pending"
+
+    set_disk_fault(:ok)
+    reconnect("a")
+    expect send("a", "CALL") == "OK OUTAGE 1 kernel:reboot"
+  })
+}
+
+test "after the server has been off, or its clock set back, machines count once they call again" {
+  with_three_reboots(() => {
+    power_loss()
+    move_clock(each(1h, -1h))
+    start([])
+    for machine in ["a", "b", "c"] { reconnect(machine) }
+    for machine in ["a", "b"] { expect send(machine, "CALL") == "OK WAIT db" }
+
+    expect send("c", "CALL") == "OK OUTAGE 1 kernel:reboot"
   })
 }

@@ -77,8 +77,10 @@ fn respond(caller: Caller, line: [u8], silence_limit: Duration) -> Text {
       mark_silent_machines(silence_limit)
       queries.run(database.state(), query)
     }
-    (:operator, :command(command)) =>
-      database.change(rules.no_caller(), (state, _) => commands.run(edit state, command))
+    (:operator, :command(command)) => database.change(rules.no_caller(), (state, tx) => {
+      if not commands.adds_data(command) { tx.allow_when_full() }
+      commands.run(edit state, command)
+    })
     (:agent(machine), :report(report)) => save_report(machine, report, silence_limit)
     (:operator, :report(_)) | (:agent(_), :query(_) | :command(_)) => fail Rejection.not_allowed
   }
@@ -87,6 +89,7 @@ fn respond(caller: Caller, line: [u8], silence_limit: Duration) -> Text {
 fn save_report(machine: Name, report: Report, silence_limit: Duration) -> Text {
   loop {
     reply = database.change(rules.no_caller(), (state, tx) => {
+      tx.allow_when_full()  // Outages that have begun have to be able to end.
       agents.run(edit state, machine, report, tx.now, silence_limit)
     })
 
