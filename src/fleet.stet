@@ -9,8 +9,8 @@ const max_machines = 50_000
 const max_machines_per_rack = 1_000
 const max_replicas_per_machine = 256
 
-// This many of the largest machines fit well within one change to the store.
-const silence_batch = 200
+// Marking this many of the largest machines edits under 10,000 rows, which suits one change.
+const silence_batch = 30
 
 pub data Service { required: Size }
 

@@ -1,0 +1,83 @@
+#!/usr/bin/env python3
+"""Fills the quotas for services, machines, racks, replicas and one bundle, and times each request.
+
+Run it in an empty folder, with the built program in PROGRAM and a free port in PORT.
+"""
+import asyncio
+import os
+import sys
+import time
+
+sys.dont_write_bytecode = True
+sys.path.insert(0, os.path.join(os.path.dirname(os.path.abspath(__file__)), "..", "test"))
+from harness import Client, run_all, start_server, write_agent_tokens
+
+machines = [f"m{i}" for i in range(50_000)]
+services = [f"service-{i}" for i in range(10_000)]
+
+
+def machine_line(i):
+    replicas = [services[0]] + [services[(i * 255 + k) % len(services)] for k in range(255)]
+    return f"MACHINE {machines[i]} r{i // 1000} {' '.join(replicas)}"
+
+
+async def timed(label, work):
+    began = time.monotonic()
+    result = await work
+    print(f"{label}: {time.monotonic() - began:.3f} s", flush=True)
+    return result
+
+
+async def everyone_calls():
+    names = iter(machines)
+
+    async def work():
+        for name in names:
+            agent = await Client.connect("AGENT", name)
+            assert await agent.ask("CALL") == "OK IDLE"
+            agent.writer.close()
+
+    await asyncio.gather(*(work() for _ in range(100)))
+
+
+async def fill():
+    await timed("load services", run_all(f"SERVICE {name} 1" for name in services))
+    await timed("load machines", run_all(machine_line(i) for i in range(len(machines))))
+    await timed("first calls", everyone_calls())
+    await timed("second calls", everyone_calls())
+    await timed("load orders", run_all(f"ORDER m0 {i:0128} reboot" for i in range(1000)))
+
+    operator = await Client.connect("OPERATOR", "ann")
+    for request in ["SERVICE one-more 1", "MACHINE one-more spare"]:
+        assert await operator.ask(request) == "ERR over_quota"
+    for request, count in [
+        ("SERVICES", 10_000), ("MACHINES", 50_000), ("HOSTS service-0", 50_000),
+        ("RACK r1", 1000), ("ORDERS m0", 1000), ("WHY m0", 0),
+    ]:
+        assert len(await timed(request, operator.listing(request))) == count
+    assert await timed("DROP", operator.ask("DROP service-9999")) == "ERR in_use"
+    assert await timed("DOWN RACK", operator.ask("DOWN RACK r1")) == "OK"
+
+    agent = await Client.connect("AGENT", "m0")
+    assert len((await timed("release", agent.ask("CALL"))).split()) == 3 + 1000
+
+
+async def call_after_silence():
+    agent = await Client.connect("AGENT", "m1")
+    assert await timed("a call after the whole fleet went quiet", agent.ask("CALL")) == "OK IDLE"
+    operator = await Client.connect("OPERATOR", "ann")
+    assert sum("health=silent" in line for line in await operator.listing("MACHINES")) >= 50_000 - 1002
+
+
+write_agent_tokens(machines)
+for work, silence_limit in [(fill, "1h"), (call_after_silence, "1s")]:
+    began = time.monotonic()
+    server = start_server("--silence-limit", silence_limit)
+    print(f"start: {time.monotonic() - began:.1f} s")
+    try:
+        asyncio.run(asyncio.wait_for(work(), 900))
+        with open(f"/proc/{server.pid}/status") as status:
+            print(*(line.strip() for line in status if line.startswith("VmHWM")))
+    finally:
+        server.kill()
+        server.wait()

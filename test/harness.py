@@ -1,0 +1,63 @@
+"""Starts the built server and talks to it. PROGRAM and PORT come from the environment."""
+import asyncio
+import os
+import subprocess
+
+PORT = int(os.environ["PORT"])
+
+
+def token_of(name):
+    return f"token-for-tests-{name}"
+
+
+def write_agent_tokens(machines):
+    with open("agents", "w") as file:
+        file.writelines(f"{name} 0 {token_of(name)}\n" for name in machines)
+
+
+def start_server(*flags):
+    server = subprocess.Popen(
+        [os.environ["PROGRAM"], "--listen", f"127.0.0.1:{PORT}", "--data", "data", "--agents", "agents", *flags],
+        env={**os.environ, "OPERATOR_TOKENS": f"ann:{token_of('ann')}"},
+        stdout=subprocess.PIPE,
+    )
+    assert server.stdout.readline().startswith(b"listening"), "the server didn't start"
+    return server
+
+
+class Client:
+    @classmethod
+    async def connect(cls, role, name):
+        client = cls()
+        client.reader, client.writer = await asyncio.open_connection("127.0.0.1", PORT, limit=1 << 20)
+        assert await client.ask(f"AUTH {role} {token_of(name)}") == "OK"
+        return client
+
+    async def read_line(self):
+        line = await self.reader.readline()
+        if not line.endswith(b"\n"):
+            raise ConnectionError("the server closed the connection")
+        return line.decode().rstrip("\n")
+
+    async def ask(self, request):
+        self.writer.write(f"{request}\n".encode())
+        return await self.read_line()
+
+    async def listing(self, request):
+        status, count = (await self.ask(request)).split()
+        assert status == "OK", f"{request} gave {count}"
+        return [await self.read_line() for _ in range(int(count))]
+
+
+async def run_all(requests, connections=32):
+    """Sends an operator's requests, in no fixed order. They all have to succeed."""
+    requests = iter(requests)
+
+    async def work():
+        client = await Client.connect("OPERATOR", "ann")
+        for request in requests:
+            reply = await client.ask(request)
+            assert reply.startswith("OK"), f"{request[:80]} gave {reply}"
+        client.writer.close()
+
+    await asyncio.gather(*(work() for _ in range(connections)))
