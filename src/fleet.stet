@@ -58,6 +58,36 @@ pub Fleet is store.Tables
 
 pub fn Fleet.new() -> Fleet { Fleet {} }
 
+// ## The terms of the claims
+
+pub spec fn Machine.healthy_copies(self, service: Name) -> Int {
+  if @health is :healthy(_) { @replicas.count(replica => replica == service) } else { 0 }
+}
+
+// This adds up the machines themselves, and doesn't use the saved counts.
+pub spec fn Fleet.healthy_copies(self, service: Name) -> Int {
+  @machines.sum(machine => machine.healthy_copies(service))
+}
+
+pub spec fn Fleet.required_copies(self, service: Name) -> Int {
+  @services.row(service)?.required else 0
+}
+
+// State.rules proves that every change keeps this true.
+pub spec fn Fleet.has_true_counts(self) -> Bool {
+  every service: Name {
+    (@healthy_counts.row(service) else 0) == @healthy_copies(service)
+  }
+}
+
+pub proof fn a_new_fleet_has_true_counts() { claim Fleet {}.has_true_counts() }
+
+// Whether the machine hosts the service, which would have too few healthy copies without it.
+pub spec fn Fleet.cannot_spare(self, machine: Machine, service: Name) -> Bool {
+  machine.replicas.has(service)
+    and @healthy_copies(service) - machine.healthy_copies(service) < @required_copies(service)
+}
+
 // ## Services
 
 pub fn Fleet.set_service(edit self, name: Name, required: Size) {
@@ -123,6 +153,13 @@ pub fn Fleet.healthy_elsewhere(self, machine: Machine, service: Name) -> Int {
 // healthy one, since it may have been serving all along. Nothing blocks one that's already in an
 // outage.
 pub fn Fleet.blockers(self, machine: Machine) -> List<Name> {
+  claim if @has_true_counts() {
+    every service: Name {
+      result.has(service)
+        == (machine.health is :healthy(_) | :silent and @cannot_spare(machine, service))
+    }
+  }
+
   var blockers = List<Name>()
   if machine.health.outage() is not none { return blockers }
   for service in machine.replicas {
@@ -158,12 +195,24 @@ pub fn Fleet.mark_silent(
   silence_limit: Duration,
   most: Size = silence_batch,
 ) -> Bool {
+  claim if succeeds and result {
+    every name: Name {
+      if @machines.row(name)?.health is some(:healthy(heard)) {
+        now - silence_limit <= heard <= now
+      }
+    }
+  }
+
+  claim if (old self).has_true_counts() { @has_true_counts() }
+
   for name in @overdue(now, silence_limit, most) { @set_health(name, :silent) }
 
   @overdue(now, silence_limit, 1).is_empty()
 }
 
 fn Fleet.put_machine(edit self, name: Name, take machine: Machine) {
+  claim if (old self).has_true_counts() { @has_true_counts() }
+
   match @machines.get(name) {
     none => count_copies(edit @healthy_counts, machine, 1)
     // Most calls change only the time that the machine was last heard, and so no count.
@@ -183,7 +232,19 @@ fn Machine.serving(self) -> [Name] {
 
 // Adds `step` to a service's count for each healthy copy that the machine hosts.
 fn count_copies(edit counts: store.Table<Name, Int>, machine: Machine, step: Int) {
-  for service in machine.serving() {
+  claim every service: Name {
+    (counts.row(service) else 0)
+      == ((old counts).row(service) else 0) + step * machine.healthy_copies(service)
+  }
+
+  serving = machine.serving()
+  for done, service in serving {
+    invariant every name: Name {
+      (counts.row(name) else 0)
+        == ((old counts).row(name) else 0)
+          + step * serving[..done].count(replica => replica == name)
+    }
+
     count = (counts.get(service) else 0) + step
     if count == 0 { counts.remove(service) } else { counts.put(service, count) }
   }

@@ -43,6 +43,10 @@ pub State is saved_state.Stored {
     confirmed_are_final =
       after.orders.rows.all_old_rows(before.orders.rows, order => order.status is not :confirmed)
     tx.guard_rule("a confirmed order stays confirmed", confirmed_are_final)
+
+    if not tx.skips_proof {
+      proved require if before.fleet.has_true_counts() { after.fleet.has_true_counts() }
+    }
   }
 }
 
