@@ -13,6 +13,17 @@ pub fn run(
   now: Moment,
   silence_limit: Duration,
 ) -> Text? {
+  claim if succeeds and result is not none and silence_limit >= 0s {
+    state.fleet.counts_only_the_recent(now, silence_limit)
+  }
+
+  // A machine leaves an outage only when its own agent reports it healthy after that very outage.
+  claim every name: Name {
+    if (old state).fleet.outage_of(name) is some(outage) and state.fleet.outage_of(name) is none {
+      name == machine and report == :healthy(outage)
+    }
+  }
+
   if not state.fleet.mark_silent(now, silence_limit) { return none }
   match report {
     :call => reply_for(outages.call_in(edit state, machine, now))

@@ -1,5 +1,6 @@
 // An operator's commands. Each one edits a draft of the State, which is discarded if the command
 // is rejected, so it doesn't have to undo its earlier edits.
+import ./names { Name }
 import ./outages
 import ./protocol { Command }
 import ./rejection { Rejection }
@@ -7,6 +8,19 @@ import ./state { State }
 
 // Returns the reply.
 pub fn run(edit state: State, command: Command) -> Text {
+  // No command starts maintenance.
+  claim every name: Name {
+    if state.fleet.is_in_maintenance(name) { (old state).fleet.is_in_maintenance(name) }
+  }
+
+  // No command ends a machine's outage, unless it takes the machine out of the map.
+  claim every name: Name {
+    if (old state).fleet.outage_of(name) is not none
+        and state.fleet.machines.row(name) is not none {
+      state.fleet.outage_of(name) is not none
+    }
+  }
+
   match command {
     :set_service(name, required) => state.fleet.set_service(name, required)
     :drop_service(name) => state.fleet.drop_service(name)

@@ -82,6 +82,31 @@ pub spec fn Fleet.has_true_counts(self) -> Bool {
 
 pub proof fn a_new_fleet_has_true_counts() { claim Fleet {}.has_true_counts() }
 
+pub spec fn Fleet.counts_only_the_recent(self, now: Moment, silence_limit: Duration) -> Bool {
+  every name: Name {
+    if @machines.row(name)?.health is some(:healthy(heard)) { now - silence_limit <= heard <= now }
+  }
+}
+
+// Whether each machine that has gone from service into maintenance has left all of its services
+// with the copies that they require.
+pub spec fn Fleet.released_only_spares(self, before: Fleet) -> Bool {
+  every name: Name {
+    if @machines.row(name) is some(machine)
+        and machine.health is :maintenance(_)
+        and before.outage_of(name) is none {
+      every service in machine.replicas { @healthy_copies(service) >= @required_copies(service) }
+    }
+  }
+}
+
+pub spec fn Fleet.outage_of(self, name: Name) -> Outage? {
+  match @machines.row(name)?.health {
+    some(:maintenance(outage) | :failed(outage)) => outage
+    else => none
+  }
+}
+
 // Whether the machine hosts the service, which would have too few healthy copies without it.
 pub spec fn Fleet.cannot_spare(self, machine: Machine, service: Name) -> Bool {
   machine.replicas.has(service)
@@ -171,6 +196,10 @@ pub fn Fleet.blockers(self, machine: Machine) -> List<Name> {
 
 // ## Health
 
+pub fn Fleet.is_in_maintenance(self, name: Name) -> Bool {
+  @machines.get(name)?.health is some(:maintenance(_))
+}
+
 pub fn Fleet.set_health(edit self, name: Name, health: Health) {
   @put_machine(name, Machine { ..@machine(name), health })
 }
@@ -195,12 +224,11 @@ pub fn Fleet.mark_silent(
   silence_limit: Duration,
   most: Size = silence_batch,
 ) -> Bool {
-  claim if succeeds and result {
-    every name: Name {
-      if @machines.row(name)?.health is some(:healthy(heard)) {
-        now - silence_limit <= heard <= now
-      }
-    }
+  claim if succeeds and result { @counts_only_the_recent(now, silence_limit) }
+  claim every name: Name {
+    identical(@machines.row(name), (old @machines).row(name))
+      or ((old @machines).row(name)?.health is some(:healthy(_))
+        and @machines.row(name)?.health is some(:silent))
   }
 
   claim if (old self).has_true_counts() { @has_true_counts() }
@@ -211,6 +239,8 @@ pub fn Fleet.mark_silent(
 }
 
 fn Fleet.put_machine(edit self, name: Name, take machine: Machine) {
+  claim identical(@machines.row(name), some(old machine))
+    and @machines.differs_only_at(old @machines, name)
   claim if (old self).has_true_counts() { @has_true_counts() }
 
   match @machines.get(name) {

@@ -33,6 +33,12 @@ pub Orders is store.Tables
 
 pub fn Orders.new() -> Orders { Orders {} }
 
+pub spec fn Orders.status(self, key: Key) -> Status? { @rows.row(key)?.status }
+
+pub spec fn Orders.has_pending(self, machine: Name) -> Bool {
+  any key: Key { key.0 == machine and @status(key) == :pending }
+}
+
 pub fn Orders.pending_count(self, machine: Name) -> Int {
   @rows.count_by(it => it.pending, machine)
 }
@@ -47,6 +53,10 @@ pub fn Orders.history(self, machine: Name) -> List<(Key, Order)> {
 
 // Returns the orders that a machine has taken and has yet to confirm.
 pub fn Orders.bundle(self, machine: Name) -> List<(Key, Order)> {
+  claim every key: Key {
+    result.any(item => item.0 == key) == (key.0 == machine and @status(key) == :released)
+  }
+
   oldest_first(@rows.all_with_key(it => it.released, machine).to_list())
 }
 
@@ -72,7 +82,24 @@ pub fn Orders.submit(edit self, machine: Name, id: Name, kind: Kind) -> Status {
 }
 
 pub fn Orders.release_pending(edit self, machine: Name) {
-  for key in @rows.all_with_key(it => it.pending, machine).keys() {
+  claim every key: Key {
+    if key.0 == machine and (old self).status(key) == :pending {
+      @status(key) == :released
+    } else {
+      @rows.row(key) == (old @rows).row(key)
+    }
+  }
+
+  keys = @rows.all_with_key(it => it.pending, machine).keys()
+  for done, key in keys {
+    invariant every other: Key {
+      if keys[..done].has(other) {
+        @status(other) == :released
+      } else {
+        @rows.row(other) == (old @rows).row(other)
+      }
+    }
+
     _ = @rows.update(key, order => { order.status = :released })
   }
 }

@@ -11,9 +11,54 @@ pub type Answer =
   | wait(blockers: List<Name>)
   | outage(number: Outage, bundle: List<(Key, Order)>)
 
+// Whether each order in the answer is this machine's, hadn't ended, and is now saved as released.
+spec fn Answer.sends_only_open_orders(self, name: Name, before: State, after: State) -> Bool {
+  if self is :outage(_, bundle) {
+    every item in bundle {
+      item.0.0 == name
+        and before.orders.status(item.0) is some(:pending | :released)
+        and after.orders.status(item.0) == :released
+    }
+  } else {
+    true
+  }
+}
+
 // A machine that's in an outage is told about that one again, in case it missed the reply or has
 // rebooted since. Orders that came later wait for its next outage.
 pub fn call_in(edit state: State, name: Name, now: Moment) -> Answer {
+  spec before = old state
+  spec was_in_service = before.fleet.outage_of(name) is none
+
+  claim succeeds == before.fleet.machines.has(name)
+  claim if succeeds { result.sends_only_open_orders(name, before, state) }
+  claim if succeeds and before.has_takers_down() { state.has_takers_down() }
+  claim if before.fleet.has_true_counts() { state.fleet.released_only_spares(before.fleet) }
+
+  // A call never costs a service a copy that it needs, whether or not this machine hosts it.
+  claim if before.fleet.has_true_counts() {
+    every service: Name {
+      state.fleet.healthy_copies(service)
+        >= min(before.fleet.healthy_copies(service), before.fleet.required_copies(service))
+    }
+  }
+
+  // A machine with an order pending is released exactly when every service can spare it.
+  claim if succeeds
+      and was_in_service
+      and before.orders.has_pending(name)
+      and before.fleet.has_true_counts()
+      and before.fleet.machines.row(name) is some(was) {
+    (result is :outage(_, _)) == every service: Name { not before.fleet.cannot_spare(was, service) }
+  }
+
+  // Its bundle has every pending order.
+  claim if succeeds and was_in_service and result is :outage(_, bundle) {
+    every id: Name {
+      if before.orders.status((name, id)) == :pending { bundle.any(item => item.0 == (name, id)) }
+    }
+  }
+
   machine = state.fleet.machine(name)
   if machine.health.outage() is some(outage) { return :outage(outage, state.orders.bundle(name)) }
 
@@ -33,6 +78,8 @@ fn release(edit state: State, name: Name) -> Answer {
 
 // The report names its outage, so that one which was delayed can't end a later outage.
 pub fn report_healthy(edit state: State, name: Name, outage: Outage, now: Moment) {
+  claim if succeeds and (old state).has_takers_down() { state.has_takers_down() }
+
   // With no outage to end, this is a retry of a report whose reply was lost.
   current = state.fleet.machine(name).health.outage() else return
   if current != outage { fail Rejection.stale_outage }
@@ -43,6 +90,12 @@ pub fn report_healthy(edit state: State, name: Name, outage: Outage, now: Moment
 // The machine already counts as down, and its agent has checked that it really is. So its orders
 // cost its services nothing, and they go out even if a service is short of copies.
 pub fn report_broken(edit state: State, name: Name, outage: Outage) -> Answer {
+  claim if succeeds { result.sends_only_open_orders(name, old state, state) }
+  claim if succeeds and (old state).has_takers_down() { state.has_takers_down() }
+  claim every service: Name {
+    state.fleet.healthy_copies(service) == (old state).fleet.healthy_copies(service)
+  }
+
   if state.fleet.machine(name).health.outage() != outage { fail Rejection.stale_outage }
   if state.orders.unconfirmed_count(name) == 0 {
     if state.orders.pending_count(name) > 0 { return release(edit state, name) }
@@ -55,6 +108,8 @@ pub fn report_broken(edit state: State, name: Name, outage: Outage) -> Answer {
 // Even a machine that's down already gets a new outage, so that a health check which was made
 // before this report can't undo it. One that has orders to confirm has yet to make that check.
 pub fn report_down(edit state: State, name: Name) {
+  claim if succeeds and (old state).has_takers_down() { state.has_takers_down() }
+
   if state.orders.unconfirmed_count(name) > 0 { return }
   outage = state.fleet.new_outage()
   state.fleet.set_health(name, :failed(outage))

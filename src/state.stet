@@ -2,8 +2,7 @@
 import server/saved_state
 import server/store
 import ./fleet { Fleet }
-import ./names { Name }
-import ./orders { Orders }
+import ./orders { Key, Orders }
 
 pub data State { fleet: Fleet = Fleet.new(), orders: Orders = Orders.new() }
 
@@ -28,11 +27,11 @@ pub State is saved_state.Stored {
 
     // This takes two tests, since either the order or the machine may be the one that changes.
     takers_are_down = after.orders.rows.all_changes(before.orders.rows, (key, _, now) => {
-      now?.status != :released or after.is_in_maintenance(key.0)
+      now?.status != :released or after.fleet.is_in_maintenance(key.0)
     })
 
     takers_stay_down = after.fleet.machines.all_changes(before.fleet.machines, (name, _, _) => {
-      after.is_in_maintenance(name) or after.orders.unconfirmed_count(name) == 0
+      after.fleet.is_in_maintenance(name) or after.orders.unconfirmed_count(name) == 0
     })
 
     tx.guard_rule(
@@ -42,14 +41,26 @@ pub State is saved_state.Stored {
 
     confirmed_are_final =
       after.orders.rows.all_old_rows(before.orders.rows, order => order.status is not :confirmed)
-    tx.guard_rule("a confirmed order stays confirmed", confirmed_are_final)
+    kept_confirmed_are_final =
+      tx.keeps_rule("a confirmed order stays confirmed", confirmed_are_final)
+    proved require kept_confirmed_are_final
 
     if not tx.skips_proof {
       proved require if before.fleet.has_true_counts() { after.fleet.has_true_counts() }
+      proved require if before.fleet.has_true_counts() {
+        after.fleet.released_only_spares(before.fleet)
+      }
+
+      proved require if before.has_takers_down() { after.has_takers_down() }
     }
   }
 }
 
-fn State.is_in_maintenance(self, name: Name) -> Bool {
-  @fleet.machines.get(name)?.health is some(:maintenance(_))
+// Whether every machine that has an unconfirmed order is in maintenance, and so counts as down.
+pub spec fn State.has_takers_down(self) -> Bool {
+  every key: Key {
+    if @orders.status(key) == :released { @fleet.is_in_maintenance(key.0) }
+  }
 }
+
+pub proof fn a_new_state_has_takers_down() { claim State {}.has_takers_down() }
