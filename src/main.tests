@@ -135,6 +135,14 @@ test "a line that isn't a command closes the connection, and the lines after it 
   })
 }
 
+test "a line that's cut off by a lost connection isn't run" {
+  with_server(() => {
+    expect write_bytes("ann", "SERVICE db 1", 1s).bytes().is_empty()
+    reconnect("ann")
+    expect send("ann", "SERVICES") == "OK 0"
+  })
+}
+
 test "a line that's too long is refused" {
   with_server(() => {
     expect send("ann", "x".repeat(40_001)) == "ERR line_too_long"
