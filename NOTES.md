@@ -13,3 +13,18 @@
 5. The services that an operator is told are blocking a machine are just the ones that are.
 6. Nothing that the server has acknowledged or released is forgotten in a crash.
 7. An agent can speak only for its own machine, and only an operator can change the map or the orders.
+
+## Other rules
+- A new machine counts as down until its agent first calls. A silent machine that calls again counts as healthy at once, and its orders need the usual check.
+- If the clock is set back past a machine's last call, it counts as silent until it calls again.
+- Whichever machine calls first gets the spare copy. Nothing is reserved for one that has waited longer.
+- A bundle lists its orders oldest first. Orders that are queued during an outage wait for the next one.
+- `HEALTHY` is refused while an order is unconfirmed. If a machine can't do an order, an operator cancels it, which doesn't end the outage.
+- `DOWN` gives a machine a new outage number, unless it has unconfirmed orders, so that an earlier health check can't undo it. A monitor should send it once for each accident. Only the machine's agent can end that outage.
+- `WHY` answers whether or not the machine has orders. It lists nothing for a machine that's in an outage.
+- Edits to the map describe the data center, so they're accepted even if they leave a service short. They don't take back a bundle that has gone out.
+- The map is loaded a line at a time, services first. A machine's line has to name all of its replicas.
+- Retiring a machine forgets its outage, but not its orders. Finished orders are kept for good, in memory.
+- The quotas are 10,000 services, 50,000 machines, 1,000 machines in a rack, and 256 replicas and 1,000 pending orders on a machine. A line may have 40,000 bytes.
+- When memory or disk is short, `SERVICE`, `MACHINE` and `ORDER` are the first to get `try_again`.
+- A client has 10 seconds to sign in, and may then be idle for 5 minutes. An agent's withdrawn token stops working on open connections too.

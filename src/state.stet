@@ -45,6 +45,7 @@ pub State is saved_state.Stored {
       tx.keeps_rule("a confirmed order stays confirmed", confirmed_are_final)
     proved require kept_confirmed_are_final
 
+    // These are proved of every change that the server makes, and never run.
     if not tx.skips_proof {
       proved require if before.fleet.has_true_counts() { after.fleet.has_true_counts() }
       proved require if before.fleet.has_true_counts() {
