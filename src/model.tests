@@ -3,21 +3,36 @@
 import random
 import ./bench { Bench }
 
-data Host { rack: Text, copies: List<Text>, heard_at: Int? = none, outage: Int? = none }
-data Job { host: Text, id: Text, stage: Text }
+data Host {
+  rack: Text,
+  copies: List<Text>,
+  heard_at: Int? = none,
+  outage: Int? = none,
+  took_orders: Bool = false,  // whether a bundle is the latest reason for its outage
+}
+
+data Job { host: Text, id: Text, kind: Text, stage: Text }
 
 data Model {
   seconds: Int = 0,
-  needs: Map<Text, Int> = Map.of_pairs([("db", 1), ("web", 1)]),
+  needs: Map<Text, Int> = Map(),
   hosts: Map<Text, Host> = Map(),
   jobs: List<Job> = [],
   outages: Int = 0,
 }
 
+fn Model.health(self, host: Host) -> Str {
+  if host.outage is not none {
+    return if host.took_orders { "maintenance" } else { "failed" }
+  }
+
+  if host.heard_at is some(at) and @seconds - at <= 120 { "healthy" } else { "silent" }
+}
+
 fn Model.healthy(self, service: Str, leaving_out: Str = "") -> Int {
   var total = 0
   for name, host in @hosts {
-    is_up = host.outage is none and host.heard_at is some(at) and @seconds - at <= 120
+    is_up = @health(host) == "healthy"
     if is_up and name != leaving_out { total += host.copies.count(copy_of => copy_of == service) }
   }
 
@@ -33,24 +48,33 @@ fn Model.ids(self, name: Str, stage: Str) -> List<Text> {
   @jobs.filter(job => job.host == name and job.stage == stage).map(job => job.id)
 }
 
-fn Model.begin_outage(edit self, name: Str) {
+fn Model.names_where(self, is_wanted: fn(Host) -> Bool) -> List<Text> {
+  @hosts.keys().sorted().filter(name => is_wanted(@hosts[name]))
+}
+
+// ## Agents' reports
+
+fn Model.begin_outage(edit self, name: Str, took_orders: Bool) {
   @outages += 1
   @hosts[name].outage = @outages
+  @hosts[name].took_orders = took_orders
 }
 
 fn Model.release(edit self, name: Str) {
-  @begin_outage(name)
+  @begin_outage(name, took_orders: true)
   for edit job in @jobs {
     if job.host == name and job.stage == "pending" { job.stage = "released" }
   }
 }
 
 fn Model.outage_reply(self, name: Str) -> Text {
-  orders = @ids(name, "released").map(id => " {id}:reboot").join("")
+  bundle = @jobs.filter(job => job.host == name and job.stage == "released")
+  orders = bundle.map(job => " {job.id}:{job.kind}").join("")
   "OK OUTAGE {@hosts[name].outage else panic("no outage")}{orders}"
 }
 
 fn Model.call(edit self, name: Str) -> Text {
+  if not @hosts.has(name) { return "ERR no_such_machine" }
   if @hosts[name].outage is none {
     @hosts[name].heard_at = @seconds
     if @ids(name, "pending").is_empty() { return "OK IDLE" }
@@ -62,6 +86,7 @@ fn Model.call(edit self, name: Str) -> Text {
 }
 
 fn Model.healthy_report(edit self, name: Str, outage: Int) -> Text {
+  if not @hosts.has(name) { return "ERR no_such_machine" }
   if @hosts[name].outage is none { return "OK" }
   if @hosts[name].outage != outage { return "ERR stale_outage" }
   if not @ids(name, "released").is_empty() { return "ERR unconfirmed" }
@@ -71,23 +96,19 @@ fn Model.healthy_report(edit self, name: Str, outage: Int) -> Text {
 }
 
 fn Model.broken_report(edit self, name: Str, outage: Int) -> Text {
+  if not @hosts.has(name) { return "ERR no_such_machine" }
   if @hosts[name].outage != outage { return "ERR stale_outage" }
-  if @ids(name, "released").is_empty() and not @ids(name, "pending").is_empty() { @release(name) }
+  if @ids(name, "released").is_empty() {
+    if @ids(name, "pending").is_empty() { @hosts[name].took_orders = false } else { @release(name) }
+  }
+
   @outage_reply(name)
 }
 
 fn Model.down(edit self, name: Str) -> Text {
-  if @ids(name, "released").is_empty() { @begin_outage(name) }
+  if not @hosts.has(name) { return "ERR no_such_machine" }
+  if @ids(name, "released").is_empty() { @begin_outage(name, took_orders: false) }
   "OK"
-}
-
-fn Model.order(edit self, name: Str, id: Str) -> Text {
-  if @jobs.first_where(job => job.host == name and job.id == id) is some(job) {
-    return "OK {job.stage}"
-  }
-
-  @jobs.push(Job { host: name, id, stage: "pending" })
-  "OK pending"
 }
 
 // `stage` is "confirmed" or "canceled".
@@ -100,66 +121,206 @@ fn Model.end_job(edit self, name: Str, id: Str, stage: Str) -> Text {
   "OK"
 }
 
+// ## Operators' commands
+
+fn Model.set_service(edit self, service: Str, need: Int) -> Text {
+  @needs[service] = need
+  "OK"
+}
+
+fn Model.drop_service(edit self, service: Str) -> Text {
+  if not @needs.has(service) { return "ERR no_such_service" }
+  if @hosts.any((_, host) => host.copies.has(service)) { return "ERR in_use" }
+  _ = @needs.swap_remove(service)
+  "OK"
+}
+
+fn Model.set_host(edit self, name: Str, rack: Str, copies: [Text]) -> Text {
+  if copies.any(service => not @needs.has(service)) { return "ERR no_such_service" }
+  edit host = @hosts.get_or_insert(name, Host { rack, copies })
+  host = Host { ..host, rack, copies }
+  "OK"
+}
+
 fn Model.retire(edit self, name: Str) -> Text {
+  if not @hosts.has(name) { return "ERR no_such_machine" }
   if not (@ids(name, "pending") + @ids(name, "released")).is_empty() { return "ERR in_use" }
   _ = @hosts.swap_remove(name)
   "OK"
 }
 
-fn listing(lines: [Text]) -> Text { "OK {lines.size}" + lines.map(line => "\n{line}").join("") }
-
-// Takes one random step in both. An agent's steps mostly name its current order and outage, so
-// that machines get through many outages.
-fn step(edit bench: Bench, edit model: Model, edit rng: random.Rng) {
-  name = ["a", "b", "c", "d"][rng.below(4)]
-  rack = ["r1", "r2"][rng.below(2)]
-  if not model.hosts.has(name) or rng.below(30) == 0 {
-    copies: List<Text> = List.filled_by(rng.below(4), _ => ["db", "web"][rng.below(2)])
-    expect bench.operator("MACHINE {name} {rack} {copies.join(" ")}") == "OK"
-    edit host = model.hosts.get_or_insert(name, Host { rack, copies })
-    host = Host { ..host, rack, copies }
-    return
+fn Model.order(edit self, name: Str, id: Str, kind: Str) -> Text {
+  if not @hosts.has(name) { return "ERR no_such_machine" }
+  if @jobs.first_where(job => job.host == name and job.id == id) is some(job) {
+    return if job.kind == kind { "OK {job.stage}" } else { "ERR id_taken" }
   }
 
+  @jobs.push(Job { host: name, id, kind, stage: "pending" })
+  "OK pending"
+}
+
+fn Model.rack_down(edit self, rack: Str) -> Text {
+  names = @names_where(host => host.rack == rack)
+  for name in names { _ = @down(name) }
+
+  if names.is_empty() { "ERR no_such_rack" } else { "OK" }
+}
+
+// ## Operators' queries
+
+fn listing(lines: [Text]) -> Text { "OK {lines.size}" + lines.map(line => "\n{line}").join("") }
+
+fn Model.list_services(self) -> Text {
+  listing(@needs.keys().sorted().map(service => {
+    "{service} required={@needs[service]} healthy={@healthy(service)}"
+  }))
+}
+
+fn Model.list_machines(self, names: [Text]) -> Text {
+  listing(names.map(name => {
+    orders = "pending={@ids(name, "pending").size} unconfirmed={@ids(name, "released").size}"
+    "{name} rack={@hosts[name].rack} health={@health(@hosts[name])} {orders}"
+  }))
+}
+
+fn Model.show(self, name: Str) -> Text {
+  if @hosts.has(name) { @list_machines([name]) } else { "ERR no_such_machine" }
+}
+
+fn Model.list_rack(self, rack: Str) -> Text {
+  names = @names_where(host => host.rack == rack)
+  if names.is_empty() { "ERR no_such_rack" } else { @list_machines(names) }
+}
+
+fn Model.list_hosts(self, service: Str) -> Text {
+  if not @needs.has(service) { return "ERR no_such_service" }
+  @list_machines(@names_where(host => host.copies.has(service)))
+}
+
+fn Model.list_orders(self, name: Str) -> Text {
+  if not @hosts.has(name) { return "ERR no_such_machine" }
+  listing(@jobs.filter(job => job.host == name).map(job => "{job.id} {job.kind} {job.stage}"))
+}
+
+fn Model.why(self, name: Str) -> Text {
+  if not @hosts.has(name) { return "ERR no_such_machine" }
+  listing(@blockers(name).map(service => {
+    "{service} required={@needs[service]} elsewhere={@healthy(service, name)}"
+  }))
+}
+
+// ## Random runs
+
+// A request with the reply that it should get, or some time that passes.
+type Step =
+  | operator(request: Text, reply: Text)
+  | agent(machine: Text, request: Text, reply: Text)
+  | wait(seconds: Int)
+
+fn pick(edit rng: random.Rng, choices: [Str]) -> Text { choices[rng.below(choices.size)] }
+
+// Few machines host mail, so it can often be dropped.
+fn pick_service(edit rng: random.Rng) -> Text {
+  if rng.below(8) == 0 { "mail" } else { pick(edit rng, ["db", "web"]) }
+}
+
+// Takes one random step. An agent's steps mostly name its current order and outage, so that
+// machines get through many outages.
+fn Model.step(edit self, edit rng: random.Rng) -> Step {
+  name = pick(edit rng, ["a", "b", "c", "d"])
+  rack = pick(edit rng, ["r1", "r2"])
+  if rng.below(if @hosts.has(name) { 30 } else { 2 }) == 0 {
+    copies = List.filled_by(rng.below(4), _ => pick_service(edit rng))
+    return :operator("MACHINE {name} {rack} {copies.join(" ")}", @set_host(name, rack, copies))
+  }
+
+  service = pick(edit rng, ["db", "web", "mail"])
+  need = rng.below(4)
+  kind = pick(edit rng, ["reboot", "repair"])
   any_id = "{rng.below(12)}"
-  id = if rng.below(4) == 0 { any_id } else { model.ids(name, "released").first() else any_id }
-  outage = max((model.hosts[name].outage else 1) - if rng.below(4) == 0 { 1 } else { 0 }, 0)
-  match rng.below(40) {
-    0..=9 => expect bench.agent(name, "CALL") == model.call(name)
-    10..=15 => expect bench.agent(name, "CONFIRM {id}") == model.end_job(name, id, "confirmed")
-    16..=22 => expect bench.agent(name, "HEALTHY {outage}") == model.healthy_report(name, outage)
-    23..=24 => expect bench.agent(name, "BROKEN {outage}") == model.broken_report(name, outage)
-    25 => expect bench.agent(name, "DOWN") == model.down(name)
-    26..=31 => expect bench.operator("ORDER {name} {any_id} reboot") == model.order(name, any_id)
-    32 => expect bench.operator("CANCEL {name} {id}") == model.end_job(name, id, "canceled")
-    33 => expect bench.operator("RETIRE {name}") == model.retire(name)
-    34 => {
-      own_rack = copy model.hosts[name].rack
-      expect bench.operator("DOWN RACK {own_rack}") == "OK"
-      for each_name in model.hosts.keys().sorted() {
-        if model.hosts[each_name].rack == own_rack { _ = model.down(each_name) }
-      }
-    }
-    35 => {
-      service = ["db", "web"][rng.below(2)]
-      model.needs[service] = rng.below(4)
-      expect bench.operator("SERVICE {service} {model.needs[service]}") == "OK"
-    }
-    36 => expect bench.operator("WHY {name}") == listing(model.blockers(name).map(service => {
-      "{service} required={model.needs[service]} elsewhere={model.healthy(service, name)}"
-    }))
-    37 => expect bench.operator("SERVICES") == listing(model.needs.map((service, need) => {
-      "{service} required={need} healthy={model.healthy(service)}"
-    }))
+  id = if rng.below(4) == 0 { any_id } else { @ids(name, "released").first() else any_id }
+  outage = max((@hosts.get(name)?.outage else 1) - if rng.below(4) == 0 { 1 } else { 0 }, 0)
+  match rng.below(50) {
+    0..=9 => :agent(name, "CALL", @call(name))
+    10..=15 => :agent(name, "CONFIRM {id}", @end_job(name, id, "confirmed"))
+    16..=23 => :agent(name, "HEALTHY {outage}", @healthy_report(name, outage))
+    24..=25 => :agent(name, "BROKEN {outage}", @broken_report(name, outage))
+    26 => :agent(name, "DOWN", @down(name))
+    27..=33 => :operator("ORDER {name} {any_id} {kind}", @order(name, any_id, kind))
+    34 => :operator("CANCEL {name} {id}", @end_job(name, id, "canceled"))
+    35 => :operator("RETIRE {name}", @retire(name))
+    36 => :operator("DOWN MACHINE {name}", @down(name))
+    37 => :operator("DOWN RACK {rack}", @rack_down(rack))
+    38..=39 => :operator("SERVICE {service} {need}", @set_service(service, need))
+    40 => :operator("DROP {service}", @drop_service(service))
+    41 => :operator("WHY {name}", @why(name))
+    42 => :operator("SERVICES", @list_services())
+    43 => :operator("MACHINES", @list_machines(@names_where(_ => true)))
+    44 => :operator("SHOW {name}", @show(name))
+    45 => :operator("RACK {rack}", @list_rack(rack))
+    46 => :operator("HOSTS {service}", @list_hosts(service))
+    47 => :operator("ORDERS {name}", @list_orders(name))
     else => {
       seconds = [1, 30, 60, 120][rng.below(4)]
-      model.seconds += seconds
-      bench.now += 1s * seconds
+      @seconds += seconds
+      :wait(seconds)
     }
   }
 }
 
+// Returns a run that starts from an empty server, and has about `size` steps.
+fn random_run(seed: u32, size: Size) -> List<Step> {
+  var model = Model {}, rng = random.new(seed), steps = List<Step>()
+  for service in ["db", "web"] {
+    steps.push(:operator("SERVICE {service} 1", model.set_service(service, 1)))
+  }
+
+  for _ in 0..size { steps.push(model.step(edit rng)) }
+
+  steps
+}
+
 test "every reply agrees with a plain model" (seed: u32) {
-  var bench = Bench(["SERVICE db 1", "SERVICE web 1"]), model = Model {}, rng = random.new(seed)
-  for _ in 0..300 { step(edit bench, edit model, edit rng) }
+  var bench = Bench {}
+  for step in random_run(seed, 400) {
+    match step {
+      :operator(request, reply) => expect (request, bench.operator(request)) == (request, reply)
+      :agent(machine, request, reply) =>
+        expect (request, bench.agent(machine, request)) == (request, reply)
+      :wait(seconds) => bench.now += 1s * seconds
+    }
+  }
+}
+
+// A change to the odds could otherwise leave the test above with nothing but refusals to compare.
+test "random runs reach the rarer replies" {
+  var exchanges = List<Text>()
+  for seed in 0..20 {
+    for step in random_run(u32(seed), 400) {
+      if step is :operator(request, reply) | :agent(_, request, reply) {
+        exchanges.push("{request} => {reply}")
+      }
+    }
+  }
+
+  for (request, reply) in [
+    ("CALL", "OK WAIT"),
+    ("CALL", ":reboot"),
+    ("CALL", ":repair"),
+    ("BROKEN", ":repair"),
+    ("HEALTHY", "ERR unconfirmed"),
+    ("HEALTHY", "ERR stale_outage"),
+    ("CONFIRM", "ERR canceled"),
+    ("ORDER ", "OK confirmed"),
+    ("ORDER ", "ERR id_taken"),
+    ("RETIRE", "OK"),
+    ("DROP", "OK"),
+    ("DROP", "ERR in_use"),
+    ("DOWN MACHINE", "OK"),
+    ("WHY", "elsewhere=1"),
+    ("MACHINES", "health=maintenance"),
+    ("ORDERS", "released"),
+  ] {
+    expect exchanges.any(exchange => exchange.starts_with(request) and exchange.contains(reply))
+  }
 }
