@@ -1,9 +1,11 @@
 // These tests run the real main on a simulated network, disk and clock.
+import random
 import tasks
 import server/scenarios {
   checkpoint, close, move_clock, power_loss, send_sigterm, set_disk_fault, start, wait, write_bytes,
   write_file,
 }
+import ./model
 
 with scenarios
 
@@ -13,14 +15,15 @@ fn agent_tokens(machines: [Str]) -> Text {
   machines.map(machine => "{machine} 0 {token_of(machine)}\n").join("")
 }
 
-// Starts the server, with an operator who is signed in on the connection "ann". The machines a, b
-// and c have tokens.
-fn with_server(scenario: fn()) {
+// Starts the server, with an operator who is signed in on the connection "ann". The machines a to d
+// have tokens.
+fn with_server(scenario: fn(), more_flags: [Text] = []) {
   operators = "OPERATOR_TOKENS=ann:{token_of("ann")}"
+  flags: List<Text> = ["--listen", "127.0.0.1:8090", "--data", "data", "--agents", "agents"]
   scenarios.run(
     main,
-    settings: [operators, "--listen", "127.0.0.1:8090", "--data", "data", "--agents", "agents"],
-    files: [("agents", agent_tokens(["a", "b", "c"]))],
+    settings: [operators] + flags + more_flags,
+    files: [("agents", agent_tokens(["a", "b", "c", "d"]))],
     () => {
       sign_in("ann")
       scenario()
@@ -100,11 +103,11 @@ test "neither role can use the other's commands" {
 
 test "agents' tokens can be added and withdrawn while the server runs" {
   with_three_copies(() => {
-    write_file("agents", agent_tokens(["b", "d"]))
+    write_file("agents", agent_tokens(["b", "e"]))
     wait(3s)
     expect send("a", "CALL") == "ERR bad_token"
     expect send("b", "CALL") == "OK IDLE"
-    sign_in("d")
+    sign_in("e")
   })
 }
 
@@ -223,5 +226,35 @@ test "after the server has been off, or its clock set back, machines count once 
     for machine in ["a", "b"] { expect send(machine, "CALL") == "OK WAIT db" }
 
     expect send("c", "CALL") == "OK OUTAGE 1 kernel:reboot"
+  })
+}
+
+// Every reply has to be the one that a server which never stopped would give. Requests take time
+// here, so each of the model's seconds is an hour, and the silence limit has half an hour to spare.
+test "the server agrees with the plain model, whenever the power fails between requests" (
+  seed: u32,
+) {
+  set_time_limit(120s)
+  with_server(more_flags: ["--silence-limit", "7230m"], scenario: () => {
+    var rng = random.new(seed), signed_in = Set<Text>.of(["ann"])
+    for step in model.random_run(seed, 150) {
+      (caller, request, reply) = match step {
+        :operator(request, reply) => ("ann", request, reply)
+        :agent(machine, request, reply) => (machine, request, reply)
+        :wait(seconds) => {
+          move_clock(1h * seconds)
+          continue
+        }
+      }
+
+      if signed_in.add(caller) { sign_in(caller) }
+      expect (request, send(caller, request)) == (request, reply)
+      if rng.below(10) == 0 {
+        power_loss()
+        start([])
+        for name in signed_in { close(name) }
+        signed_in.clear()
+      }
+    }
   })
 }

@@ -212,7 +212,7 @@ fn Model.why(self, name: Str) -> Text {
 // ## Random runs
 
 // A request with the reply that it should get, or some time that passes.
-type Step =
+pub type Step =
   | operator(request: Text, reply: Text)
   | agent(machine: Text, request: Text, reply: Text)
   | wait(seconds: Int)
@@ -269,7 +269,7 @@ fn Model.step(edit self, edit rng: random.Rng) -> Step {
 }
 
 // Returns a run that starts from an empty server, and has about `size` steps.
-fn random_run(seed: u32, size: Size) -> List<Step> {
+pub fn random_run(seed: u32, size: Size) -> List<Step> {
   var model = Model {}, rng = random.new(seed), steps = List<Step>()
   for service in ["db", "web"] {
     steps.push(:operator("SERVICE {service} 1", model.set_service(service, 1)))
