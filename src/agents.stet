@@ -4,15 +4,16 @@ import ./outages { Answer }
 import ./protocol { Report }
 import ./state { State }
 
-// Returns the reply, or none if there were too many quiet machines to mark in one change. Then save
-// the draft and call this again, so that no report is answered while a quiet machine still counts.
+// Returns the answer, or none if there were too many quiet machines to mark in one change. Then
+// save the draft and call this again, so that no report is answered while a quiet machine still
+// counts.
 pub fn run(
   edit state: State,
   machine: Name,
   report: Report,
   now: Moment,
   silence_limit: Duration,
-) -> Text? {
+) -> Answer? {
   claim if succeeds and result is not none and silence_limit >= 0s {
     state.fleet.counts_only_the_recent(now, silence_limit)
   }
@@ -26,25 +27,26 @@ pub fn run(
 
   if not state.fleet.mark_silent(now, silence_limit) { return none }
   match report {
-    :call => reply_for(outages.call_in(edit state, machine, now))
+    :call => outages.call_in(edit state, machine, now)
     :confirm(id) => {
       state.orders.confirm(machine, id)
-      "OK"
+      :noted
     }
     :healthy(outage) => {
       outages.report_healthy(edit state, machine, outage, now)
-      "OK"
+      :noted
     }
-    :broken(outage) => reply_for(outages.report_broken(edit state, machine, outage))
+    :broken(outage) => outages.report_broken(edit state, machine, outage)
     :down => {
       outages.report_down(edit state, machine)
-      "OK"
+      :noted
     }
   }
 }
 
-fn reply_for(answer: Answer) -> Text {
+pub fn reply_for(answer: Answer) -> Text {
   match answer {
+    :noted => "OK"
     :idle => "OK IDLE"
     :wait(blockers) => "OK WAIT {blockers.join(" ")}"
     :outage(number, bundle) => {

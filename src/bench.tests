@@ -37,7 +37,8 @@ pub fn Bench.agent(edit self, machine: Name, line: Str) -> Text {
   @change(state => {
     :report(report) = protocol.parse(line) else fail Rejection.not_allowed
     loop {
-      return agents.run(edit state, machine, report, now, silence_limit) else continue
+      answer = agents.run(edit state, machine, report, now, silence_limit) else continue
+      return agents.reply_for(answer)
     }
   })
 }

@@ -7,6 +7,7 @@ import ./state { State }
 
 // What an agent is told to do.
 pub type Answer =
+  | noted  // The report was saved, and there's nothing more to say.
   | idle
   | wait(blockers: List<Name>)
   | outage(number: Outage, bundle: List<(Key, Order)>)

@@ -88,12 +88,12 @@ fn respond(caller: Caller, line: [u8], silence_limit: Duration) -> Text {
 
 fn save_report(machine: Name, report: Report, silence_limit: Duration) -> Text {
   loop {
-    reply = database.change(rules.no_caller(), (state, tx) => {
+    answer = database.change(rules.no_caller(), (state, tx) => {
       tx.allow_when_full()  // Outages that have begun have to be able to end.
       agents.run(edit state, machine, report, tx.now, silence_limit)
     })
 
-    return reply else continue
+    return agents.reply_for(answer else continue)
   }
 }
 
