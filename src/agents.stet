@@ -25,6 +25,12 @@ pub fn run(
     }
   }
 
+  // DOWN is accepted from any machine in the map, and leaves it counting as down.
+  claim if report is :down and (old state).fleet.machines.has(machine) { succeeds }
+  claim if report is :down and succeeds and result is not none and (old state).has_takers_down() {
+    state.has_recorded_accident(old state, machine)
+  }
+
   if not state.fleet.mark_silent(now, silence_limit) { return none }
   match report {
     :call => outages.call_in(edit state, machine, now)

@@ -6,6 +6,12 @@ import ./protocol { Command }
 import ./rejection { Rejection }
 import ./state { State }
 
+// Whether the command says that this machine of the map has had an accident.
+spec fn reports_down(command: Command, state: State, name: Name) -> Bool {
+  state.fleet.machines.row(name) is some(machine)
+    and (command == :machine_down(name) or command == :rack_down(machine.rack))
+}
+
 // Returns the reply.
 pub fn run(edit state: State, command: Command) -> Text {
   // No command starts maintenance.
@@ -18,6 +24,18 @@ pub fn run(edit state: State, command: Command) -> Text {
     if (old state).fleet.outage_of(name) is not none
         and state.fleet.machines.row(name) is not none {
       state.fleet.outage_of(name) is not none
+    }
+  }
+
+  // DOWN is accepted for any machine in the map, and for any rack that holds one. It leaves each
+  // machine that it covers counting as down, and the others as they were.
+  claim if command is :machine_down(_) | :rack_down(_) and (old state).has_takers_down() {
+    every name: Name {
+      if reports_down(command, old state, name) {
+        succeeds and state.has_recorded_accident(old state, name)
+      } else {
+        identical(state.fleet.machines.row(name), (old state).fleet.machines.row(name))
+      }
     }
   }
 
@@ -36,9 +54,7 @@ pub fn run(edit state: State, command: Command) -> Text {
     }
     :cancel(machine, id) => state.orders.cancel(machine, id)
     :machine_down(name) => outages.report_down(edit state, name)
-    :rack_down(rack) => for name in state.fleet.machines_in(rack) {
-      outages.report_down(edit state, name)
-    }
+    :rack_down(rack) => outages.report_rack_down(edit state, rack)
   }
 
   "OK"

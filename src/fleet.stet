@@ -51,7 +51,7 @@ pub type Fleet {
   // A service that has none has no row.
   healthy_counts: store.Table<Name, Int> = store.Table(),
 
-  outages_begun: Int = 0,
+  pub readonly outages_begun: Int = 0,
 }
 
 pub Fleet is store.Tables
@@ -88,6 +88,11 @@ pub spec fn Fleet.counts_only_the_recent(self, now: Moment, silence_limit: Durat
   }
 }
 
+pub spec fn Fleet.is_overdue(self, name: Name, now: Moment, silence_limit: Duration) -> Bool {
+  @machines.row(name)?.health is some(:healthy(heard))
+    and (heard < now - silence_limit or heard > now)
+}
+
 // Whether each machine that has gone from service into maintenance has left all of its services
 // with the copies that they require.
 pub spec fn Fleet.released_only_spares(self, before: Fleet) -> Bool {
@@ -105,6 +110,21 @@ pub spec fn Fleet.outage_of(self, name: Name) -> Outage? {
     some(:maintenance(outage) | :failed(outage)) => outage
     else => none
   }
+}
+
+// State.rules proves that every change keeps this true, and that the counter never goes back. So a
+// number above the counter has never been given out.
+pub spec fn Fleet.has_counted_outages(self) -> Bool {
+  every name: Name {
+    if @outage_of(name) is some(outage) { Int(outage) <= @outages_begun }
+  }
+}
+
+pub proof fn a_new_fleet_has_counted_outages() { claim Fleet {}.has_counted_outages() }
+
+// Whether the machine is in an outage that's newer than any that `before` had begun.
+pub spec fn Fleet.has_new_outage(self, before: Fleet, name: Name) -> Bool {
+  @outage_of(name) is some(outage) and Int(outage) > before.outages_begun
 }
 
 // Whether the machine hosts the service, which would have too few healthy copies without it.
@@ -148,6 +168,10 @@ pub fn Fleet.machine(self, name: Name) -> Machine {
 }
 
 pub fn Fleet.machines_in(self, rack: Name) -> List<Name> {
+  claim every name: Name {
+    (succeeds and result.has(name)) == (@machines.row(name)?.rack == rack)
+  }
+
   names = @machines.all_with_key(it => it.rack, rack).keys()
   if names.is_empty() { fail Rejection.no_such_rack }
   names
@@ -213,6 +237,9 @@ pub fn Fleet.new_outage(edit self) -> Outage {
 // time that's later than now means that the clock was set back, so that machine may have been quiet
 // for any length of time.
 pub fn Fleet.overdue(self, now: Moment, silence_limit: Duration, most: Size) -> List<Name> {
+  claim every name in result { @is_overdue(name, now, silence_limit) }
+  claim if result.is_empty() and most > 0 { @counts_only_the_recent(now, silence_limit) }
+
   quiet = @machines.all_by(it => it.last_heard).before(now - silence_limit).limit(most).keys()
   quiet + @machines.all_by(it => it.last_heard).after(now).limit(most - quiet.size).keys()
 }
@@ -225,6 +252,7 @@ pub fn Fleet.mark_silent(
   most: Size = silence_batch,
 ) -> Bool {
   claim if succeeds and result { @counts_only_the_recent(now, silence_limit) }
+  claim succeeds and @outages_begun == old @outages_begun
   claim every name: Name {
     identical(@machines.row(name), (old @machines).row(name))
       or ((old @machines).row(name)?.health is some(:healthy(_))

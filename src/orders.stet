@@ -39,6 +39,10 @@ pub spec fn Orders.has_pending(self, machine: Name) -> Bool {
   any key: Key { key.0 == machine and @status(key) == :pending }
 }
 
+pub spec fn Orders.has_unconfirmed(self, machine: Name) -> Bool {
+  any key: Key { key.0 == machine and @status(key) == :released }
+}
+
 pub fn Orders.pending_count(self, machine: Name) -> Int {
   @rows.count_by(it => it.pending, machine)
 }

@@ -109,9 +109,41 @@ pub fn report_broken(edit state: State, name: Name, outage: Outage) -> Answer {
 // Even a machine that's down already gets a new outage, so that a health check which was made
 // before this report can't undo it. One that has orders to confirm has yet to make that check.
 pub fn report_down(edit state: State, name: Name) {
-  claim if succeeds and (old state).has_takers_down() { state.has_takers_down() }
+  claim if (old state).fleet.machines.has(name) { succeeds }
+  claim state.fleet.machines.differs_only_at((old state).fleet.machines, name)
+  claim if succeeds and (old state).has_takers_down() {
+    state.has_takers_down() and state.has_recorded_accident(old state, name)
+  }
 
   if state.orders.unconfirmed_count(name) > 0 { return }
   outage = state.fleet.new_outage()
   state.fleet.set_health(name, :failed(outage))
+}
+
+pub fn report_rack_down(edit state: State, rack: Name) {
+  spec before = old state
+
+  claim every name: Name {
+    if before.fleet.machines.row(name)?.rack == rack {
+      succeeds and if before.has_takers_down() { state.has_recorded_accident(before, name) }
+    } else {
+      identical(state.fleet.machines.row(name), before.fleet.machines.row(name))
+    }
+  }
+
+  names = state.fleet.machines_in(rack)
+  for done, name in names {
+    invariant state.fleet.outages_begun >= before.fleet.outages_begun
+    invariant if before.has_takers_down() { state.has_takers_down() }
+    invariant every other: Name {
+      if names[..done].has(other) {
+        state.fleet.machines.has(other)
+          and if before.has_takers_down() { state.has_recorded_accident(before, other) }
+      } else {
+        identical(state.fleet.machines.row(other), before.fleet.machines.row(other))
+      }
+    }
+
+    report_down(edit state, name)
+  }
 }
