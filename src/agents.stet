@@ -25,6 +25,22 @@ pub fn run(
     }
   }
 
+  // A machine starts to count as healthy, or counts for longer, only by its own CALL or HEALTHY.
+  claim every name: Name {
+    if state.fleet.last_heard(name) is some(heard) and (old state).fleet.last_heard(name) != heard {
+      name == machine and heard == now and report is :call | :healthy(_)
+    }
+  }
+
+  // A report can't change the map, and does nothing to another machine that time alone wouldn't.
+  claim identical(state.fleet.services, (old state).fleet.services)
+  claim state.fleet.has_same_place((old state).fleet, machine)
+  claim every name: Name {
+    if name != machine {
+      state.fleet.has_only_aged((old state).fleet, name, now, silence_limit)
+    }
+  }
+
   // DOWN is accepted from any machine in the map, and leaves it counting as down.
   claim if report is :down and (old state).fleet.machines.has(machine) { succeeds }
   claim if report is :down and succeeds and result is not none and (old state).has_takers_down() {

@@ -27,6 +27,11 @@ pub fn run(edit state: State, command: Command) -> Text {
     }
   }
 
+  // No command makes a machine count as healthy, or renews the time that it was last heard.
+  claim every name: Name {
+    if state.fleet.last_heard(name) is some(heard) { (old state).fleet.last_heard(name) == heard }
+  }
+
   // DOWN is accepted for any machine in the map, and for any rack that holds one. It leaves each
   // machine that it covers counting as down, and the others as they were.
   claim if command is :machine_down(_) | :rack_down(_) and (old state).has_takers_down() {

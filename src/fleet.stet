@@ -88,9 +88,34 @@ pub spec fn Fleet.counts_only_the_recent(self, now: Moment, silence_limit: Durat
   }
 }
 
+// This is none unless the machine counts as healthy.
+pub spec fn Fleet.last_heard(self, name: Name) -> Moment? {
+  if @machines.row(name)?.health is some(:healthy(heard)) { heard } else { none }
+}
+
 pub spec fn Fleet.is_overdue(self, name: Name, now: Moment, silence_limit: Duration) -> Bool {
   @machines.row(name)?.health is some(:healthy(heard))
     and (heard < now - silence_limit or heard > now)
+}
+
+// Whether the machine is still in the map or still out of it, with the same rack and replicas.
+pub spec fn Fleet.has_same_place(self, before: Fleet, name: Name) -> Bool {
+  @machines.row(name)?.rack == before.machines.row(name)?.rack
+    and @machines.row(name)?.replicas == before.machines.row(name)?.replicas
+}
+
+// Whether the machine is as it was, or else was overdue and has only been marked silent.
+pub spec fn Fleet.has_only_aged(
+  self,
+  before: Fleet,
+  name: Name,
+  now: Moment,
+  silence_limit: Duration,
+) -> Bool {
+  identical(@machines.row(name), before.machines.row(name))
+    or (before.is_overdue(name, now, silence_limit)
+      and @machines.row(name)?.health is some(:silent)
+      and @has_same_place(before, name))
 }
 
 // Whether each machine that has gone from service into maintenance has left all of its services
@@ -253,12 +278,7 @@ pub fn Fleet.mark_silent(
 ) -> Bool {
   claim if succeeds and result { @counts_only_the_recent(now, silence_limit) }
   claim succeeds and @outages_begun == old @outages_begun
-  claim every name: Name {
-    identical(@machines.row(name), (old @machines).row(name))
-      or ((old @machines).row(name)?.health is some(:healthy(_))
-        and @machines.row(name)?.health is some(:silent))
-  }
-
+  claim every name: Name { @has_only_aged(old self, name, now, silence_limit) }
   claim if (old self).has_true_counts() { @has_true_counts() }
 
   for name in @overdue(now, silence_limit, most) { @set_health(name, :silent) }
