@@ -1,5 +1,6 @@
 // What an agent's reports do. Like an operator's commands, they edit a draft of the State.
 import ./names { Name }
+import ./orders { Key }
 import ./outages { Answer }
 import ./protocol { Report }
 import ./state { State }
@@ -39,6 +40,31 @@ pub fn run(
     if name != machine {
       state.fleet.has_only_aged((old state).fleet, name, now, silence_limit)
     }
+  }
+
+  // A report changes only its own machine's orders. It confirms just the one that CONFIRM names. It
+  // releases one only by a CALL from a machine that's in service, or by BROKEN for the current
+  // outage.
+  claim every key: Key {
+    if not state.orders.is_unchanged((old state).orders, key) {
+      key.0 == machine and match report {
+        :confirm(id) => key.1 == id and state.orders.status(key) == :confirmed
+        :call =>
+          (old state).fleet.outage_of(machine) is none and state.orders.status(key) == :released
+        :broken(outage) =>
+          (old state).fleet.outage_of(machine) == outage and state.orders.status(key) == :released
+        :healthy(_) | :down => false
+      }
+    }
+  }
+
+  // CONFIRM is accepted for an order that has gone out, and leaves it confirmed.
+  claim if report is :confirm(id) {
+    if (old state).orders.status((machine, id)) is some(:released | :confirmed) { succeeds }
+  }
+
+  claim if report is :confirm(id) and succeeds and result is not none {
+    state.orders.status((machine, id)) == :confirmed
   }
 
   // DOWN is accepted from any machine in the map, and leaves it counting as down.

@@ -1,6 +1,7 @@
 // An operator's commands. Each one edits a draft of the State, which is discarded if the command
 // is rejected, so it doesn't have to undo its earlier edits.
 import ./names { Name }
+import ./orders { Key }
 import ./outages
 import ./protocol { Command }
 import ./rejection { Rejection }
@@ -30,6 +31,27 @@ pub fn run(edit state: State, command: Command) -> Text {
   // No command makes a machine count as healthy, or renews the time that it was last heard.
   claim every name: Name {
     if state.fleet.last_heard(name) is some(heard) { (old state).fleet.last_heard(name) == heard }
+  }
+
+  // A command can only queue or cancel the order that it names. So none releases or confirms one.
+  claim every key: Key {
+    if not state.orders.is_unchanged((old state).orders, key) {
+      match command {
+        :order(machine, id, _) => key == (machine, id) and state.orders.status(key) == :pending
+        :cancel(machine, id) => key == (machine, id) and state.orders.status(key) == :canceled
+        else => false
+      }
+    }
+  }
+
+  // An accepted ORDER leaves the machine with that order, and an accepted CANCEL leaves it
+  // canceled.
+  claim if succeeds and command is :order(machine, id, kind) {
+    state.orders.rows.row((machine, id))?.kind == kind
+  }
+
+  claim if succeeds and command is :cancel(machine, id) {
+    state.orders.status((machine, id)) == :canceled
   }
 
   // DOWN is accepted for any machine in the map, and for any rack that holds one. It leaves each

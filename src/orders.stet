@@ -35,6 +35,24 @@ pub fn Orders.new() -> Orders { Orders {} }
 
 pub spec fn Orders.status(self, key: Key) -> Status? { @rows.row(key)?.status }
 
+pub spec fn Orders.is_unchanged(self, before: Orders, key: Key) -> Bool {
+  @rows.row(key) == before.rows.row(key)
+}
+
+// Whether the order has stayed as it was or taken one step forward. It's never lost, and never
+// turns into another kind.
+pub spec fn Orders.has_kept_course(self, before: Orders, key: Key) -> Bool {
+  match (before.rows.row(key), @rows.row(key)) {
+    (none, none) => true
+    (none, some(now)) => now.status is :pending
+    (some(_), none) => false
+    (some(was), some(now)) => now.kind == was.kind
+      and (now.status == was.status
+        or (was.status, now.status) is (:pending, :released | :canceled)
+          | (:released, :confirmed | :canceled))
+  }
+}
+
 pub spec fn Orders.has_pending(self, machine: Name) -> Bool {
   any key: Key { key.0 == machine and @status(key) == :pending }
 }
@@ -88,7 +106,7 @@ pub fn Orders.submit(edit self, machine: Name, id: Name, kind: Kind) -> Status {
 pub fn Orders.release_pending(edit self, machine: Name) {
   claim every key: Key {
     if key.0 == machine and (old self).status(key) == :pending {
-      @status(key) == :released
+      @status(key) == :released and @rows.row(key)?.kind == (old @rows).row(key)?.kind
     } else {
       @rows.row(key) == (old @rows).row(key)
     }
@@ -98,7 +116,7 @@ pub fn Orders.release_pending(edit self, machine: Name) {
   for done, key in keys {
     invariant every other: Key {
       if keys[..done].has(other) {
-        @status(other) == :released
+        @status(other) == :released and @rows.row(other)?.kind == (old @rows).row(other)?.kind
       } else {
         @rows.row(other) == (old @rows).row(other)
       }
