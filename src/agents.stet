@@ -67,6 +67,25 @@ pub fn run(
     state.orders.status((machine, id)) == :confirmed
   }
 
+  // WAIT names just the services that can't spare the machine, and OUTAGE has all of its
+  // unconfirmed orders.
+  claim if succeeds and result is some(answer) and (old state).fleet.has_true_counts() {
+    answer.is_true_of(state, machine)
+  }
+
+  // CALL is accepted from any machine in the map. During an outage, it gets that outage again.
+  // Otherwise the machine takes all of its pending orders, or else counts as healthy from now.
+  claim if report is :call and (old state).fleet.machines.has(machine) { succeeds }
+  claim if report is :call and succeeds and result is some(answer) {
+    match ((old state).fleet.outage_of(machine), answer) {
+      (some(outage), :outage(number, _)) => number == outage
+      (none, :outage(_, _)) =>
+        (old state).orders.has_pending(machine) and not state.orders.has_pending(machine)
+      (none, :idle | :wait(_)) => state.fleet.last_heard(machine) == now
+      else => false
+    }
+  }
+
   // DOWN is accepted from any machine in the map, and leaves it counting as down.
   claim if report is :down and (old state).fleet.machines.has(machine) { succeeds }
   claim if report is :down and succeeds and result is not none and (old state).has_takers_down() {

@@ -61,11 +61,26 @@ pub spec fn Orders.has_unconfirmed(self, machine: Name) -> Bool {
   any key: Key { key.0 == machine and @status(key) == :released }
 }
 
+// Whether the list has each of the machine's unconfirmed orders once, as it's saved, and no other.
+pub spec fn Orders.is_bundle_of(self, machine: Name, bundle: [(Key, Order)]) -> Bool {
+  (every item in bundle { @rows.row(item.0) == item.1 })
+    and (every key: Key {
+      bundle.any(item => item.0 == key) == (key.0 == machine and @status(key) == :released)
+    })
+    and (every i in 0..bundle.size {
+      every j in 0..i { bundle[i].0 != bundle[j].0 }
+    })
+}
+
 pub fn Orders.pending_count(self, machine: Name) -> Int {
+  claim result >= 0 and (result > 0) == @has_pending(machine)
+
   @rows.count_by(it => it.pending, machine)
 }
 
 pub fn Orders.unconfirmed_count(self, machine: Name) -> Int {
+  claim result >= 0 and (result > 0) == @has_unconfirmed(machine)
+
   @rows.count_by(it => it.released, machine)
 }
 
@@ -75,9 +90,7 @@ pub fn Orders.history(self, machine: Name) -> List<(Key, Order)> {
 
 // Returns the orders that a machine has taken and has yet to confirm.
 pub fn Orders.bundle(self, machine: Name) -> List<(Key, Order)> {
-  claim every key: Key {
-    result.any(item => item.0 == key) == (key.0 == machine and @status(key) == :released)
-  }
+  claim @is_bundle_of(machine, result)
 
   oldest_first(@rows.all_with_key(it => it.released, machine).to_list())
 }

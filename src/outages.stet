@@ -25,6 +25,32 @@ spec fn Answer.sends_only_open_orders(self, name: Name, before: State, after: St
   }
 }
 
+// Whether what the answer tells the machine's agent is so in this state.
+pub spec fn Answer.is_true_of(self, state: State, name: Name) -> Bool {
+  match self {
+    :noted => true
+    :idle => not state.orders.has_pending(name)
+    :wait(blockers) => state.fleet.machines.row(name) is some(machine)
+      and not blockers.is_empty()
+      and every service: Name {
+        blockers.has(service) == state.fleet.cannot_spare(machine, service)
+      }
+    :outage(number, bundle) =>
+      state.fleet.outage_of(name) == number and state.orders.is_bundle_of(name, bundle)
+  }
+}
+
+// Whether all that has changed is the machine's health, and orders of its own that are now
+// released.
+spec fn touches_only(name: Name, before: State, after: State) -> Bool {
+  after.fleet.machines.differs_only_at(before.fleet.machines, name)
+    and after.fleet.has_same_place(before.fleet, name)
+    and every key: Key {
+      after.orders.is_unchanged(before.orders, key)
+        or (key.0 == name and after.orders.status(key) == :released)
+    }
+}
+
 // A machine that's in an outage is told about that one again, in case it missed the reply or has
 // rebooted since. Orders that came later wait for its next outage.
 pub fn call_in(edit state: State, name: Name, now: Moment) -> Answer {
@@ -32,6 +58,13 @@ pub fn call_in(edit state: State, name: Name, now: Moment) -> Answer {
   spec was_in_service = before.fleet.outage_of(name) is none
 
   claim succeeds == before.fleet.machines.has(name)
+  claim if succeeds and before.fleet.has_true_counts() { result.is_true_of(state, name) }
+  claim touches_only(name, before, state)
+  claim if not was_in_service { identical(state, before) }
+  claim if succeeds and was_in_service and result is :outage(_, _) {
+    before.orders.has_pending(name) and not state.orders.has_pending(name)
+  }
+
   claim if succeeds { result.sends_only_open_orders(name, before, state) }
   claim if succeeds and before.has_takers_down() { state.has_takers_down() }
   claim if before.fleet.has_true_counts() { state.fleet.released_only_spares(before.fleet) }
@@ -92,6 +125,13 @@ pub fn report_healthy(edit state: State, name: Name, outage: Outage, now: Moment
 // cost its services nothing, and they go out even if a service is short of copies.
 pub fn report_broken(edit state: State, name: Name, outage: Outage) -> Answer {
   claim if succeeds { result.sends_only_open_orders(name, old state, state) }
+  claim if succeeds {
+    result.is_true_of(state, name) and state.fleet.outage_of(name) is not none
+  }
+
+  claim succeeds == ((old state).fleet.outage_of(name) == outage)
+  claim if fails { identical(state, old state) }
+  claim touches_only(name, old state, state)
   claim if succeeds and (old state).has_takers_down() { state.has_takers_down() }
   claim every service: Name {
     state.fleet.healthy_copies(service) == (old state).fleet.healthy_copies(service)
