@@ -19,6 +19,14 @@ pub fn run(
     state.fleet.counts_only_the_recent(now, silence_limit)
   }
 
+  // A report is put off only if one more overdue machine has been marked, so its turn comes.
+  claim if succeeds and result is none {
+    any name: Name {
+      (old state).fleet.is_overdue(name, now, silence_limit)
+        and state.fleet.last_heard(name) is none
+    }
+  }
+
   // A machine leaves an outage only when its own agent reports it healthy after that very outage.
   claim every name: Name {
     if (old state).fleet.outage_of(name) is some(outage) and state.fleet.outage_of(name) is none {
@@ -83,6 +91,18 @@ pub fn run(
         (old state).orders.has_pending(machine) and not state.orders.has_pending(machine)
       (none, :idle | :wait(_)) => state.fleet.last_heard(machine) == now
       else => false
+    }
+  }
+
+  // Once an outage has no orders left to confirm, a HEALTHY that names it is accepted and ends it.
+  // A BROKEN that names it is accepted too, and takes all of the machine's pending orders.
+  claim if report is :healthy(outage) | :broken(outage)
+      and (old state).fleet.outage_of(machine) == outage
+      and not (old state).orders.has_unconfirmed(machine) {
+    succeeds and match (report, result) {
+      (_, none) => true
+      (:healthy(_), some(answer)) => answer is :noted and state.fleet.last_heard(machine) == now
+      (_, some(answer)) => answer is :outage(_, _) and not state.orders.has_pending(machine)
     }
   }
 

@@ -263,7 +263,9 @@ pub fn Fleet.new_outage(edit self) -> Outage {
 // for any length of time.
 pub fn Fleet.overdue(self, now: Moment, silence_limit: Duration, most: Size) -> List<Name> {
   claim every name in result { @is_overdue(name, now, silence_limit) }
-  claim if result.is_empty() and most > 0 { @counts_only_the_recent(now, silence_limit) }
+  claim if most > 0 {
+    result.is_empty() == @counts_only_the_recent(now, silence_limit)
+  }
 
   quiet = @machines.all_by(it => it.last_heard).before(now - silence_limit).limit(most).keys()
   quiet + @machines.all_by(it => it.last_heard).after(now).limit(most - quiet.size).keys()
@@ -277,11 +279,28 @@ pub fn Fleet.mark_silent(
   most: Size = silence_batch,
 ) -> Bool {
   claim if succeeds and result { @counts_only_the_recent(now, silence_limit) }
+  claim if succeeds and not result and most > 0 {
+    any name: Name {
+      (old self).is_overdue(name, now, silence_limit) and @last_heard(name) is none
+    }
+  }
+
   claim succeeds and @outages_begun == old @outages_begun
   claim every name: Name { @has_only_aged(old self, name, now, silence_limit) }
   claim if (old self).has_true_counts() { @has_true_counts() }
 
-  for name in @overdue(now, silence_limit, most) { @set_health(name, :silent) }
+  names = @overdue(now, silence_limit, most)
+  for done, name in names {
+    invariant if done > 0 { @last_heard(names[0]) is none }
+
+    @set_health(name, :silent)
+  }
+
+  prove if names.size > 0 {
+    (old self).is_overdue(names[0], now, silence_limit) and @last_heard(names[0]) is none
+  }
+
+  prove if names.size == 0 and most > 0 { @counts_only_the_recent(now, silence_limit) }
 
   @overdue(now, silence_limit, 1).is_empty()
 }
