@@ -33,6 +33,31 @@ pub fn run(edit state: State, command: Command) -> Text {
     if state.fleet.last_heard(name) is some(heard) { (old state).fleet.last_heard(name) == heard }
   }
 
+  // The map changes just as a command says, so releases are judged by what the operators loaded.
+  claim if succeeds {
+    every name: Name {
+      required = state.fleet.services.row(name)?.required
+      match command {
+        :set_service(named, count) if named == name => required == count
+        :drop_service(named) if named == name => required is none
+        else => required == (old state).fleet.services.row(name)?.required
+      }
+    }
+  }
+
+  claim if succeeds {
+    every name: Name {
+      match command {
+        :set_machine(named, rack, replicas) if named == name => state.fleet.machines.row(name)
+            is some(now)
+          and now.rack == rack
+          and now.replicas == replicas
+        :retire_machine(named) if named == name => not state.fleet.machines.has(name)
+        else => state.fleet.has_same_place((old state).fleet, name)
+      }
+    }
+  }
+
   // A command can only queue or cancel the order that it names. So none releases or confirms one.
   claim every key: Key {
     if not state.orders.is_unchanged((old state).orders, key) {

@@ -82,6 +82,17 @@ pub spec fn Fleet.has_true_counts(self) -> Bool {
 
 pub proof fn a_new_fleet_has_true_counts() { claim Fleet {}.has_true_counts() }
 
+// State.rules proves that every change keeps this true, so no replica's requirement is forgotten.
+pub spec fn Fleet.hosts_only_known_services(self) -> Bool {
+  every name: Name {
+    if @machines.row(name) is some(machine) {
+      every service in machine.replicas { @services.has(service) }
+    }
+  }
+}
+
+pub proof fn a_new_fleet_hosts_only_known_services() { claim Fleet {}.hosts_only_known_services() }
+
 pub spec fn Fleet.counts_only_the_recent(self, now: Moment, silence_limit: Duration) -> Bool {
   every name: Name {
     if @machines.row(name)?.health is some(:healthy(heard)) { now - silence_limit <= heard <= now }
@@ -177,6 +188,12 @@ pub fn Fleet.required(self, service: Name) -> Size {
 pub fn Fleet.healthy_count(self, service: Name) -> Int { @healthy_counts.get(service) else 0 }
 
 pub fn Fleet.hosts_of(self, service: Name) -> List<Name> {
+  claim if succeeds and result.is_empty() {
+    every name: Name {
+      if @machines.row(name) is some(machine) { not machine.replicas.has(service) }
+    }
+  }
+
   if not @services.has(service) { fail Rejection.no_such_service }
   var hosts = List<Name>()
   for row in @machines.all() {

@@ -53,6 +53,10 @@ pub State is saved_state.Stored {
         after.fleet.released_only_spares(before.fleet)
       }
 
+      proved require if before.fleet.hosts_only_known_services() {
+        after.fleet.hosts_only_known_services()
+      }
+
       proved require if before.has_takers_down() { after.has_takers_down() }
       proved require if before.fleet.has_counted_outages() { after.fleet.has_counted_outages() }
       proved require after.fleet.outages_begun >= before.fleet.outages_begun
