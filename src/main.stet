@@ -7,8 +7,36 @@ import tasks
 import server/config
 import server/listener
 import server/saved_state
+import ./access
+import ./agents
+import ./commands
+import ./fleet { Fleet }
+import ./orders { Orders }
+import ./queries
 import ./state { database }
 import ./talk
+
+// A request runs only for the caller that the connection's token was last found to belong to.
+claim before talk.save_command(_) inside talk.converse { last access.identify returned :operator }
+claim before queries.run(_, _) inside talk.converse { last access.identify returned :operator }
+
+claim before talk.save_report(machine, _, _) inside talk.converse {
+  last access.identify returned :agent(own) and own == machine
+}
+
+// There's no way around the claims on agents.run, commands.run and Fleet.mark_silent. Each of the
+// functions that may save calls one of those, and nothing else sets a health or moves an order on.
+claim never uses saved_state.Database.change except [
+  talk.save_command,
+  talk.save_report,
+  talk.mark_silent_machines,
+]
+
+claim never uses commands.run except [talk.save_command]
+claim never uses agents.run except [talk.save_report]
+claim never uses Fleet.put_machine except [agents.run, commands.run, Fleet.mark_silent]
+claim never uses Orders.release_pending except [agents.run]
+claim never uses Orders.confirm except [agents.run]
 
 data Options is cli.Cli {
   listen: net.Address,  // where agents and operators connect

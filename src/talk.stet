@@ -9,7 +9,7 @@ import ./access { Caller }
 import ./agents
 import ./commands
 import ./names { Name }
-import ./protocol { Report }
+import ./protocol { Command, Report }
 import ./queries
 import ./rejection { Rejection }
 import ./state { database }
@@ -77,16 +77,24 @@ fn respond(caller: Caller, line: [u8], silence_limit: Duration) -> Text {
       mark_silent_machines(silence_limit)
       queries.run(database.state(), query)
     }
-    (:operator, :command(command)) => database.change(rules.no_caller(), (state, tx) => {
-      if not commands.adds_data(command) { tx.allow_when_full() }
-      commands.run(edit state, command)
-    })
+    (:operator, :command(command)) => save_command(command)
     (:agent(machine), :report(report)) => save_report(machine, report, silence_limit)
     (:operator, :report(_)) | (:agent(_), :query(_) | :command(_)) => fail Rejection.not_allowed
   }
 }
 
+fn save_command(command: Command) -> Text {
+  database.change(rules.no_caller(), (state, tx) => {
+    if not commands.adds_data(command) { tx.allow_when_full() }
+    commands.run(edit state, command)
+  })
+}
+
 fn save_report(machine: Name, report: Report, silence_limit: Duration) -> Text {
+  claim before agents.run(_, named, said, _, limit) {
+    named == machine and said == report and limit == silence_limit
+  }
+
   loop {
     answer = database.change(rules.no_caller(), (state, tx) => {
       tx.allow_when_full()  // Outages that have begun have to be able to end.
