@@ -1,5 +1,5 @@
 // The requests that only read.
-import ./fleet { Fleet, Health }
+import ./fleet { Fleet, Health, Machine }
 import ./names { Name }
 import ./protocol { Query }
 import ./state { State }
@@ -29,11 +29,30 @@ fn service_lines(state: State) -> List<Text> {
 }
 
 fn blocker_lines(fleet: Fleet, name: Name) -> List<Text> {
+  // WHY is answered for any machine in the map. It has a line for each blocker, and no other.
+  claim succeeds == fleet.machines.has(name)
+  claim if succeeds and fleet.has_true_counts() and fleet.machines.row(name) is some(asked) {
+    if fleet.outage_of(name) is none {
+      (every service: Name {
+        if fleet.cannot_spare(asked, service) { result.has(blocker_line(fleet, asked, service)) }
+      })
+        and every line in result {
+          any service: Name {
+            fleet.cannot_spare(asked, service) and line == blocker_line(fleet, asked, service)
+          }
+        }
+    } else {
+      result.is_empty()
+    }
+  }
+
   machine = fleet.machine(name)
-  fleet.blockers(machine).map(service => {
-    elsewhere = fleet.healthy_elsewhere(machine, service)
-    "{service} required={fleet.required(service)} elsewhere={elsewhere}"
-  })
+  fleet.blockers(machine).map(service => blocker_line(fleet, machine, service))
+}
+
+fn blocker_line(fleet: Fleet, machine: Machine, service: Name) -> Text {
+  elsewhere = fleet.healthy_elsewhere(machine, service)
+  "{service} required={fleet.required(service)} elsewhere={elsewhere}"
 }
 
 fn order_lines(state: State, machine: Name) -> List<Text> {
