@@ -179,7 +179,36 @@ test "when an accident is reported during a call, it blocks the release or comes
   })
 }
 
-// These two run many times, each with a different fault inside `simulate`: a crash, a power loss,
+test "when an accident is reported during a HEALTHY, the machine ends up counting as down" {
+  with_three_reboots(() => {
+    expect send("a", "CALL") == "OK OUTAGE 1 kernel:reboot"
+    expect send("a", "CONFIRM kernel") == "OK"
+    replies = simulate(
+      only: [],
+      () => tasks.all(() => send("a", "HEALTHY 1"), () => send("ann", "DOWN MACHINE a")),
+    )
+    expect replies is ("OK" | "ERR stale_outage", "OK")
+    expect send("a", "CALL") == "OK OUTAGE 2"
+    expect send("b", "CALL") == "OK WAIT db"
+  })
+}
+
+test "when an order is confirmed and canceled at once, just one of the two is acknowledged" {
+  with_three_reboots(() => {
+    expect send("a", "CALL") == "OK OUTAGE 1 kernel:reboot"
+    (confirm, cancel) = simulate(
+      only: [],
+      () => tasks.all(() => send("a", "CONFIRM kernel"), () => send("ann", "CANCEL a kernel")),
+    )
+    expect (confirm, cancel, send("ann", "ORDERS a")) is (
+      "OK",
+      "ERR confirmed",
+      "OK 1\nkernel reboot confirmed",
+    ) | ("ERR canceled", "OK", "OK 1\nkernel reboot canceled")
+  })
+}
+
+// These three run many times, each with a different fault inside `simulate`: a crash, a power loss,
 // a full disk or a failed sync, at each write and sync in turn.
 test "whatever fails, a machine that was sent an order counts as down" {
   with_three_reboots(() => {
@@ -202,6 +231,17 @@ test "whatever fails, an order whose confirmation was acknowledged isn't sent ag
     bundle = send("a", "CALL")
     expect bundle == "OK OUTAGE 1"
       or (bundle == "OK OUTAGE 1 kernel:reboot" and reply is "" | "ERR try_again")
+  })
+}
+
+test "whatever fails, a rack is marked down in full or not at all, and in full if that was acknowledged" {
+  with_three_copies(() => {
+    reply = simulate(() => send("ann", "DOWN RACK r1"))
+
+    reconnect("ann")
+    counts = send("ann", "SERVICES")
+    expect counts == "OK 1\ndb required=2 healthy=0"
+      or (counts == "OK 1\ndb required=2 healthy=3" and reply is "" | "ERR try_again")
   })
 }
 
