@@ -71,6 +71,7 @@ test "a rejected request is told why" {
     ("SERVICE db", "bad_arguments"),
     ("SERVICE db -1", "bad_arguments"),
     ("SERVICE db 99999999999999999999", "bad_arguments"),
+    ("SERVICE db 9223372036854775807", "bad_arguments"),
     ("SERVICE d:b 1", "bad_arguments"),
     ("MACHINE c", "bad_arguments"),
     ("MACHINE c r1 db mail", "no_such_service"),

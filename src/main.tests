@@ -2,8 +2,8 @@
 import random
 import tasks
 import server/scenarios {
-  checkpoint, close, move_clock, power_loss, send_sigterm, set_disk_fault, start, wait, write_bytes,
-  write_file,
+  checkpoint, close, count_writes_containing, move_clock, power_loss, send_sigterm, set_disk_fault,
+  start, wait, write_bytes, write_file,
 }
 import ./model
 
@@ -108,6 +108,50 @@ test "agents' tokens can be added and withdrawn while the server runs" {
     expect send("a", "CALL") == "ERR bad_token"
     expect send("b", "CALL") == "OK IDLE"
     sign_in("e")
+  })
+}
+
+test "a token that's moved to another machine speaks only for that one, even on an open connection" {
+  with_three_reboots(() => {
+    expect send("a", "CALL") == "OK OUTAGE 1 kernel:reboot"
+    write_file("agents", "b 0 {token_of("a")}\n")
+    wait(3s)
+    expect send("a", "CONFIRM kernel") == "ERR not_released"
+    expect send("ann", "ORDERS a") == "OK 1\nkernel reboot released"
+  })
+}
+
+test "a token that's listed under something other than a name is refused" {
+  with_server(() => {
+    write_file("agents", agent_tokens(["a:b"]))
+    wait(3s)
+    expect send("a:b", "AUTH AGENT {token_of("a:b")}") == "ERR bad_token"
+  })
+}
+
+test "no token is echoed, logged or saved, whether it's right, wrong or in the wrong place" {
+  with_server(() => {
+    since = checkpoint()
+    prefix = token_of("")
+    writes_at_start = count_writes_containing(prefix)
+    expect send("ann", "MACHINE a r1") == "OK"
+    sign_in("a")
+    expect send("a", "CALL") == "OK IDLE"
+    expect send("a", "AUTH AGENT {token_of("a")}") == "ERR unknown_command"
+    expect send("guesser", "AUTH AGENT {token_of("nobody")}") == "ERR bad_token"
+    expect send("climber", "AUTH OPERATOR {token_of("b")}") == "ERR bad_token"
+
+    send_sigterm()
+    expect not since.log_lines().any(line => line.contains(prefix))
+    expect not since.output().contains(prefix)
+    expect count_writes_containing(prefix) == writes_at_start
+  })
+}
+
+test "a line that isn't UTF-8 is refused" {
+  with_server(() => {
+    expect write_bytes("stranger", [0xff, '\n'], 1s).bytes() == "ERR bad_token\n"
+    expect write_bytes("ann", [0xff, '\n'], 1s).bytes() == "ERR unknown_command\n"
   })
 }
 
