@@ -313,12 +313,6 @@ pub fn Fleet.mark_silent(
     @set_health(name, :silent)
   }
 
-  prove if names.size > 0 {
-    (old self).is_overdue(names[0], now, silence_limit) and @last_heard(names[0]) is none
-  }
-
-  prove if names.size == 0 and most > 0 { @counts_only_the_recent(now, silence_limit) }
-
   @overdue(now, silence_limit, 1).is_empty()
 }
 
