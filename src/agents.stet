@@ -52,15 +52,16 @@ pub fn run(
 
   // A report changes only its own machine's orders. It confirms just the one that CONFIRM names. It
   // releases one only by a CALL from a machine that's in service, or by BROKEN for the current
-  // outage.
+  // outage once that has no orders left.
   claim every key: Key {
     if not state.orders.is_unchanged((old state).orders, key) {
       key.0 == machine and match report {
         :confirm(id) => key.1 == id and state.orders.status(key) == :confirmed
         :call =>
           (old state).fleet.outage_of(machine) is none and state.orders.status(key) == :released
-        :broken(outage) =>
-          (old state).fleet.outage_of(machine) == outage and state.orders.status(key) == :released
+        :broken(outage) => (old state).fleet.outage_of(machine) == outage
+          and not (old state).orders.has_unconfirmed(machine)
+          and state.orders.status(key) == :released
         :healthy(_) | :down => false
       }
     }
@@ -104,6 +105,11 @@ pub fn run(
       (:healthy(_), some(answer)) => answer is :noted and state.fleet.last_heard(machine) == now
       (_, some(answer)) => answer is :outage(_, _) and not state.orders.has_pending(machine)
     }
+  }
+
+  // An agent whose HEALTHY was acknowledged is never left in an outage without knowing it.
+  claim if report is :healthy(_) and succeeds and result is not none {
+    state.fleet.outage_of(machine) is none
   }
 
   // DOWN is accepted from any machine in the map, and leaves it counting as down.

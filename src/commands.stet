@@ -47,12 +47,11 @@ pub fn run(edit state: State, command: Command) -> Text {
 
   claim if succeeds {
     every name: Name {
+      loaded = state.fleet.machines.row(name)
       match command {
-        :set_machine(named, rack, replicas) if named == name => state.fleet.machines.row(name)
-            is some(now)
-          and now.rack == rack
-          and now.replicas == replicas
-        :retire_machine(named) if named == name => not state.fleet.machines.has(name)
+        :set_machine(named, rack, replicas) if named == name =>
+          loaded?.rack == rack and loaded?.replicas == replicas
+        :retire_machine(named) if named == name => loaded is none
         else => state.fleet.has_same_place((old state).fleet, name)
       }
     }

@@ -163,6 +163,15 @@ pub spec fn Fleet.has_new_outage(self, before: Fleet, name: Name) -> Bool {
   @outage_of(name) is some(outage) and Int(outage) > before.outages_begun
 }
 
+// Whether no machine has gone back to an earlier outage, which a late HEALTHY could then end.
+pub spec fn Fleet.reuses_no_outage(self, before: Fleet) -> Bool {
+  every name: Name {
+    if @outage_of(name) is some(outage) {
+      before.outage_of(name) == outage or @has_new_outage(before, name)
+    }
+  }
+}
+
 // Whether the machine hosts the service, which would have too few healthy copies without it.
 pub spec fn Fleet.cannot_spare(self, machine: Machine, service: Name) -> Bool {
   machine.replicas.has(service)

@@ -130,7 +130,7 @@ pub fn report_broken(edit state: State, name: Name, outage: Outage) -> Answer {
   }
 
   claim succeeds == ((old state).fleet.outage_of(name) == outage)
-  claim if fails { identical(state, old state) }
+  claim if fails or (old state).orders.has_unconfirmed(name) { identical(state, old state) }
   claim touches_only(name, old state, state)
   claim if succeeds and (old state).has_takers_down() { state.has_takers_down() }
   claim every service: Name {

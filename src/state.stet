@@ -60,6 +60,7 @@ pub State is saved_state.Stored {
       proved require if before.has_takers_down() { after.has_takers_down() }
       proved require if before.fleet.has_counted_outages() { after.fleet.has_counted_outages() }
       proved require after.fleet.outages_begun >= before.fleet.outages_begun
+      proved require after.fleet.reuses_no_outage(before.fleet)
       proved require every key: Key { after.orders.has_kept_course(before.orders, key) }
     }
   }
