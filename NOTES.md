@@ -3,6 +3,7 @@
 ## Open questions
 - **May a broken machine be repaired while its service is already short of copies?** SPEC.md says that orders go out "only while every service they host can spare them", and also that no release "takes a service below" its count. A machine that's already down takes nothing from a service, and holding its repair back would keep the service short for good. So it gets its orders, but only when it already counts as down and its own agent then says that it's still broken. An operator's report isn't enough, since the machine may have recovered.
 - **How does the server learn of an accident?** SPEC.md doesn't say. An operator or the machine's agent can report one, and a machine whose agent has stopped calling counts as down too. So an accident that nobody reports is missed until the silence limit has passed.
+- **Should `DOWN` start a new outage for a machine that has unconfirmed orders?** It doesn't, since that machine counts as down already, and its health check is still to come. But if an agent checks its health before its last `CONFIRM` is acknowledged, its `HEALTHY` can undo an accident that was reported in between, until the silence limit has passed. README.md tells agents to wait. A new number would close that gap, but an agent would then see the same bundle under two numbers.
 - **Do racks limit releases?** SPEC.md gives no such rule, so they don't. They group machines for listings, and for reporting that a whole rack is down.
 
 ## Rules that must always hold

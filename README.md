@@ -55,20 +55,58 @@ A request is a line of words. The first is `AUTH OPERATOR token` or `AUTH AGENT 
 | `BROKEN n` | outage n has no orders left, and the machine is serving nothing | `OK OUTAGE n id:kind…`, with a new n if it had orders pending |
 | `DOWN` | its machine has stopped serving by accident | `OK` |
 
-An accident is an outage with no orders. During an outage, `CALL` repeats the orders that aren't confirmed yet, so an agent should note on its own disk that it has begun a reboot, and confirm it afterward. After `ERR stale_outage`, it should call again and check its health afresh.
+An accident is an outage with no orders. During an outage, `CALL` repeats the orders that aren't confirmed yet, so an agent should note on its own disk that it has begun a reboot, and confirm it afterward. It should check its health for `HEALTHY` only after its last `CONFIRM` has been acknowledged. After `ERR stale_outage`, it should call again and check its health afresh.
 
 The server closes the connection after `bad_token`, `unknown_command`, `line_too_long` and `try_again`. After `try_again` or no reply, a request may or may not have been saved, and it's safe to send it again.
 
 ## What's proved
 
-These rest on the store's tables working as documented.
+The numbers are those of the rules in NOTES.md.
+
+**Releases (1, 4)**
 - A release to a machine that's in service leaves each of its services with its required healthy copies, counted from the machines themselves. A release to a machine that's already in an outage changes no count.
-- Whenever an agent's report is accepted, no machine counts as healthy that has been quiet for longer than the silence limit.
+- A `CALL` from any machine in the map is accepted. If it's in service and has an order pending, it's released exactly if all of its services can spare it, and its bundle has every pending order.
+- A machine that's in an outage gets pending orders only by its own agent's `BROKEN` for that outage, once no order is unconfirmed. Such a `BROKEN` is accepted, and gets all of them.
+- The map changes only by a command, and just as that says. A service stays in it while it has a host.
+
+**Health (1, 2)**
+- `DOWN` is accepted for any machine in the map, or any rack that holds one, and leaves just those machines in an outage. Unless a machine has an unconfirmed order, that outage has a number that was never used, and no machine ever goes back to an earlier one.
+- A machine starts to count as healthy, or has its time renewed, only by its own agent's `CALL` or `HEALTHY`.
+- Whenever an agent's report is answered, no machine counts as healthy that has been quiet for longer than the silence limit. A machine is marked silent only if it has been, or if the clock was set back past its last call.
 - A machine with an unconfirmed order counts as down. It stays in an outage until its own agent reports it healthy after that outage, or an operator retires it.
-- A confirmed order stays confirmed, and a bundle holds only its machine's pending and released orders.
-- When a machine that's in service calls with an order pending, it's released exactly if all of its services can spare it, and its bundle has every pending order.
-- The blockers that are found for a machine in service are exactly the services that can't spare it.
+- A `HEALTHY` for the current outage, with no order unconfirmed, is accepted and makes the machine count as healthy. No `HEALTHY` is acknowledged that leaves the machine in an outage.
 
-The rest is only tested: parsing requests and wording replies, that a reported accident marks the right machines, sign-in and roles, quotas, simultaneous calls, and that nothing acknowledged is lost in a crash. Replies are compared with a plain model. test/rollout.py takes 2,000 machines through 4,000 orders and kills the server halfway, and slow/largest.py runs the largest fleet.
+**Orders (3)**
+- A `CONFIRM` of an order that has gone out is accepted, and leaves it confirmed. Nothing else confirms an order.
+- An accepted `ORDER` leaves the machine with that order, and an accepted `CANCEL` leaves it canceled. An order is never lost, never changes its kind, and never goes back to an earlier status.
+- A bundle has each of its machine's released orders once, and no other, so never a confirmed or canceled one. A `CALL` during an outage gets that outage and that bundle again.
 
-The server has to take the map and the agents at their word.
+**Blockers (5)**
+- `WAIT` names exactly the services that can't spare the machine, and there's at least one. For a machine in service, `WHY` has a line for each of those and no other.
+
+**Roles (7)**
+- A command or a query runs only if the connection's token was last found to be an operator's, and a report only for the machine that it was last found to belong to.
+- A report can't change the map or another machine's orders. All that it can do to another machine is to mark it silent when that's due.
+
+### Where the proofs stop
+- They start from a parsed request and the time that it's given, and end at the answer, before that's put into words. For `WHY`, they end at which services get a line.
+- They rest on the store working as documented: its tables, running one change at a time, and discarding one that's rejected.
+- Some rest on facts that are proved of a new server and kept by every change, such as that the saved counts are right. Those aren't checked when data is loaded.
+- They cover the requests that finish, and don't rule out a panic, which would save nothing and end that connection.
+- The server has to take the map, the agents and the clock at their word.
+
+## What's also checked at run time
+
+`State.rules` checks these on every change, and saves nothing if one is broken. All three are proved as well.
+- A machine that goes from service into maintenance leaves each of its services with its required copies. This check uses the saved counts.
+- A machine with an unconfirmed order is in maintenance.
+- A confirmed order isn't changed or removed.
+
+## What's only tested
+- That nothing acknowledged is lost in a crash (6), and that simultaneous requests act one after another.
+- Finding whose a token is, doing so again at each request, and keeping tokens out of replies, logs and saved data.
+- Parsing requests, wording replies, the order of a bundle, the numbers in `WHY`, and the other listings.
+- That quiet machines are marked before a query is answered.
+- That valid commands other than `DOWN` are accepted, the reason that each refusal gives, and the quotas.
+
+Every kind of request is compared with a plain model, both directly and through the whole server with power failures between requests. test/rollout.py takes 2,000 machines through 4,000 orders and kills the server halfway. slow/largest.py runs the largest fleet, and is the only test of the quotas on services and machines.
