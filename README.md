@@ -77,7 +77,7 @@ The numbers are those of the rules in NOTES.md.
 - A `HEALTHY` for the current outage, with no order unconfirmed, is accepted and makes the machine count as healthy. No `HEALTHY` is acknowledged that leaves the machine in an outage.
 
 **Orders (3)**
-- A `CONFIRM` of an order that has gone out is accepted, and leaves it confirmed. Nothing else confirms an order.
+- A `CONFIRM` of an order that's released or already confirmed is accepted, and leaves it confirmed. Nothing else confirms an order.
 - An accepted `ORDER` leaves the machine with that order, and an accepted `CANCEL` leaves it canceled. An order is never lost, never changes its kind, and never goes back to an earlier status.
 - A bundle has each of its machine's released orders once, and no other, so never a confirmed or canceled one. A `CALL` during an outage gets that outage and that bundle again.
 
@@ -90,7 +90,7 @@ The numbers are those of the rules in NOTES.md.
 
 ### Where the proofs stop
 - They start from a parsed request and the time that it's given, and end at the answer, before that's put into words. For `WHY`, they end at which services get a line.
-- They rest on the store working as documented: its tables, running one change at a time, and discarding one that's rejected.
+- They rest on the store working as documented: its tables, running one change at a time, and discarding one that's rejected. A request that's proved to be accepted can still get `try_again` if the store can't save it.
 - Some rest on facts that are proved of a new server and kept by every change, such as that the saved counts are right. Those aren't checked when data is loaded.
 - They cover the requests that finish, and don't rule out a panic, which would save nothing and end that connection.
 - The server has to take the map, the agents and the clock at their word.

@@ -67,7 +67,7 @@ pub fn run(
     }
   }
 
-  // CONFIRM is accepted for an order that has gone out, and leaves it confirmed.
+  // CONFIRM is accepted for an order that's released or confirmed, and leaves it confirmed.
   claim if report is :confirm(id) {
     if (old state).orders.status((machine, id)) is some(:released | :confirmed) { succeeds }
   }
