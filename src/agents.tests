@@ -164,6 +164,21 @@ test "a health check that was made before an accident can't undo it" {
   expect bench.operator("SHOW a") == "OK 1\na rack=r1 health=failed pending=0 unconfirmed=0"
 }
 
+test "a health check can't undo an accident that was reported while an order was unconfirmed" {
+  var bench = three_reboots()
+  expect bench.agent("a", "CALL") == "OK OUTAGE 1 kernel:reboot"
+  expect bench.operator("DOWN MACHINE a") == "OK"
+  reply = if each(true, false) {
+    bench.agent("a", "CONFIRM kernel")
+  } else {
+    bench.operator("CANCEL a kernel")
+  }
+
+  expect reply == "OK"
+  expect bench.agent("a", "HEALTHY 1") == "ERR stale_outage"
+  expect bench.agent("b", "CALL") == "OK WAIT db"
+}
+
 test "no call is answered until all of the quiet machines have been marked" {
   var bench = Bench(["SERVICE db 1"])
   for i in 0..450 {
