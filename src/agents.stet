@@ -114,8 +114,8 @@ pub fn run(
 
   // DOWN is accepted from any machine in the map, and leaves it counting as down.
   claim if report is :down and (old state).fleet.machines.has(machine) { succeeds }
-  claim if report is :down and succeeds and result is not none and (old state).has_takers_down() {
-    state.has_recorded_accident(old state, machine)
+  claim if report is :down and succeeds and result is not none {
+    state.fleet.has_new_outage((old state).fleet, machine)
   }
 
   if not state.fleet.mark_silent(now, silence_limit) { return none }

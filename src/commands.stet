@@ -80,10 +80,10 @@ pub fn run(edit state: State, command: Command) -> Text {
 
   // DOWN is accepted for any machine in the map, and for any rack that holds one. It leaves each
   // machine that it covers counting as down, and the others as they were.
-  claim if command is :machine_down(_) | :rack_down(_) and (old state).has_takers_down() {
+  claim if command is :machine_down(_) | :rack_down(_) {
     every name: Name {
       if reports_down(command, old state, name) {
-        succeeds and state.has_recorded_accident(old state, name)
+        succeeds and state.fleet.has_new_outage((old state).fleet, name)
       } else {
         identical(state.fleet.machines.row(name), (old state).fleet.machines.row(name))
       }

@@ -158,7 +158,8 @@ pub spec fn Fleet.has_counted_outages(self) -> Bool {
 
 pub proof fn a_new_fleet_has_counted_outages() { claim Fleet {}.has_counted_outages() }
 
-// Whether the machine is in an outage that's newer than any that `before` had begun.
+// Whether the machine is in an outage that's newer than any that `before` had begun. Then none of
+// its copies count, and no health check that was made before can end that outage.
 pub spec fn Fleet.has_new_outage(self, before: Fleet, name: Name) -> Bool {
   @outage_of(name) is some(outage) and Int(outage) > before.outages_begun
 }

@@ -151,9 +151,8 @@ pub fn report_broken(edit state: State, name: Name, outage: Outage) -> Answer {
 pub fn report_down(edit state: State, name: Name) {
   claim if (old state).fleet.machines.has(name) { succeeds }
   claim state.fleet.machines.differs_only_at((old state).fleet.machines, name)
-  claim if succeeds and (old state).has_takers_down() {
-    state.has_takers_down() and state.has_recorded_accident(old state, name)
-  }
+  claim if succeeds and (old state).has_takers_down() { state.has_takers_down() }
+  claim if succeeds { state.fleet.has_new_outage((old state).fleet, name) }
 
   if state.orders.unconfirmed_count(name) > 0 { return }
   outage = state.fleet.new_outage()
@@ -165,7 +164,7 @@ pub fn report_rack_down(edit state: State, rack: Name) {
 
   claim every name: Name {
     if before.fleet.machines.row(name)?.rack == rack {
-      succeeds and if before.has_takers_down() { state.has_recorded_accident(before, name) }
+      succeeds and state.fleet.has_new_outage(before.fleet, name)
     } else {
       identical(state.fleet.machines.row(name), before.fleet.machines.row(name))
     }
@@ -177,8 +176,7 @@ pub fn report_rack_down(edit state: State, rack: Name) {
     invariant if before.has_takers_down() { state.has_takers_down() }
     invariant every other: Name {
       if names[..done].has(other) {
-        state.fleet.machines.has(other)
-          and if before.has_takers_down() { state.has_recorded_accident(before, other) }
+        state.fleet.has_new_outage(before.fleet, other)
       } else {
         identical(state.fleet.machines.row(other), before.fleet.machines.row(other))
       }

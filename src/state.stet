@@ -3,7 +3,6 @@ import server/saved_state
 import server/store
 import ./fleet { Fleet }
 import ./orders { Key, Orders }
-import ./names { Name }
 
 pub data State { fleet: Fleet = Fleet.new(), orders: Orders = Orders.new() }
 
@@ -71,13 +70,6 @@ pub spec fn State.has_takers_down(self) -> Bool {
   every key: Key {
     if @orders.status(key) == :released { @fleet.is_in_maintenance(key.0) }
   }
-}
-
-// Whether the machine is in an outage, so that none of its copies count. Unless it has orders to
-// confirm, that outage is a new one, which no earlier health check can have named.
-pub spec fn State.has_recorded_accident(self, before: State, name: Name) -> Bool {
-  @fleet.outage_of(name) is not none
-    and (before.orders.has_unconfirmed(name) or @fleet.has_new_outage(before.fleet, name))
 }
 
 pub proof fn a_new_state_has_takers_down() { claim State {}.has_takers_down() }
