@@ -3,7 +3,6 @@
 ## Open questions
 - **May a broken machine be repaired while its service is already short of copies?** SPEC.md says that orders go out "only while every service they host can spare them", and also that no release "takes a service below" its count. A machine that's already down takes nothing from a service, and holding its repair back would keep the service short for good. So it gets its orders, but only when it already counts as down and its own agent then says that it's still broken. An operator's report isn't enough, since the machine may have recovered.
 - **How does the server learn of an accident?** SPEC.md doesn't say. An operator or the machine's agent can report one, and a machine whose agent has stopped calling counts as down too. So an accident that nobody reports is missed until the silence limit has passed.
-- **Should `DOWN` start a new outage for a machine that has unconfirmed orders?** It doesn't, since that machine counts as down already, and its health check is still to come. But if an agent checks its health before its last `CONFIRM` is acknowledged, its `HEALTHY` can undo an accident that was reported in between, until the silence limit has passed. README.md tells agents to wait. A new number would close that gap, but an agent would then see the same bundle under two numbers.
 - **Do racks limit releases?** SPEC.md gives no such rule, so they don't. They group machines for listings, and for reporting that a whole rack is down.
 
 ## Rules that must always hold
@@ -21,7 +20,7 @@
 - Whichever machine calls first gets the spare copy. Nothing is reserved for one that has waited longer.
 - A bundle lists its orders oldest first. Orders that are queued during an outage wait for the next one.
 - `HEALTHY` is refused while an order is unconfirmed. If a machine can't do an order, an operator cancels it, which doesn't end the outage.
-- `DOWN` gives a machine a new outage number, unless it has unconfirmed orders, so that an earlier health check can't undo it. A monitor should send it once for each accident. Only the machine's agent can end that outage.
+- `DOWN` gives a machine a new outage number, so that an earlier health check can't undo it. A monitor should send it once for each accident. Only the machine's agent can end that outage.
 - `WHY` answers whether or not the machine has orders. It lists nothing for a machine that's in an outage.
 - Edits to the map describe the data center, so they're accepted even if they leave a service short. They don't take back a bundle that has gone out.
 - The map is loaded a line at a time, services first. A machine's line has to name all of its replicas.

@@ -156,7 +156,7 @@ test "a health check that was made before an accident can't undo it" {
   var bench = three_reboots()
   expect bench.agent("a", "CALL") == "OK OUTAGE 1 kernel:reboot"
   expect bench.operator("DOWN MACHINE a") == "OK"
-  expect bench.agent("a", "CALL") == "OK OUTAGE 1 kernel:reboot"
+  expect bench.agent("a", "CALL") == "OK OUTAGE 2 kernel:reboot"
   expect bench.agent("a", "CONFIRM kernel") == "OK"
 
   expect bench.operator("DOWN MACHINE a") == "OK"

@@ -8,7 +8,7 @@ data Host {
   copies: List<Text>,
   heard_at: Int? = none,
   outage: Int? = none,
-  took_orders: Bool = false,  // whether a bundle is the latest reason for its outage
+  took_orders: Bool = false,  // whether its outage began with a bundle
 }
 
 data Job { host: Text, id: Text, kind: Text, stage: Text }
@@ -107,7 +107,7 @@ fn Model.broken_report(edit self, name: Str, outage: Int) -> Text {
 
 fn Model.down(edit self, name: Str) -> Text {
   if not @hosts.has(name) { return "ERR no_such_machine" }
-  if @ids(name, "released").is_empty() { @begin_outage(name, took_orders: false) }
+  @begin_outage(name, took_orders: not @ids(name, "released").is_empty())
   "OK"
 }
 

@@ -147,16 +147,16 @@ pub fn report_broken(edit state: State, name: Name, outage: Outage) -> Answer {
 }
 
 // Even a machine that's down already gets a new outage, so that a health check which was made
-// before this report can't undo it. One that has orders to confirm has yet to make that check.
+// before this report can't undo it. One that has orders to confirm takes them into the new outage.
 pub fn report_down(edit state: State, name: Name) {
   claim if (old state).fleet.machines.has(name) { succeeds }
   claim state.fleet.machines.differs_only_at((old state).fleet.machines, name)
   claim if succeeds and (old state).has_takers_down() { state.has_takers_down() }
   claim if succeeds { state.fleet.has_new_outage((old state).fleet, name) }
 
-  if state.orders.unconfirmed_count(name) > 0 { return }
   outage = state.fleet.new_outage()
-  state.fleet.set_health(name, :failed(outage))
+  has_bundle = state.fleet.is_in_maintenance(name) and state.orders.unconfirmed_count(name) > 0
+  state.fleet.set_health(name, if has_bundle { :maintenance(outage) } else { :failed(outage) })
 }
 
 pub fn report_rack_down(edit state: State, rack: Name) {
