@@ -179,6 +179,17 @@ test "a health check can't undo an accident that was reported while an order was
   expect bench.agent("b", "CALL") == "OK WAIT db"
 }
 
+test "a health check that was made before a BROKEN can't undo it" {
+  var bench = three_reboots()
+  expect bench.agent("a", "CALL") == "OK OUTAGE 1 kernel:reboot"
+  for request in each(["CONFIRM kernel", "BROKEN 1"], ["BROKEN 1", "CONFIRM kernel"]) {
+    expect bench.agent("a", request).starts_with("OK")
+  }
+
+  expect bench.agent("a", "HEALTHY 1") == "ERR stale_outage"
+  expect bench.agent("b", "CALL") == "OK WAIT db"
+}
+
 test "no call is answered until all of the quiet machines have been marked" {
   var bench = Bench(["SERVICE db 1"])
   for i in 0..450 {
