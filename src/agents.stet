@@ -112,9 +112,11 @@ pub fn run(
     state.fleet.outage_of(machine) is none
   }
 
-  // DOWN is accepted from any machine in the map, and leaves it counting as down.
+  // DOWN is accepted from any machine in the map.
   claim if report is :down and (old state).fleet.machines.has(machine) { succeeds }
-  claim if report is :down and succeeds and result is not none {
+
+  // Once an agent has said that its machine isn't serving, no earlier health check can undo that.
+  claim if report is :down | :broken(_) and succeeds and result is not none {
     state.fleet.has_new_outage((old state).fleet, machine)
   }
 

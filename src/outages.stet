@@ -126,7 +126,7 @@ pub fn report_healthy(edit state: State, name: Name, outage: Outage, now: Moment
 pub fn report_broken(edit state: State, name: Name, outage: Outage) -> Answer {
   claim if succeeds { result.sends_only_open_orders(name, old state, state) }
   claim if succeeds {
-    result.is_true_of(state, name) and state.fleet.outage_of(name) is not none
+    result.is_true_of(state, name) and state.fleet.has_new_outage((old state).fleet, name)
   }
 
   claim succeeds == ((old state).fleet.outage_of(name) == outage)
