@@ -20,7 +20,7 @@
 - Whichever machine calls first gets the spare copy. Nothing is reserved for one that has waited longer.
 - A bundle lists its orders oldest first. Orders that are queued during an outage wait for the next one.
 - `HEALTHY` is refused while an order is unconfirmed. If a machine can't do an order, an operator cancels it, which doesn't end the outage.
-- `DOWN` gives a machine a new outage number, so that an earlier health check can't undo it. A monitor should send it once for each accident. Only the machine's agent can end that outage.
+- `DOWN` and `BROKEN` give a machine a new outage number, so that an earlier health check can't undo them. A monitor should send `DOWN` once for each accident. Only the machine's agent can end that outage.
 - `WHY` answers whether or not the machine has orders. It lists nothing for a machine that's in an outage.
 - Edits to the map describe the data center, so they're accepted even if they leave a service short. They don't take back a bundle that has gone out.
 - The map is loaded a line at a time, services first. A machine's line has to name all of its replicas.

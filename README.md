@@ -52,7 +52,7 @@ A request is a line of words. The first is `AUTH OPERATOR token` or `AUTH AGENT 
 | `CALL` | every 30 seconds or so | `OK IDLE`, `OK WAIT service…` or `OK OUTAGE n id:kind…` |
 | `CONFIRM id` | it has done an order | `OK` |
 | `HEALTHY n` | outage n has no orders left, and the machine is serving again | `OK` |
-| `BROKEN n` | outage n has no orders left, and the machine is serving nothing | `OK OUTAGE n id:kind…`, with a new n if it had orders pending |
+| `BROKEN n` | outage n has no orders left, and the machine is serving nothing | `OK OUTAGE n id:kind…`, with a new n and any orders that were pending |
 | `DOWN` | its machine has stopped serving by accident | `OK` |
 
 An accident starts a new outage, which has no orders but those that were still unconfirmed. During an outage, `CALL` repeats the orders that aren't confirmed yet, so an agent should note on its own disk that it has begun a reboot, and confirm it afterward. It should go by the order's id, since the outage's number may change. It should check its health for `HEALTHY n` after it has been told n and has done the orders. After `ERR stale_outage`, it should call again and check its health afresh.
@@ -70,7 +70,7 @@ The numbers are those of the rules in NOTES.md.
 - The map changes only by a command, and just as that says. A service stays in it while it has a host.
 
 **Health (1, 2)**
-- `DOWN` is accepted for any machine in the map, or any rack that holds one, and leaves just those machines in an outage. That outage has a number that was never used, and no machine ever goes back to an earlier one.
+- `DOWN` is accepted for any machine in the map, or any rack that holds one, and leaves just those machines in an outage. That outage has a number that was never used, and no machine ever goes back to an earlier one. An accepted `BROKEN` gives a new number too, so a `HEALTHY` for an earlier outage can't undo either.
 - A machine starts to count as healthy, or has its time renewed, only by its own agent's `CALL` or `HEALTHY`.
 - Whenever an agent's report is answered, no machine counts as healthy that has been quiet for longer than the silence limit. A machine is marked silent only if it has been, or if the clock was set back past its last call.
 - A machine with an unconfirmed order counts as down. It stays in an outage until its own agent reports it healthy after that outage, or an operator retires it.

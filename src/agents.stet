@@ -133,7 +133,7 @@ pub fn run(
     }
     :broken(outage) => outages.report_broken(edit state, machine, outage)
     :down => {
-      outages.report_down(edit state, machine)
+      _ = outages.report_down(edit state, machine)
       :noted
     }
   }

@@ -139,17 +139,17 @@ test "a broken machine gets its repair even though its service is short" {
   var bench = three_copies()
   expect bench.agent("a", "BROKEN 1") == "ERR stale_outage"
   expect bench.operator("DOWN RACK r1") == "OK"
-  expect bench.agent("a", "BROKEN 1") == "OK OUTAGE 1"
+  expect bench.agent("a", "BROKEN 1") == "OK OUTAGE 3"
 
   expect bench.operator("ORDER a disk repair") == "OK pending"
   expect bench.operator("WHY a") == "OK 0"
-  expect bench.agent("a", "BROKEN 1") == "OK OUTAGE 3 disk:repair"
+  expect bench.agent("a", "BROKEN 3") == "OK OUTAGE 4 disk:repair"
   expect bench.operator("ORDER a board repair") == "OK pending"
-  expect bench.agent("a", "BROKEN 3") == "OK OUTAGE 3 disk:repair"
+  expect bench.agent("a", "BROKEN 4") == "OK OUTAGE 5 disk:repair"
 
   // The first repair didn't help.
   expect bench.agent("a", "CONFIRM disk") == "OK"
-  expect bench.agent("a", "BROKEN 3") == "OK OUTAGE 4 board:repair"
+  expect bench.agent("a", "BROKEN 5") == "OK OUTAGE 6 board:repair"
 }
 
 test "a health check that was made before an accident can't undo it" {

@@ -104,7 +104,7 @@ pub fn run(edit state: State, command: Command) -> Text {
       return "OK {state.orders.submit(machine, id, kind).name}"
     }
     :cancel(machine, id) => state.orders.cancel(machine, id)
-    :machine_down(name) => outages.report_down(edit state, name)
+    :machine_down(name) => _ = outages.report_down(edit state, name)
     :rack_down(rack) => outages.report_rack_down(edit state, rack)
   }
 

@@ -98,8 +98,10 @@ fn Model.healthy_report(edit self, name: Str, outage: Int) -> Text {
 fn Model.broken_report(edit self, name: Str, outage: Int) -> Text {
   if not @hosts.has(name) { return "ERR no_such_machine" }
   if @hosts[name].outage != outage { return "ERR stale_outage" }
-  if @ids(name, "released").is_empty() {
-    if @ids(name, "pending").is_empty() { @hosts[name].took_orders = false } else { @release(name) }
+  if @ids(name, "released").is_empty() and not @ids(name, "pending").is_empty() {
+    @release(name)
+  } else {
+    _ = @down(name)
   }
 
   @outage_reply(name)

@@ -130,7 +130,8 @@ pub fn report_broken(edit state: State, name: Name, outage: Outage) -> Answer {
   }
 
   claim succeeds == ((old state).fleet.outage_of(name) == outage)
-  claim if fails or (old state).orders.has_unconfirmed(name) { identical(state, old state) }
+  claim if fails { identical(state, old state) }
+  claim if (old state).orders.has_unconfirmed(name) { identical(state.orders, (old state).orders) }
   claim touches_only(name, old state, state)
   claim if succeeds and (old state).has_takers_down() { state.has_takers_down() }
   claim every service: Name {
@@ -138,17 +139,17 @@ pub fn report_broken(edit state: State, name: Name, outage: Outage) -> Answer {
   }
 
   if state.fleet.machine(name).health.outage() != outage { fail Rejection.stale_outage }
-  if state.orders.unconfirmed_count(name) == 0 {
-    if state.orders.pending_count(name) > 0 { return release(edit state, name) }
-    state.fleet.set_health(name, :failed(outage))
+  if state.orders.unconfirmed_count(name) == 0 and state.orders.pending_count(name) > 0 {
+    return release(edit state, name)
   }
 
-  :outage(outage, state.orders.bundle(name))
+  new_outage = report_down(edit state, name)
+  :outage(new_outage, state.orders.bundle(name))
 }
 
 // Even a machine that's down already gets a new outage, so that a health check which was made
 // before this report can't undo it. One that has orders to confirm takes them into the new outage.
-pub fn report_down(edit state: State, name: Name) {
+pub fn report_down(edit state: State, name: Name) -> Outage {
   claim if (old state).fleet.machines.has(name) { succeeds }
   claim state.fleet.machines.differs_only_at((old state).fleet.machines, name)
   claim if succeeds and (old state).has_takers_down() { state.has_takers_down() }
@@ -157,6 +158,7 @@ pub fn report_down(edit state: State, name: Name) {
   outage = state.fleet.new_outage()
   has_bundle = state.fleet.is_in_maintenance(name) and state.orders.unconfirmed_count(name) > 0
   state.fleet.set_health(name, if has_bundle { :maintenance(outage) } else { :failed(outage) })
+  outage
 }
 
 pub fn report_rack_down(edit state: State, rack: Name) {
@@ -182,6 +184,6 @@ pub fn report_rack_down(edit state: State, rack: Name) {
       }
     }
 
-    report_down(edit state, name)
+    _ = report_down(edit state, name)
   }
 }
