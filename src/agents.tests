@@ -190,6 +190,22 @@ test "a health check that was made before a BROKEN can't undo it" {
   expect bench.agent("b", "CALL") == "OK WAIT db"
 }
 
+test "retiring a machine and loading it again doesn't end its outage" {
+  var bench = three_reboots()
+  expect bench.agent("a", each("CALL", "DOWN")).starts_with("OK")
+  for request in ["CANCEL a kernel", "RETIRE a", "MACHINE a r2 db"] {
+    expect bench.operator(request) == "OK"
+  }
+
+  expect bench.agent("a", "CALL") == "OK OUTAGE 2"
+  expect bench.agent("b", "CALL") == "OK WAIT db"
+  expect bench.agent("a", "HEALTHY 2") == "OK"
+
+  // Once it has reported healthy, it owes nothing more.
+  for request in ["RETIRE a", "MACHINE a r1 db"] { expect bench.operator(request) == "OK" }
+  expect bench.agent("a", "CALL") == "OK IDLE"
+}
+
 test "no call is answered until all of the quiet machines have been marked" {
   var bench = Bench(["SERVICE db 1"])
   for i in 0..450 {
