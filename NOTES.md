@@ -24,7 +24,8 @@
 - `WHY` answers whether or not the machine has orders. It lists nothing for a machine that's in an outage.
 - Edits to the map describe the data center, so they're accepted even if they leave a service short. They don't take back a bundle that has gone out.
 - The map is loaded a line at a time, services first. A machine's line has to name all of its replicas.
-- Retiring a machine forgets its outage, but not its orders. Finished orders are kept for good, in memory.
+- A machine that's retired during an outage comes back as `failed`, in a new outage, if its name is ever loaded again.
+- Retiring a machine doesn't forget its orders. Finished orders are kept for good, in memory.
 - The quotas are 10,000 services, 50,000 machines, 1,000 machines in a rack, and 256 replicas and 1,000 pending orders on a machine. A line may have 40,000 bytes.
 - When memory or disk is short, `SERVICE`, `MACHINE` and `ORDER` are the first to get `try_again`.
 - A client has 10 seconds to sign in, and may then be idle for 5 minutes. An agent's withdrawn token stops working on open connections too.

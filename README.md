@@ -73,7 +73,7 @@ The numbers are those of the rules in NOTES.md.
 - `DOWN` is accepted for any machine in the map, or any rack that holds one, and leaves just those machines in an outage. That outage has a number that was never used, and no machine ever goes back to an earlier one. An accepted `BROKEN` gives a new number too, so a `HEALTHY` for an earlier outage can't undo either.
 - A machine starts to count as healthy, or has its time renewed, only by its own agent's `CALL` or `HEALTHY`.
 - Whenever an agent's report is answered, no machine counts as healthy that has been quiet for longer than the silence limit. A machine is marked silent only if it has been, or if the clock was set back past its last call.
-- A machine with an unconfirmed order counts as down. It stays in an outage until its own agent reports it healthy after that outage, or an operator retires it.
+- A machine with an unconfirmed order counts as down. It stays in an outage until its own agent reports it healthy after that outage. If it's retired before then, it's in an outage when it's loaded again.
 - A `HEALTHY` for the current outage, with no order unconfirmed, is accepted and makes the machine count as healthy. No `HEALTHY` is acknowledged that leaves the machine in an outage.
 
 **Orders (3)**

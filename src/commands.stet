@@ -20,12 +20,9 @@ pub fn run(edit state: State, command: Command) -> Text {
     if state.fleet.is_in_maintenance(name) { (old state).fleet.is_in_maintenance(name) }
   }
 
-  // No command ends a machine's outage, unless it takes the machine out of the map.
+  // No command ends a machine's outage, even by taking it out of the map or putting it back.
   claim every name: Name {
-    if (old state).fleet.outage_of(name) is not none
-        and state.fleet.machines.row(name) is not none {
-      state.fleet.outage_of(name) is not none
-    }
+    if (old state).fleet.owes_health_report(name) { state.fleet.owes_health_report(name) }
   }
 
   // No command makes a machine count as healthy, or renews the time that it was last heard.

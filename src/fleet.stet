@@ -22,7 +22,7 @@ pub type Health =
   | healthy(last_heard: Moment)
   | silent               // Its agent hasn't called lately, or ever.
   | maintenance(Outage)  // It has taken a bundle of orders, and hasn't reported healthy since.
-  | failed(Outage)       // It was reported down, and hasn't reported healthy since.
+  | failed(Outage)       // It was reported down or retired while down, and has yet to recover.
 
 pub fn Health.outage(self) -> Outage? {
   match self {
@@ -50,6 +50,9 @@ pub type Fleet {
   // Each service's healthy copies, so that a call doesn't have to visit all of the service's hosts.
   // A service that has none has no row.
   healthy_counts: store.Table<Name, Int> = store.Table(),
+
+  // The machines that were retired during an outage, and haven't been loaded again.
+  retired_outages: store.Table<Name, Outage> = store.Table(),
 
   pub readonly outages_begun: Int = 0,
 }
@@ -148,6 +151,11 @@ pub spec fn Fleet.outage_of(self, name: Name) -> Outage? {
   }
 }
 
+// Whether the machine is in an outage, or is out of the map and was in one when it left.
+pub spec fn Fleet.owes_health_report(self, name: Name) -> Bool {
+  if @machines.has(name) { @outage_of(name) is not none } else { @retired_outages.has(name) }
+}
+
 // State.rules proves that every change keeps this true, and that the counter never goes back. So a
 // number above the counter has never been given out.
 pub spec fn Fleet.has_counted_outages(self) -> Bool {
@@ -233,13 +241,24 @@ pub fn Fleet.machines_in(self, rack: Name) -> List<Name> {
 pub fn Fleet.set_machine(edit self, name: Name, rack: Name, take replicas: List<Name>) {
   if replicas.size > max_replicas_per_machine { fail Rejection.over_quota }
   if not replicas.all(service => @services.has(service)) { fail Rejection.no_such_service }
-  @put_machine(name, Machine { rack, replicas, health: @machines.get(name)?.health else :silent })
+  health = @machines.get(name)?.health else @admit(name)
+  @put_machine(name, Machine { rack, replicas, health })
   if @machines.size() > max_machines { fail Rejection.over_quota }
   if @machines.count_by(it => it.rack, rack) > max_machines_per_rack { fail Rejection.over_quota }
 }
 
+// Returns the health that a machine joins the map with. One that left during an outage comes back
+// in a new one, since anything may have happened to it meanwhile.
+fn Fleet.admit(edit self, name: Name) -> Health {
+  if not @retired_outages.has(name) { return :silent }
+  @retired_outages.remove(name)
+  :failed(@new_outage())
+}
+
 pub fn Fleet.retire_machine(edit self, name: Name) {
-  count_copies(edit @healthy_counts, @machine(name), -1)
+  machine = @machine(name)
+  if machine.health.outage() is some(outage) { @retired_outages.put(name, outage) }
+  count_copies(edit @healthy_counts, machine, -1)
   @machines.remove(name)
 }
 

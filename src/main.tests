@@ -83,6 +83,17 @@ test "a service survives a power failure" {
   })
 }
 
+test "a retired machine's outage survives a power failure" {
+  with_three_copies(() => {
+    for request in ["DOWN MACHINE a", "RETIRE a"] { expect send("ann", request) == "OK" }
+    power_loss()
+    start([])
+    for name in ["ann", "a"] { reconnect(name) }
+    expect send("ann", "MACHINE a r1 db") == "OK"
+    expect send("a", "CALL") == "OK OUTAGE 2"
+  })
+}
+
 test "nothing runs without a good token" {
   with_server(() => {
     first_line =

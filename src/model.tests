@@ -17,6 +17,7 @@ data Model {
   seconds: Int = 0,
   needs: Map<Text, Int> = Map(),
   hosts: Map<Text, Host> = Map(),
+  retired: Map<Text, Host> = Map(),
   jobs: List<Job> = [],
   outages: Int = 0,
 }
@@ -141,12 +142,14 @@ fn Model.set_host(edit self, name: Str, rack: Str, copies: [Text]) -> Text {
   if copies.any(service => not @needs.has(service)) { return "ERR no_such_service" }
   edit host = @hosts.get_or_insert(name, Host { rack, copies })
   host = Host { ..host, rack, copies }
+  if @retired.swap_remove(name)?.outage is not none { @begin_outage(name, took_orders: false) }
   "OK"
 }
 
 fn Model.retire(edit self, name: Str) -> Text {
   if not @hosts.has(name) { return "ERR no_such_machine" }
   if not (@ids(name, "pending") + @ids(name, "released")).is_empty() { return "ERR in_use" }
+  @retired[name] = @hosts[name]
   _ = @hosts.swap_remove(name)
   "OK"
 }

@@ -3,6 +3,7 @@ import server/saved_state
 import server/store
 import ./fleet { Fleet }
 import ./orders { Key, Orders }
+import ./names { Name }
 
 pub data State { fleet: Fleet = Fleet.new(), orders: Orders = Orders.new() }
 
@@ -61,6 +62,13 @@ pub State is saved_state.Stored {
       proved require after.fleet.outages_begun >= before.fleet.outages_begun
       proved require after.fleet.reuses_no_outage(before.fleet)
       proved require every key: Key { after.orders.has_kept_course(before.orders, key) }
+
+      // Nothing forgets the outage of a machine that's out of the map.
+      proved require every name: Name {
+        if before.fleet.owes_health_report(name) and not before.fleet.machines.has(name) {
+          after.fleet.owes_health_report(name)
+        }
+      }
     }
   }
 }
