@@ -27,5 +27,6 @@
 - A machine that's retired during an outage comes back as `failed`, in a new outage, if its name is ever loaded again.
 - Retiring a machine doesn't forget its orders. Finished orders are kept for good, in memory.
 - The quotas are 10,000 services, 50,000 machines, 1,000 machines in a rack, and 256 replicas and 1,000 pending orders on a machine. A line may have 40,000 bytes.
+- A machine's agent may have 32 connections open. One more gets `try_again` when it signs in. Operators have no such limit.
 - When memory or disk is short, `SERVICE`, `MACHINE` and `ORDER` are the first to get `try_again`.
 - A client has 10 seconds to sign in, and may then be idle for 5 minutes. An agent's withdrawn token stops working on open connections too.

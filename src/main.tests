@@ -183,6 +183,33 @@ test "a client has ten seconds to sign in, and may then be idle for longer" {
   })
 }
 
+test "a machine may have 32 connections, and gets one back however it ends" {
+  with_server(() => {
+    request = "AUTH AGENT {token_of("a")}"
+    for i in 0..32 { expect send("a{i}", request) == "OK" }
+    expect send("one more", request) == "ERR try_again"
+    sign_in("b")
+
+    match each("closed", "rejected", "idle") {
+      "closed" => close("a0")
+      "rejected" => expect send("a0", "HELLO") == "ERR unknown_command"
+      else => wait(5m)
+    }
+
+    wait(1s)
+    sign_in("a")
+  })
+}
+
+test "an agent that abandons a connection after each call is never refused" {
+  with_three_copies(() => {
+    for i in 0..40 {
+      expect send("a{i}", "AUTH AGENT {token_of("a")}\nCALL") == "OK\nOK IDLE"
+      wait(30s)
+    }
+  })
+}
+
 test "a line that isn't a command closes the connection, and the lines after it aren't run" {
   with_server(() => {
     reply = write_bytes("ann", "SERVICE db\nHELLO\nSERVICE db 2\n", 1s)

@@ -5,7 +5,8 @@ import net
 import server/config
 import server/listener
 import server/rules
-import ./access { Caller }
+import server/slots
+import ./access { Caller, Credential }
 import ./agents
 import ./commands
 import ./names { Name }
@@ -16,6 +17,10 @@ import ./state { database }
 
 const max_line_size = 40_000
 const sign_in_timeout = 10s
+
+// One agent mustn't be able to fill the listener. Even one that abandons a connection after each
+// call has only about ten open, since they time out.
+const agent_connections = slots.Limit { name: "agent connections", max_per_key: 32 }
 
 pub const options: listener.Options = listener.Options {
   idle_timeout: 5m,
@@ -35,7 +40,20 @@ pub fn handle_connection(edit connection: listener.Connection, settings: Setting
 fn converse(edit connection: listener.Connection, settings: Settings) {
   connection.idle_timeout = sign_in_timeout
   credential = protocol.parse_sign_in(next_line(edit connection))
-  _ = access.identify(connection.socket, credential, settings.operators)
+  match access.identify(connection.socket, credential, settings.operators) {
+    :operator => answer_requests(edit connection, credential, settings)
+    :agent(machine) => slots.try_run(agent_connections, machine, () => {
+      answer_requests(edit connection, credential, settings)
+    }) else fail Rejection.try_again
+  }
+}
+
+// Acknowledges the sign-in, and then answers each request until the connection ends.
+fn answer_requests(
+  edit connection: listener.Connection,
+  credential: Credential,
+  settings: Settings,
+) {
   connection.send("OK\n")
   connection.idle_timeout = options.idle_timeout
 
