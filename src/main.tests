@@ -183,6 +183,13 @@ test "a client has ten seconds to sign in, and may then be idle for longer" {
   })
 }
 
+test "sending a byte now and then doesn't extend the time to sign in" {
+  with_server(() => {
+    for _ in 0..3 { expect not write_bytes("stranger", "A", 3s).is_closed() }
+    expect write_bytes("stranger", "A", 2s).is_closed()
+  })
+}
+
 test "a machine may have 32 connections, and gets one back however it ends" {
   with_server(() => {
     request = "AUTH AGENT {token_of("a")}"
