@@ -2,6 +2,7 @@
 // only what's on disk.
 import error
 import net
+import tasks
 import server/config
 import server/listener
 import server/rules
@@ -38,8 +39,8 @@ pub fn handle_connection(edit connection: listener.Connection, settings: Setting
 
 // Fails with a Rejection if it's one that ends the connection.
 fn converse(edit connection: listener.Connection, settings: Settings) {
-  connection.idle_timeout = sign_in_timeout
-  credential = protocol.parse_sign_in(next_line(edit connection))
+  first_line = tasks.limit_waits(sign_in_timeout, () => next_line(edit connection))
+  credential = protocol.parse_sign_in(first_line)
   match access.identify(connection.socket, credential, settings.operators) {
     :operator => answer_requests(edit connection, credential, settings)
     :agent(machine) => slots.try_run(agent_connections, machine, () => {
@@ -55,7 +56,6 @@ fn answer_requests(
   settings: Settings,
 ) {
   connection.send("OK\n")
-  connection.idle_timeout = options.idle_timeout
 
   loop {
     line = next_line(edit connection)
