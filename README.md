@@ -67,12 +67,13 @@ The numbers are those of the rules in NOTES.md.
 - A release to a machine that's in service leaves each of its services with its required healthy copies, counted from the machines themselves. A release to a machine that's already in an outage changes no count.
 - A `CALL` from any machine in the map is accepted. If it's in service and has an order pending, it's released exactly if all of its services can spare it, and its bundle has every pending order.
 - A machine that's in an outage gets pending orders only by its own agent's `BROKEN` for that outage, once no order is unconfirmed. Such a `BROKEN` is accepted, and gets all of them.
-- The map changes only by a command, and just as that says. A service stays in it while it has a host.
+- The map changes only by a command, and just as that says. A service stays in it while it has a host, and a machine while it has an open order.
 
 **Health (1, 2)**
 - `DOWN` is accepted for any machine in the map, or any rack that holds one, and leaves just those machines in an outage. That outage has a number that was never used, and no machine ever goes back to an earlier one. An accepted `BROKEN` gives a new number too, so a `HEALTHY` for an earlier outage can't undo either.
 - A machine starts to count as healthy, or has its time renewed, only by its own agent's `CALL` or `HEALTHY`.
 - Whenever an agent's report is answered, no machine counts as healthy that has been quiet for longer than the silence limit. A machine is marked silent only if it has been, or if the clock was set back past its last call.
+- No command but `DOWN` changes the health of a machine that stays in the map.
 - A machine with an unconfirmed order counts as down. It stays in an outage until its own agent reports it healthy after that outage. If it's retired before then, it's in an outage when it's loaded again.
 - A `HEALTHY` for the current outage, with no order unconfirmed, is accepted and makes the machine count as healthy. No `HEALTHY` is acknowledged that leaves the machine in an outage.
 

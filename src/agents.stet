@@ -50,6 +50,12 @@ pub fn run(
     }
   }
 
+  // Nor does CONFIRM to its own machine, or a HEALTHY that has no outage to end.
+  claim if report is :confirm(_)
+      or (report is :healthy(_) and (old state).fleet.outage_of(machine) is none) {
+    state.fleet.has_only_aged((old state).fleet, machine, now, silence_limit)
+  }
+
   // A report changes only its own machine's orders. It confirms just the one that CONFIRM names. It
   // releases one only by a CALL from a machine that's in service, or by BROKEN for the current
   // outage once that has no orders left.

@@ -30,6 +30,21 @@ pub fn run(edit state: State, command: Command) -> Text {
     if state.fleet.last_heard(name) is some(heard) { (old state).fleet.last_heard(name) == heard }
   }
 
+  // Only DOWN changes the health of a machine that stays in the map.
+  claim if command is not :machine_down(_) | :rack_down(_) {
+    every name: Name {
+      if (old state).fleet.machines.row(name) is some(was)
+          and state.fleet.machines.row(name) is some(kept) {
+        kept.health == was.health
+      }
+    }
+  }
+
+  // No open order is left without its machine.
+  claim if succeeds and command is :retire_machine(name) {
+    not state.orders.has_pending(name) and not state.orders.has_unconfirmed(name)
+  }
+
   // The map changes just as a command says, so releases are judged by what the operators loaded.
   claim if succeeds {
     every name: Name {

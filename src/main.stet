@@ -25,7 +25,7 @@ claim before talk.save_report(machine, _, _) inside talk.converse {
 }
 
 // There's no way around the claims on agents.run, commands.run and Fleet.mark_silent. Each of the
-// functions that may save calls one of those, and nothing else sets a health or moves an order on.
+// functions that may save calls one of those, and nothing else edits the map, a health or an order.
 claim never uses saved_state.Database.change except [
   talk.save_command,
   talk.save_report,
@@ -35,6 +35,11 @@ claim never uses saved_state.Database.change except [
 claim never uses commands.run except [talk.save_command]
 claim never uses agents.run except [talk.save_report]
 claim never uses Fleet.put_machine except [agents.run, commands.run, Fleet.mark_silent]
+claim never uses Fleet.set_service except [commands.run]
+claim never uses Fleet.drop_service except [commands.run]
+claim never uses Fleet.retire_machine except [commands.run]
+claim never uses Orders.submit except [commands.run]
+claim never uses Orders.cancel except [commands.run]
 claim never uses Orders.release_pending except [agents.run]
 claim never uses Orders.confirm except [agents.run]
 

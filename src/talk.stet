@@ -10,6 +10,7 @@ import server/slots
 import ./access { Caller, Credential }
 import ./agents
 import ./commands
+import ./fleet { Fleet }
 import ./names { Name }
 import ./protocol { Command, Report }
 import ./queries
@@ -39,6 +40,10 @@ pub fn handle_connection(edit connection: listener.Connection, settings: Setting
 
 // Fails with a Rejection if it's one that ends the connection.
 fn converse(edit connection: listener.Connection, settings: Settings) {
+  // Every machine is judged by the silence limit that was set.
+  claim before agents.run(_, _, _, _, limit) { limit == settings.silence_limit }
+  claim before Fleet.mark_silent(_, _, limit, _) { limit == settings.silence_limit }
+
   first_line = tasks.limit_waits(sign_in_timeout, () => next_line(edit connection))
   credential = protocol.parse_sign_in(first_line)
   match access.identify(connection.socket, credential, settings.operators) {
@@ -102,6 +107,9 @@ fn respond(caller: Caller, line: [u8], silence_limit: Duration) -> Text {
 }
 
 fn save_command(command: Command) -> Text {
+  claim before commands.run(_, given) { given == command }
+  claim if succeeds { commands.run returned _ }
+
   database.change(rules.no_caller(), (state, tx) => {
     if not commands.adds_data(command) { tx.allow_when_full() }
     commands.run(edit state, command)
