@@ -3,6 +3,9 @@
 ## Open questions
 - **May a broken machine be repaired while its service is already short of copies?** SPEC.md says that orders go out "only while every service they host can spare them", and also that no release "takes a service below" its count. A machine that's already down takes nothing from a service, and holding its repair back would keep the service short for good. So it gets its orders, but only when it already counts as down and its own agent then says that it's still broken. An operator's report isn't enough, since the machine may have recovered.
 - **How does the server learn of an accident?** SPEC.md doesn't say. An operator or the machine's agent can report one, and a machine whose agent has stopped calling counts as down too. So an accident that nobody reports is missed until the silence limit has passed.
+- **Does a `CALL` mean that the machine is serving?** Outside an outage it does, even a first call or one after a long silence. So an agent that starts before its services has to send `DOWN` first, and a `BROKEN` that names no current outage is refused and changes nothing. The alternative is to ask for a `HEALTHY` after every silence.
+- **Should silence be measured by a steady clock?** It's measured by the date, so that it carries over a restart. If the clock is set back, but not past a dead machine's last call, that machine counts as healthy for that much longer. With a steady clock, every machine would have to count as silent after a restart until it called.
+- **Do queries have to work while nothing can be saved?** A query first saves which machines have gone silent. So with a full disk, every query gets `try_again` once any machine is overdue. The alternative is to work that out afresh for each query, which is slow in a large fleet.
 - **Do racks limit releases?** SPEC.md gives no such rule, so they don't. They group machines for listings, and for reporting that a whole rack is down.
 
 ## Rules that must always hold
@@ -28,5 +31,5 @@
 - Retiring a machine doesn't forget its orders. Finished orders are kept for good, in memory.
 - The quotas are 10,000 services, 50,000 machines, 1,000 machines in a rack, and 256 replicas and 1,000 pending orders on a machine. A line may have 40,000 bytes.
 - A machine's agent may have 32 connections open. One more gets `try_again` when it signs in. Operators have no such limit.
-- When memory or disk is short, `SERVICE`, `MACHINE` and `ORDER` are the first to get `try_again`.
+- When memory or disk is short, `SERVICE`, `MACHINE` and `ORDER` are the first to get `try_again`. A `DOWN RACK` for a very large rack may then fail too, and its machines have to be reported one at a time.
 - A client has 10 seconds to sign in, and may then be idle for 5 minutes. An agent's withdrawn token stops working on open connections too.

@@ -10,7 +10,7 @@ A TCP server that releases reboot and repair orders to machines only while every
     tmp/main --listen 127.0.0.1:7400 --data data --agents tmp/agents
 
 - `OPERATOR_TOKENS` is a list of `name:token`, with commas between them.
-- The `--agents` file has a line for each machine: its name, a 0, and its token or `sha256:` and the token's hash. To change it while the server runs, rename a new file over it.
+- The `--agents` file has a line for each machine: its name, a 0, and its token or `sha256:` and the token's hash. To change it while the server runs, rename a new file over it. If the new one has a bad line, the server logs that and keeps all of the old tokens. To withdraw the last token, leave a blank line in the file and send SIGHUP.
 - `--silence-limit` is how long a machine counts as healthy after its agent's last call. The default is `2m`.
 
 Make each real token from 16 random bytes. Nothing is encrypted, so use a trusted network or a TLS proxy. After the first start, set `DATA_THERE=1`, so that the server refuses to start if its data is missing.
@@ -55,7 +55,7 @@ A request is a line of words. The first is `AUTH OPERATOR token` or `AUTH AGENT 
 | `BROKEN n` | outage n has no orders left, and the machine is serving nothing | `OK OUTAGE n id:kind…`, with a new n and any orders that were pending |
 | `DOWN` | its machine has stopped serving by accident | `OK` |
 
-An accident starts a new outage, which has no orders but those that were still unconfirmed. During an outage, `CALL` repeats the orders that aren't confirmed yet, so an agent should note on its own disk that it has begun a reboot, and confirm it afterward. It should go by the order's id, since the outage's number may change. It should check its health for `HEALTHY n` after it has been told n and has done the orders. After `ERR stale_outage`, it should call again and check its health afresh.
+An accident starts a new outage, which has no orders but those that were still unconfirmed. During an outage, `CALL` repeats the orders that aren't confirmed yet, so an agent should note on its own disk that it has begun a reboot, and confirm it afterward. It should go by the order's id, since the outage's number may change. It should check its health for `HEALTHY n` after it has been told n and has done the orders. After `ERR stale_outage`, it should call again and check its health afresh. Outside an outage, a `CALL` says that the machine is serving, so an agent that knows otherwise should send `DOWN` first.
 
 The server closes the connection after `bad_token`, `unknown_command`, `line_too_long` and `try_again`. After `try_again` or no reply, a request may or may not have been saved, and it's safe to send it again.
 
@@ -94,7 +94,7 @@ The numbers are those of the rules in NOTES.md.
 - They rest on the store working as documented: its tables, running one change at a time, and discarding one that's rejected. A request that's proved to be accepted can still get `try_again` if the store can't save it.
 - Some rest on facts that are proved of a new server and kept by every change, such as that the saved counts are right. Those aren't checked when data is loaded.
 - They cover the requests that finish, and don't rule out a panic, which would save nothing and end that connection.
-- The server has to take the map, the agents and the clock at their word.
+- The server has to take the map, the agents and the clock at their word. How long a machine has been quiet is measured by that clock.
 
 ## What's also checked at run time
 
@@ -108,6 +108,6 @@ The numbers are those of the rules in NOTES.md.
 - Finding whose a token is, doing so again at each request, and keeping tokens out of replies, logs and saved data.
 - Parsing requests, wording replies, the order of a bundle, the numbers in `WHY`, and the other listings.
 - That quiet machines are marked before a query is answered.
-- That valid commands other than `DOWN` are accepted, the reason that each refusal gives, and the quotas.
+- That valid commands other than `DOWN` are accepted, the reason that each refusal gives, the quotas, and the limits on connections.
 
-Every kind of request is compared with a plain model, both directly and through the whole server with power failures between requests. test/rollout.py takes 2,000 machines through 4,000 orders and kills the server halfway. slow/largest.py runs the largest fleet, and is the only test of the quotas on services and machines.
+Every kind of request is compared with a plain model, both directly and through the whole server with power failures between requests. src/harm.tests checks on the same runs, from the replies alone, that only `HEALTHY` brings a machine back. test/rollout.py takes 2,000 machines through 4,000 orders and kills the server halfway. slow/largest.py runs the largest fleet, and is the only test of the quotas on services and machines.
