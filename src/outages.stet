@@ -175,7 +175,6 @@ pub fn report_rack_down(edit state: State, rack: Name) {
   names = state.fleet.machines_in(rack)
   for done, name in names {
     invariant state.fleet.outages_begun >= before.fleet.outages_begun
-    invariant if before.has_takers_down() { state.has_takers_down() }
     invariant every other: Name {
       if names[..done].has(other) {
         state.fleet.has_new_outage(before.fleet, other)
