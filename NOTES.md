@@ -1,30 +1,40 @@
 # Notes
 
 ## Open questions
-- **May a broken machine be repaired while its service is already short of copies?** SPEC.md says that orders go out "only while every service they host can spare them", and also that no release "takes a service below" its count. A machine that's already down takes nothing from a service, and holding its repair back would keep the service short for good. So it gets its orders, but only when it already counts as down and its own agent then says that it's still broken. An operator's report isn't enough, since the machine may have recovered.
-- **How does the server learn of an accident?** SPEC.md doesn't say. An operator or the machine's agent can report one, and a machine whose agent has stopped calling counts as down too. So an accident that nobody reports is missed until the silence limit has passed.
-- **Does a `CALL` mean that the machine is serving?** Outside an outage it does, even a first call or one after a long silence. So an agent that starts before its services has to send `DOWN` first, and a `BROKEN` that names no current outage is refused and changes nothing. The alternative is to ask for a `HEALTHY` after every silence.
-- **Should silence be measured by a steady clock?** It's measured by the date, so that it carries over a restart. If the clock is set back, but not past a dead machine's last call, that machine counts as healthy for that much longer. With a steady clock, every machine would have to count as silent after a restart until it called.
-- **Do queries have to work while nothing can be saved?** A query first saves which machines have gone silent. So with a full disk, every query gets `try_again` once any machine is overdue. The alternative is to work that out afresh for each query, which is slow in a large fleet.
-- **Do racks limit releases?** SPEC.md gives no such rule, so they don't. They group machines for listings, and for reporting that a whole rack is down.
+None.
 
 ## Rules that must always hold
 1. No release takes a service below its required healthy count, and machines that are down by accident don't count toward it.
 2. A machine that has taken an order counts as down until it reports healthy, however long it stays silent.
 3. A confirmed order is never in a later bundle.
-4. When every service on a machine can spare it, its next call gets all of its pending orders, as one outage.
+4. A `CALL` from a machine in service gets all of its pending orders, as one outage, exactly when no service blocks it. A service blocks a machine when its copies healthy elsewhere, less those held by machines ahead in line, are fewer than it requires.
 5. The services that an operator is told are blocking a machine are just the ones that are.
-6. Nothing that the server has acknowledged or released is forgotten in a crash.
+6. Nothing that the server has acknowledged or released is forgotten in a crash. That includes the line, the urgent marks and the release times.
 7. An agent can speak only for its own machine, and only an operator can change the map or the orders.
+8. A release by `CALL` leaves each service on that machine with its required copies, even if every machine ahead that holds copies then goes too.
+9. The line never jams: when every machine in maintenance is late, or there is none, the first healthy machine in line that its services can spare is released at its next call.
+10. Neither urgency nor lateness lets a release take a service below its required count.
 
 ## Other rules
+- A broken machine is repaired even while its service is short of copies, and whatever the line. It gets its orders only when it already counts as down and its own agent then says that it's still broken. An operator's report isn't enough.
+- The server learns of an accident from an operator, from the machine's agent, or from that agent's silence. One that nobody reports is missed until the silence limit has passed.
+- Outside an outage, a `CALL` means that the machine is serving, even a first call or one after a long silence. A `BROKEN` that names no current outage is refused and changes nothing.
+- Silence is measured by the date, so it carries over a restart. If the clock is set back, but not past a dead machine's last call, that machine counts as healthy for that much longer.
+- A query first saves which machines have gone silent or become late. So with a full disk, every query gets `try_again` once any machine is due.
+- Racks don't limit releases. They group machines for listings, and for reporting that a whole rack is down.
 - A new machine counts as down until its agent first calls. A silent machine that calls again counts as healthy at once, and its orders need the usual check.
 - If the clock is set back past a machine's last call, it counts as silent until it calls again.
-- Whichever machine calls first gets the spare copy. Nothing is reserved for one that has waited longer.
+- Every machine with a pending order stands in one line. Those with an urgent pending order come first, by when their oldest such order was queued, and not by when it was marked. The rest follow by their oldest pending order.
+- A machine in line holds its copies if it's healthy, and each of its services could spare it, ignoring the line, were every machine in maintenance that isn't late healthy again. Otherwise it keeps its position but holds nothing.
+- An order keeps its urgent mark once it's released, confirmed or canceled, but only a pending one moves its machine up. `URGENT` for a machine that isn't in the map gets `no_such_order`, as `CANCEL` does.
+- A machine in maintenance is late from the moment that the outage limit has passed since its bundle was released. Only a new bundle renews that time. A late machine still counts as down.
+- Lateness goes by the date and the limit now in force. So a machine stops being late if the clock is set back, or the server is started with a longer limit.
+- In data from before the line, pending orders count as queued before any new ones, by machine name, and bundles as released when this server first starts. That start has to be able to save.
 - A bundle lists its orders oldest first. Orders that are queued during an outage wait for the next one.
 - `HEALTHY` is refused while an order is unconfirmed. If a machine can't do an order, an operator cancels it, which doesn't end the outage.
 - `DOWN` and `BROKEN` give a machine a new outage number, so that an earlier health check can't undo them. A monitor should send `DOWN` once for each accident. Only the machine's agent can end that outage.
-- `WHY` answers whether or not the machine has orders. It lists nothing for a machine that's in an outage.
+- `WHY` judges a machine without pending orders as if last in line, and a silent one as if it were healthy again, which may let machines ahead of it hold their copies. It lists nothing for a machine that's in an outage.
+- With 20,000 machines of 20 replicas all in line, one call from each fits in 30 seconds, even when one service is on every machine, and `QUEUE` takes a few seconds at most.
 - Edits to the map describe the data center, so they're accepted even if they leave a service short. They don't take back a bundle that has gone out.
 - The map is loaded a line at a time, services first. A machine's line has to name all of its replicas.
 - A machine that's retired during an outage comes back as `failed`, in a new outage, if its name is ever loaded again.
