@@ -41,11 +41,12 @@ A request is a line of words. The first is `AUTH OPERATOR token` or `AUTH AGENT 
 | `DROP service`, `RETIRE machine` | remove a service that has no hosts, or a machine that has no open orders |
 | `ORDER machine id reboot` or `… repair` | queue an order, unless the machine has had that id before. The reply has its status |
 | `CANCEL machine id` | cancel an order that isn't confirmed |
+| `URGENT machine id` | mark a pending order as urgent |
 | `DOWN MACHINE name`, `DOWN RACK name` | report an accident |
 | `WHY machine` | list each service that can't spare it, with the copies that it requires and that are healthy elsewhere |
 | `SERVICES` | list the services, with their required and healthy counts |
 | `MACHINES`, `SHOW machine`, `RACK rack`, `HOSTS service` | list machines, each `healthy`, `silent`, in `maintenance` or `failed`. Only the first counts as healthy |
-| `ORDERS machine` | list its orders, each `pending`, `released`, `confirmed` or `canceled` |
+| `ORDERS machine` | list its orders, each `pending`, `released`, `confirmed` or `canceled`, and then `urgent` if it was marked |
 
 | An agent sends | When | The reply |
 |-|-|-|

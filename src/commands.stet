@@ -69,12 +69,14 @@ pub fn run(edit state: State, command: Command) -> Text {
     }
   }
 
-  // A command can only queue or cancel the order that it names. So none releases or confirms one.
+  // A command can only queue, mark or cancel the order that it names. So none releases or confirms
+  // one.
   claim every key: Key {
     if not state.orders.is_unchanged((old state).orders, key) {
       match command {
         :order(machine, id, _) => key == (machine, id) and state.orders.status(key) == :pending
         :cancel(machine, id) => key == (machine, id) and state.orders.status(key) == :canceled
+        :urgent(machine, id) => key == (machine, id) and state.orders.status(key) == :pending
         else => false
       }
     }
@@ -88,6 +90,12 @@ pub fn run(edit state: State, command: Command) -> Text {
 
   claim if succeeds and command is :cancel(machine, id) {
     state.orders.status((machine, id)) == :canceled
+  }
+
+  // URGENT is accepted for just the orders that are pending, and leaves the order marked.
+  claim if command is :urgent(machine, id) {
+    succeeds == ((old state).orders.status((machine, id)) == :pending)
+      and if succeeds { state.orders.rows.row((machine, id))?.is_urgent == true }
   }
 
   // DOWN is accepted for any machine in the map, and for any rack that holds one. It leaves each
@@ -116,6 +124,7 @@ pub fn run(edit state: State, command: Command) -> Text {
       return "OK {state.orders.submit(machine, id, kind).name}"
     }
     :cancel(machine, id) => state.orders.cancel(machine, id)
+    :urgent(machine, id) => state.orders.mark_urgent(machine, id)
     :machine_down(name) => _ = outages.report_down(edit state, name)
     :rack_down(rack) => outages.report_rack_down(edit state, rack)
   }
@@ -128,7 +137,7 @@ pub fn run(edit state: State, command: Command) -> Text {
 pub fn adds_data(command: Command) -> Bool {
   match command {
     :set_service(_, _) | :set_machine(_, _, _) | :order(_, _, _) => true
-    :drop_service(_) | :retire_machine(_) | :cancel(_, _) | :machine_down(_) | :rack_down(_) =>
-      false
+    :drop_service(_) | :retire_machine(_) | :cancel(_, _) | :urgent(_, _) => false
+    :machine_down(_) | :rack_down(_) => false
   }
 }

@@ -48,6 +48,19 @@ test "sending an order again queues nothing" {
   expect bench.operator("ORDERS a") == "OK 1\nx reboot canceled"
 }
 
+test "only a pending order can be marked urgent, and it keeps its mark" {
+  var bench = small_map()
+  for id in ["x", "y"] { expect bench.operator("ORDER a {id} repair") == "OK pending" }
+  for _ in 0..2 { expect bench.operator("URGENT a y") == "OK" }
+  expect bench.operator("ORDER a y repair") == "OK pending"
+  expect bench.operator("ORDERS a") == "OK 2\nx repair pending\ny repair pending urgent"
+
+  expect bench.agent("b", "CALL") == "OK IDLE"
+  expect bench.agent("a", "CALL") == "OK OUTAGE 1 x:repair y:repair"
+  for id in ["x", "y"] { expect bench.operator("URGENT a {id}") == "ERR not_pending" }
+  expect bench.operator("ORDERS a") == "OK 2\nx repair released\ny repair released urgent"
+}
+
 test "a machine can't be retired while an order is waiting for it" {
   var bench = small_map()
   expect bench.operator("ORDER a x reboot") == "OK pending"
@@ -85,6 +98,9 @@ test "a rejected request is told why" {
     ("DOWN RACK r3", "no_such_rack"),
     ("ORDERS c", "no_such_machine"),
     ("CANCEL a x", "no_such_order"),
+    ("URGENT a", "bad_arguments"),
+    ("URGENT a x", "no_such_order"),
+    ("URGENT c x", "no_such_order"),
   ] {
     expect bench.operator(line) == "ERR {reason}"
   }

@@ -39,6 +39,7 @@ claim never uses Fleet.set_service except [commands.run]
 claim never uses Fleet.drop_service except [commands.run]
 claim never uses Fleet.retire_machine except [commands.run]
 claim never uses Orders.submit except [commands.run]
+claim never uses Orders.mark_urgent except [commands.run]
 claim never uses Orders.cancel except [commands.run]
 claim never uses Orders.release_pending except [agents.run]
 claim never uses Orders.confirm except [agents.run]

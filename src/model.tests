@@ -11,7 +11,7 @@ data Host {
   took_orders: Bool = false,  // whether its outage began with a bundle
 }
 
-data Job { host: Text, id: Text, kind: Text, stage: Text }
+data Job { host: Text, id: Text, kind: Text, stage: Text, is_urgent: Bool = false }
 
 data Model {
   seconds: Int = 0,
@@ -164,6 +164,14 @@ fn Model.order(edit self, name: Str, id: Str, kind: Str) -> Text {
   "OK pending"
 }
 
+fn Model.urgent(edit self, name: Str, id: Str) -> Text {
+  edit job =
+    @jobs.first_where(it => it.host == name and it.id == id) else return "ERR no_such_order"
+  if job.stage != "pending" { return "ERR not_pending" }
+  job.is_urgent = true
+  "OK"
+}
+
 fn Model.rack_down(edit self, rack: Str) -> Text {
   names = @names_where(host => host.rack == rack)
   for name in names { _ = @down(name) }
@@ -204,7 +212,9 @@ fn Model.list_hosts(self, service: Str) -> Text {
 
 fn Model.list_orders(self, name: Str) -> Text {
   if not @hosts.has(name) { return "ERR no_such_machine" }
-  listing(@jobs.filter(job => job.host == name).map(job => "{job.id} {job.kind} {job.stage}"))
+  listing(@jobs.filter(job => job.host == name).map(job => {
+    "{job.id} {job.kind} {job.stage}" + if job.is_urgent { " urgent" } else { "" }
+  }))
 }
 
 fn Model.why(self, name: Str) -> Text {
@@ -245,7 +255,8 @@ fn Model.step(edit self, edit rng: random.Rng) -> Step {
   any_id = "{rng.below(12)}"
   id = if rng.below(4) == 0 { any_id } else { @ids(name, "released").first() else any_id }
   outage = max((@hosts.get(name)?.outage else 1) - if rng.below(4) == 0 { 1 } else { 0 }, 0)
-  match rng.below(50) {
+  pending_id = if rng.below(4) == 0 { any_id } else { @ids(name, "pending").last() else any_id }
+  match rng.below(52) {
     0..=9 => :agent(name, "CALL", @call(name))
     10..=15 => :agent(name, "CONFIRM {id}", @end_job(name, id, "confirmed"))
     16..=23 => :agent(name, "HEALTHY {outage}", @healthy_report(name, outage))
@@ -265,6 +276,7 @@ fn Model.step(edit self, edit rng: random.Rng) -> Step {
     45 => :operator("RACK {rack}", @list_rack(rack))
     46 => :operator("HOSTS {service}", @list_hosts(service))
     47 => :operator("ORDERS {name}", @list_orders(name))
+    48..=49 => :operator("URGENT {name} {pending_id}", @urgent(name, pending_id))
     else => {
       seconds = [1, 30, 60, 120][rng.below(4)]
       @seconds += seconds
@@ -325,6 +337,8 @@ test "random runs reach the rarer replies" {
     ("WHY", "elsewhere=1"),
     ("MACHINES", "health=maintenance"),
     ("ORDERS", "released"),
+    ("ORDERS", "pending urgent"),
+    ("URGENT", "ERR not_pending"),
   ] {
     expect exchanges.any(exchange => exchange.starts_with(request) and exchange.contains(reply))
   }

@@ -13,7 +13,7 @@ pub type Status = pending | released | confirmed | canceled
 pub type Key = (Name, Name)  // the machine and the id
 
 // `position` is the number of orders that its machine had been given before it.
-pub data Order { kind: Kind, status: Status, position: Int }
+pub data Order { kind: Kind, status: Status, position: Int, is_urgent: Bool = false }
 
 // Each index finds a machine's orders that have one status.
 pub data OrderIndexes { pending: store.Index<Name>, released: store.Index<Name> }
@@ -114,6 +114,12 @@ pub fn Orders.submit(edit self, machine: Name, id: Name, kind: Kind) -> Status {
   })
 
   :pending
+}
+
+pub fn Orders.mark_urgent(edit self, machine: Name, id: Name) {
+  order = @rows.get((machine, id)) else fail Rejection.no_such_order
+  if order.status is not :pending { fail Rejection.not_pending }
+  @rows.put((machine, id), Order { ..order, is_urgent: true })
 }
 
 pub fn Orders.release_pending(edit self, machine: Name) {

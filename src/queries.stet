@@ -57,8 +57,10 @@ fn blocker_line(fleet: Fleet, machine: Machine, service: Name) -> Text {
 
 fn order_lines(state: State, machine: Name) -> List<Text> {
   _ = state.fleet.machine(machine)
-  state.orders.history(machine)
-    .map(((key, order)) => "{key.1} {order.kind.name} {order.status.name}")
+  state.orders.history(machine).map(((key, order)) => {
+    mark = if order.is_urgent { " urgent" } else { "" }
+    "{key.1} {order.kind.name} {order.status.name}{mark}"
+  })
 }
 
 fn machine_lines(state: State, names: [Name]) -> List<Text> {

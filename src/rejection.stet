@@ -16,6 +16,7 @@ pub table Rejection | ends_connection: Bool {
   id_taken          | false  // The machine has an order of the other kind with that id.
   in_use            | false  // A machine still hosts the service, or the machine still has open orders.
   not_released      | false  // The order is still pending, so it can't be confirmed.
+  not_pending       | false  // The order has gone out or ended, so it can't be marked urgent.
   canceled          | false  // The order was canceled, so it can't be confirmed.
   confirmed         | false  // The order was confirmed, so it can't be canceled.
   unconfirmed       | false  // The machine has yet to confirm an order of this outage.
