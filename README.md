@@ -12,6 +12,7 @@ A TCP server that releases reboot and repair orders to machines only while every
 - `OPERATOR_TOKENS` is a list of `name:token`, with commas between them.
 - The `--agents` file has a line for each machine: its name, a 0, and its token or `sha256:` and the token's hash. To change it while the server runs, rename a new file over it. If the new one has a bad line, the server logs that and keeps all of the old tokens. To withdraw the last token, leave a blank line in the file and send SIGHUP.
 - `--silence-limit` is how long a machine counts as healthy after its agent's last call. The default is `2m`.
+- `--outage-limit` is how long after its bundle's release a machine in maintenance becomes late. The default is `30m`.
 
 Make each real token from 16 random bytes. Nothing is encrypted, so use a trusted network or a TLS proxy. After the first start, set `DATA_THERE=1`, so that the server refuses to start if its data is missing.
 
@@ -45,7 +46,7 @@ A request is a line of words. The first is `AUTH OPERATOR token` or `AUTH AGENT 
 | `DOWN MACHINE name`, `DOWN RACK name` | report an accident |
 | `WHY machine` | list each service that can't spare it, with the copies that it requires and that are healthy elsewhere |
 | `SERVICES` | list the services, with their required and healthy counts |
-| `MACHINES`, `SHOW machine`, `RACK rack`, `HOSTS service` | list machines, each `healthy`, `silent`, in `maintenance` or `failed`. Only the first counts as healthy |
+| `MACHINES`, `SHOW machine`, `RACK rack`, `HOSTS service` | list machines, each `healthy`, `silent`, in `maintenance`, `late` or `failed`. Only the first counts as healthy |
 | `ORDERS machine` | list its orders, each `pending`, `released`, `confirmed` or `canceled`, and then `urgent` if it was marked |
 
 | An agent sends | When | The reply |

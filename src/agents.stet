@@ -1,28 +1,29 @@
 // What an agent's reports do. Like an operator's commands, they edit a draft of the State.
+import ./fleet { Limits }
 import ./names { Name }
 import ./orders { Key }
 import ./outages { Answer }
 import ./protocol { Report }
 import ./state { State }
 
-// Returns the answer, or none if there were too many quiet machines to mark in one change. Then
-// save the draft and call this again, so that no report is answered while a quiet machine still
-// counts.
+// Returns the answer, or none if there were too many quiet or late machines to mark in one change.
+// Then save the draft and call this again, so that no report is answered while a quiet machine
+// still counts.
 pub fn run(
   edit state: State,
   machine: Name,
   report: Report,
   now: Moment,
-  silence_limit: Duration,
+  limits: Limits,
 ) -> Answer? {
-  claim if succeeds and result is not none and silence_limit >= 0s {
-    state.fleet.counts_only_the_recent(now, silence_limit)
+  claim if succeeds and result is not none and limits.silence >= 0s {
+    state.fleet.counts_only_the_recent(now, limits.silence)
   }
 
   // A report is put off only if one more overdue machine has been marked, so its turn comes.
   claim if succeeds and result is none {
     any name: Name {
-      (old state).fleet.is_overdue(name, now, silence_limit)
+      (old state).fleet.is_overdue(name, now, limits.silence)
         and state.fleet.last_heard(name) is none
     }
   }
@@ -46,14 +47,14 @@ pub fn run(
   claim state.fleet.has_same_place((old state).fleet, machine)
   claim every name: Name {
     if name != machine {
-      state.fleet.has_only_aged((old state).fleet, name, now, silence_limit)
+      state.fleet.has_only_aged((old state).fleet, name, now, limits.silence)
     }
   }
 
   // Nor does CONFIRM to its own machine, or a HEALTHY that has no outage to end.
   claim if report is :confirm(_)
       or (report is :healthy(_) and (old state).fleet.outage_of(machine) is none) {
-    state.fleet.has_only_aged((old state).fleet, machine, now, silence_limit)
+    state.fleet.has_only_aged((old state).fleet, machine, now, limits.silence)
   }
 
   // A report changes only its own machine's orders. It confirms just the one that CONFIRM names. It
@@ -126,7 +127,7 @@ pub fn run(
     state.fleet.has_new_outage((old state).fleet, machine)
   }
 
-  if not state.fleet.mark_silent(now, silence_limit) { return none }
+  if not state.fleet.age(now, limits) { return none }
   match report {
     :call => outages.call_in(edit state, machine, now)
     :confirm(id) => {
@@ -137,7 +138,7 @@ pub fn run(
       outages.report_healthy(edit state, machine, outage, now)
       :noted
     }
-    :broken(outage) => outages.report_broken(edit state, machine, outage)
+    :broken(outage) => outages.report_broken(edit state, machine, outage, now)
     :down => {
       _ = outages.report_down(edit state, machine)
       :noted

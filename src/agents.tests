@@ -57,7 +57,7 @@ test "a machine that goes silent after taking an order still counts as down" {
 
   expect bench.operator("MACHINE a r3 db") == "OK"
   expect bench.operator("RETIRE a") == "ERR in_use"
-  expect bench.operator("SHOW a") == "OK 1\na rack=r3 health=maintenance pending=0 unconfirmed=1"
+  expect bench.operator("SHOW a") == "OK 1\na rack=r3 health=late pending=0 unconfirmed=1"
 }
 
 test "machines that come back from silence aren't released as if they were down" {
@@ -217,4 +217,36 @@ test "no call is answered until all of the quiet machines have been marked" {
   expect bench.operator("ORDER m0 kernel reboot") == "OK pending"
   bench.now += 3m
   expect bench.agent("m0", "CALL") == "OK WAIT db"
+}
+
+fn health_of(edit bench: Bench, machine: Str) -> Text {
+  bench.operator("SHOW {machine}").words().list()[4].trim_prefix("health=")
+}
+
+test "only a new bundle renews the time that a machine has before it's late" {
+  var bench = three_reboots()
+  expect bench.agent("a", "CALL") == "OK OUTAGE 1 kernel:reboot"
+  bench.now += 30m - 1ms
+  for request in ["CALL", "DOWN", "BROKEN 2"] { expect bench.agent("a", request).starts_with("OK") }
+  for request in ["DOWN RACK r1", "MACHINE a r3 db"] { expect bench.operator(request) == "OK" }
+  expect health_of(edit bench, "a") == "maintenance"
+
+  bench.now += 1ms
+  expect health_of(edit bench, "a") == "late"
+  expect bench.agent("a", "CALL") == "OK OUTAGE 4 kernel:reboot"
+  expect bench.agent("a", "CONFIRM kernel") == "OK"
+  expect health_of(edit bench, "a") == "late"
+
+  expect bench.operator("ORDER a disk repair") == "OK pending"
+  expect bench.agent("a", "BROKEN 4") == "OK OUTAGE 6 disk:repair"
+  expect health_of(edit bench, "a") == "maintenance"
+}
+
+test "a machine stops being late if the clock is set back, or the limit raised" {
+  var bench = three_reboots()
+  expect bench.agent("a", "CALL") == "OK OUTAGE 1 kernel:reboot"
+  bench.now += 1h
+  expect health_of(edit bench, "a") == "late"
+  if each(true, false) { bench.now -= 40m } else { bench.limits.outage = 2h }
+  expect health_of(edit bench, "a") == "maintenance"
 }

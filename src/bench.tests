@@ -2,15 +2,18 @@
 import server/saved_state
 import ./agents
 import ./commands
+import ./fleet { Limits }
 import ./names { Name }
 import ./protocol
 import ./queries
 import ./rejection { Rejection }
 import ./state { State }
 
-const silence_limit = 2m
-
-pub type Bench { pub state: State = State {}, pub now: Moment = Moment.epoch() }
+pub type Bench {
+  pub state: State = State {},
+  pub now: Moment = Moment.epoch(),
+  pub limits: Limits = Limits { silence: 2m, outage: 30m },
+}
 
 // Makes a bench from an operator's requests, which all have to succeed.
 pub fn Bench.new(requests: [Str]) -> Bench {
@@ -21,10 +24,10 @@ pub fn Bench.new(requests: [Str]) -> Bench {
 }
 
 pub fn Bench.operator(edit self, line: Str) -> Text {
-  now = @now
+  (now, limits) = (@now, @limits)
   @change(state => match protocol.parse(line) {
     :query(query) => {
-      while not state.fleet.mark_silent(now, silence_limit) {}
+      while not state.fleet.age(now, limits) {}
       queries.run(state, query)
     }
     :command(command) => commands.run(edit state, command)
@@ -33,11 +36,11 @@ pub fn Bench.operator(edit self, line: Str) -> Text {
 }
 
 pub fn Bench.agent(edit self, machine: Name, line: Str) -> Text {
-  now = @now
+  (now, limits) = (@now, @limits)
   @change(state => {
     :report(report) = protocol.parse(line) else fail Rejection.not_allowed
     loop {
-      answer = agents.run(edit state, machine, report, now, silence_limit) else continue
+      answer = agents.run(edit state, machine, report, now, limits) else continue
       return agents.reply_for(answer)
     }
   })

@@ -10,7 +10,12 @@ const max_machines_per_rack = 1_000
 const max_replicas_per_machine = 256
 
 // Marking this many of the largest machines edits under 10,000 rows, which suits one change.
-const silence_batch = 30
+pub const machine_batch = 30
+
+pub data Limits {
+  silence: Duration,  // how long a machine counts as healthy after its agent calls
+  outage: Duration,   // how long a machine has for its bundle before it's late
+}
 
 pub data Service { required: Size }
 
@@ -31,15 +36,29 @@ pub fn Health.outage(self) -> Outage? {
   }
 }
 
-// `replicas` names a service once for each copy of it that the machine hosts.
-pub data Machine { rack: Name, replicas: List<Name>, health: Health }
+// When a bundle went out, and whether Fleet.mark_late last found that to be too long ago.
+pub data Release { at: Moment, is_late: Bool = false }
 
-pub data MachineIndexes { rack: store.Index<Name>, last_heard: store.Index<Moment> }
+// `replicas` names a service once for each copy of it that the machine hosts. Only a machine in
+// maintenance has a `release`.
+pub data Machine { rack: Name, replicas: List<Name>, health: Health, release: Release? = none }
+
+pub fn Machine.is_late(self) -> Bool { @release is some(release) and release.is_late }
+
+pub data MachineIndexes {
+  rack: store.Index<Name>,
+  last_heard: store.Index<Moment>,
+  on_time: store.Index<Moment>,  // These two go by the time of the release.
+  late: store.Index<Moment>,
+}
 
 pub MachineIndexes is store.Indexes<Name, Machine> {
   fn add_keys(edit self, _name: Name, machine: Machine) {
     @rack.add(machine.rack)
     if machine.health is :healthy(last_heard) { @last_heard.add(last_heard) }
+    if machine.release is some(release) {
+      if release.is_late { @late.add(release.at) } else { @on_time.add(release.at) }
+    }
   }
 }
 
@@ -118,7 +137,13 @@ pub spec fn Fleet.has_same_place(self, before: Fleet, name: Name) -> Bool {
     and @machines.row(name)?.replicas == before.machines.row(name)?.replicas
 }
 
-// Whether the machine is as it was, or else was overdue and has only been marked silent.
+// This is none unless the machine is in maintenance.
+pub spec fn Fleet.released_at(self, name: Name) -> Moment? {
+  if @is_in_maintenance(name) { @machines.row(name)?.release?.at } else { none }
+}
+
+// Whether the machine is as it was, but for its mark of lateness, or else was overdue and has only
+// been marked silent.
 pub spec fn Fleet.has_only_aged(
   self,
   before: Fleet,
@@ -126,10 +151,11 @@ pub spec fn Fleet.has_only_aged(
   now: Moment,
   silence_limit: Duration,
 ) -> Bool {
-  identical(@machines.row(name), before.machines.row(name))
-    or (before.is_overdue(name, now, silence_limit)
-      and @machines.row(name)?.health is some(:silent)
-      and @has_same_place(before, name))
+  @has_same_place(before, name)
+    and @released_at(name) == before.released_at(name)
+    and (@machines.row(name)?.health == before.machines.row(name)?.health
+      or (before.is_overdue(name, now, silence_limit)
+        and @machines.row(name)?.health is some(:silent)))
 }
 
 // Whether each machine that has gone from service into maintenance has left all of its services
@@ -242,7 +268,7 @@ pub fn Fleet.set_machine(edit self, name: Name, rack: Name, take replicas: List<
   if replicas.size > max_replicas_per_machine { fail Rejection.over_quota }
   if not replicas.all(service => @services.has(service)) { fail Rejection.no_such_service }
   health = @machines.get(name)?.health else @admit(name)
-  @put_machine(name, Machine { rack, replicas, health })
+  @put_machine(name, Machine { rack, replicas, health, release: @machines.get(name)?.release })
   if @machines.size() > max_machines { fail Rejection.over_quota }
   if @machines.count_by(it => it.rack, rack) > max_machines_per_rack { fail Rejection.over_quota }
 }
@@ -295,8 +321,24 @@ pub fn Fleet.is_in_maintenance(self, name: Name) -> Bool {
   @machines.get(name)?.health is some(:maintenance(_))
 }
 
+// A machine that stays in maintenance keeps the time of its release.
 pub fn Fleet.set_health(edit self, name: Name, health: Health) {
-  @put_machine(name, Machine { ..@machine(name), health })
+  machine = @machine(name)
+  release = if health is :maintenance(_) { machine.release } else { none }
+  @put_machine(name, Machine { ..machine, health, release })
+}
+
+// Puts a machine in a new outage, for a bundle that goes out now.
+pub fn Fleet.begin_maintenance(edit self, name: Name, now: Moment) -> Outage {
+  outage = @new_outage()
+  machine = @machine(name)
+  @put_machine(name, Machine {
+    ..machine,
+    health: :maintenance(outage),
+    release: Release { at: now },
+  })
+
+  outage
 }
 
 pub fn Fleet.new_outage(edit self) -> Outage {
@@ -322,7 +364,7 @@ pub fn Fleet.mark_silent(
   edit self,
   now: Moment,
   silence_limit: Duration,
-  most: Size = silence_batch,
+  most: Size = machine_batch,
 ) -> Bool {
   claim if succeeds and result { @counts_only_the_recent(now, silence_limit) }
   claim if succeeds and not result and most > 0 {
@@ -343,6 +385,41 @@ pub fn Fleet.mark_silent(
   }
 
   @overdue(now, silence_limit, 1).is_empty()
+}
+
+// Returns up to `most` of the machines whose mark of lateness is wrong. One that's marked late is
+// among them if the clock was set back, or the limit raised.
+pub fn Fleet.mistimed(self, now: Moment, outage_limit: Duration, most: Size) -> List<Name> {
+  due = @machines.all_by(it => it.on_time).through(now - outage_limit).limit(most).keys()
+  due + @machines.all_by(it => it.late).after(now - outage_limit).limit(most - due.size).keys()
+}
+
+// Corrects up to `most` marks of lateness, and returns whether that was all of them.
+pub fn Fleet.mark_late(
+  edit self,
+  now: Moment,
+  outage_limit: Duration,
+  most: Size = machine_batch,
+) -> Bool {
+  for name in @mistimed(now, outage_limit, most) {
+    machine = @machine(name)
+    at = machine.release?.at else panic("a mistimed machine has a release")
+    @put_machine(name, Machine {
+      ..machine,
+      release: Release { at, is_late: at <= now - outage_limit },
+    })
+  }
+
+  @mistimed(now, outage_limit, 1).is_empty()
+}
+
+// Marks a batch of the machines that time has caught up with, and returns whether that was all.
+pub fn Fleet.age(edit self, now: Moment, limits: Limits) -> Bool {
+  @mark_silent(now, limits.silence) and @mark_late(now, limits.outage)
+}
+
+pub fn Fleet.needs_aging(self, now: Moment, limits: Limits) -> Bool {
+  not (@overdue(now, limits.silence, 1).is_empty() and @mistimed(now, limits.outage, 1).is_empty())
 }
 
 fn Fleet.put_machine(edit self, name: Name, take machine: Machine) {

@@ -46,3 +46,11 @@ test "machines are marked silent in batches" {
   expect fleet.mark_silent(at(999), limit, 1)
   expect fleet.healthy_count("db") == 0
 }
+
+test "machines are marked late in batches" {
+  var fleet = two_machines()
+  for name in ["a", "b"] { _ = fleet.begin_maintenance(name, at(300)) }
+  expect not fleet.mark_late(at(999), limit, 1)
+  expect fleet.mark_late(at(999), limit, 1)
+  expect fleet.machine("a").is_late() and fleet.machine("b").is_late()
+}

@@ -10,7 +10,7 @@ import server/saved_state
 import ./access
 import ./agents
 import ./commands
-import ./fleet { Fleet }
+import ./fleet { Fleet, Limits }
 import ./orders { Orders }
 import ./queries
 import ./state { database }
@@ -24,17 +24,17 @@ claim before talk.save_report(machine, _, _) inside talk.converse {
   last access.identify returned :agent(own) and own == machine
 }
 
-// There's no way around the claims on agents.run, commands.run and Fleet.mark_silent. Each of the
+// There's no way around the claims on agents.run, commands.run and Fleet.age. Each of the
 // functions that may save calls one of those, and nothing else edits the map, a health or an order.
 claim never uses saved_state.Database.change except [
   talk.save_command,
   talk.save_report,
-  talk.mark_silent_machines,
+  talk.age_machines,
 ]
 
 claim never uses commands.run except [talk.save_command]
 claim never uses agents.run except [talk.save_report]
-claim never uses Fleet.put_machine except [agents.run, commands.run, Fleet.mark_silent]
+claim never uses Fleet.put_machine except [agents.run, commands.run, Fleet.age]
 claim never uses Fleet.set_service except [commands.run]
 claim never uses Fleet.drop_service except [commands.run]
 claim never uses Fleet.retire_machine except [commands.run]
@@ -49,6 +49,7 @@ data Options is cli.Cli {
   data: cli.File,  // the folder that holds the map and the orders
   agents: cli.File,  // the agents' tokens, which are read again whenever the file changes
   silence_limit: Duration = 2m,  // how long a machine counts as healthy after its agent calls
+  outage_limit: Duration = 30m,  // how long a machine has for its bundle before it's late
 }
 
 fn serve(address: net.Address, agents_file: Path, settings: talk.Settings) {
@@ -73,9 +74,13 @@ fn main() {
     fail cli.invalid("fleet-queue", "--silence-limit has to be positive")
   }
 
+  if options.outage_limit <= 0s {
+    fail cli.invalid("fleet-queue", "--outage-limit has to be positive")
+  }
+
   settings = talk.Settings {
     operators: config.tokens_from_env("OPERATOR_TOKENS"),
-    silence_limit: options.silence_limit,
+    limits: Limits { silence: options.silence_limit, outage: options.outage_limit },
   }
 
   agents_file = options.agents.path()

@@ -358,13 +358,26 @@ test "after the server has been off, or its clock set back, machines count once 
   })
 }
 
+test "a machine is late half an hour after its release, even if the power fails meanwhile" {
+  with_three_reboots(() => {
+    expect send("a", "CALL") == "OK OUTAGE 1 kernel:reboot"
+    move_clock(29m)
+    power_loss()
+    start([])
+    reconnect("ann")
+    expect send("ann", "SHOW a") == "OK 1\na rack=r1 health=maintenance pending=0 unconfirmed=1"
+    move_clock(1m)
+    expect send("ann", "SHOW a") == "OK 1\na rack=r1 health=late pending=0 unconfirmed=1"
+  })
+}
+
 // Every reply has to be the one that a server which never stopped would give. Requests take time
-// here, so each of the model's seconds is an hour, and the silence limit has half an hour to spare.
+// here, so each of the model's seconds is an hour, and each limit has half an hour to spare.
 test "the server agrees with the plain model, whenever the power fails between requests" (
   seed: u32,
 ) {
   set_time_limit(120s)
-  with_server(more_flags: ["--silence-limit", "7230m"], scenario: () => {
+  with_server(more_flags: ["--silence-limit", "7230m", "--outage-limit", "5370m"], scenario: () => {
     var rng = random.new(seed), signed_in = Set<Text>.of(["ann"])
     for step in model.random_run(seed, 150) {
       (caller, request, reply) = match step {

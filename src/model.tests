@@ -3,12 +3,16 @@
 import random
 import ./bench { Bench }
 
+// This is short, so that many machines become late.
+const outage_seconds = 90
+
 data Host {
   rack: Text,
   copies: List<Text>,
   heard_at: Int? = none,
   outage: Int? = none,
   took_orders: Bool = false,  // whether its outage began with a bundle
+  released_at: Int = 0,
 }
 
 data Job { host: Text, id: Text, kind: Text, stage: Text, is_urgent: Bool = false }
@@ -24,7 +28,8 @@ data Model {
 
 fn Model.health(self, host: Host) -> Str {
   if host.outage is not none {
-    return if host.took_orders { "maintenance" } else { "failed" }
+    if not host.took_orders { return "failed" }
+    return if @seconds - host.released_at >= outage_seconds { "late" } else { "maintenance" }
   }
 
   if host.heard_at is some(at) and @seconds - at <= 120 { "healthy" } else { "silent" }
@@ -63,6 +68,7 @@ fn Model.begin_outage(edit self, name: Str, took_orders: Bool) {
 
 fn Model.release(edit self, name: Str) {
   @begin_outage(name, took_orders: true)
+  @hosts[name].released_at = @seconds
   for edit job in @jobs {
     if job.host == name and job.stage == "pending" { job.stage = "released" }
   }
@@ -299,6 +305,7 @@ pub fn random_run(seed: u32, size: Size) -> List<Step> {
 
 test "every reply agrees with a plain model" (seed: u32) {
   var bench = Bench {}
+  bench.limits.outage = 1s * outage_seconds
   for step in random_run(seed, 400) {
     match step {
       :operator(request, reply) => expect (request, bench.operator(request)) == (request, reply)
@@ -336,6 +343,7 @@ test "random runs reach the rarer replies" {
     ("DOWN MACHINE", "OK"),
     ("WHY", "elsewhere=1"),
     ("MACHINES", "health=maintenance"),
+    ("MACHINES", "health=late"),
     ("ORDERS", "released"),
     ("ORDERS", "pending urgent"),
     ("URGENT", "ERR not_pending"),

@@ -100,12 +100,11 @@ pub fn call_in(edit state: State, name: Name, now: Moment) -> Answer {
   if state.orders.pending_count(name) == 0 { return :idle }
 
   blockers = state.fleet.blockers(state.fleet.machine(name))
-  if blockers.is_empty() { release(edit state, name) } else { :wait(blockers) }
+  if blockers.is_empty() { release(edit state, name, now) } else { :wait(blockers) }
 }
 
-fn release(edit state: State, name: Name) -> Answer {
-  outage = state.fleet.new_outage()
-  state.fleet.set_health(name, :maintenance(outage))
+fn release(edit state: State, name: Name, now: Moment) -> Answer {
+  outage = state.fleet.begin_maintenance(name, now)
   state.orders.release_pending(name)
   :outage(outage, state.orders.bundle(name))
 }
@@ -123,7 +122,7 @@ pub fn report_healthy(edit state: State, name: Name, outage: Outage, now: Moment
 
 // The machine already counts as down, and its agent has checked that it really is. So its orders
 // cost its services nothing, and they go out even if a service is short of copies.
-pub fn report_broken(edit state: State, name: Name, outage: Outage) -> Answer {
+pub fn report_broken(edit state: State, name: Name, outage: Outage, now: Moment) -> Answer {
   claim if succeeds { result.sends_only_open_orders(name, old state, state) }
   claim if succeeds {
     result.is_true_of(state, name) and state.fleet.has_new_outage((old state).fleet, name)
@@ -140,7 +139,7 @@ pub fn report_broken(edit state: State, name: Name, outage: Outage) -> Answer {
 
   if state.fleet.machine(name).health.outage() != outage { fail Rejection.stale_outage }
   if state.orders.unconfirmed_count(name) == 0 and state.orders.pending_count(name) > 0 {
-    return release(edit state, name)
+    return release(edit state, name, now)
   }
 
   new_outage = report_down(edit state, name)

@@ -71,12 +71,14 @@ fn machine_line(state: State, name: Name) -> Text {
   machine = state.fleet.machine(name)
   pending = state.orders.pending_count(name)
   unconfirmed = state.orders.unconfirmed_count(name)
-  "{name} rack={machine.rack} health={describe(machine.health)} pending={pending} unconfirmed={unconfirmed}"
+  health = describe(machine.health, machine.is_late())
+  "{name} rack={machine.rack} health={health} pending={pending} unconfirmed={unconfirmed}"
 }
 
-table describe(health: Health) -> Str {
-  :healthy(_)     => "healthy"
-  :silent         => "silent"
-  :maintenance(_) => "maintenance"
-  :failed(_)      => "failed"
+table describe(health: Health, is_late: Bool) -> Str {
+  :healthy(_)     | _     => "healthy"
+  :silent         | _     => "silent"
+  :maintenance(_) | false => "maintenance"
+  :maintenance(_) | true  => "late"
+  :failed(_)      | _     => "failed"
 }

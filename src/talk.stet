@@ -10,7 +10,7 @@ import server/slots
 import ./access { Caller, Credential }
 import ./agents
 import ./commands
-import ./fleet { Fleet }
+import ./fleet { Fleet, Limits }
 import ./names { Name }
 import ./protocol { Command, Report }
 import ./queries
@@ -30,7 +30,7 @@ pub const options: listener.Options = listener.Options {
   shutdown_timeout: 4s,
 }
 
-pub data Settings { operators: config.Tokens, silence_limit: Duration }
+pub data Settings { operators: config.Tokens, limits: Limits }
 
 pub fn handle_connection(edit connection: listener.Connection, settings: Settings) {
   converse(edit connection, settings) catch Rejection(reason) {
@@ -40,9 +40,9 @@ pub fn handle_connection(edit connection: listener.Connection, settings: Setting
 
 // Fails with a Rejection if it's one that ends the connection.
 fn converse(edit connection: listener.Connection, settings: Settings) {
-  // Every machine is judged by the silence limit that was set.
-  claim before agents.run(_, _, _, _, limit) { limit == settings.silence_limit }
-  claim before Fleet.mark_silent(_, _, limit, _) { limit == settings.silence_limit }
+  // Every machine is judged by the limits that were set.
+  claim before agents.run(_, _, _, _, limits) { limits == settings.limits }
+  claim before Fleet.age(_, _, limits) { limits == settings.limits }
 
   first_line = tasks.limit_waits(sign_in_timeout, () => next_line(edit connection))
   credential = protocol.parse_sign_in(first_line)
@@ -67,7 +67,7 @@ fn answer_requests(
 
     // The token may have been withdrawn since the last request.
     caller = access.identify(connection.socket, credential, settings.operators)
-    reply = respond(caller, line, settings.silence_limit) catch e {
+    reply = respond(caller, line, settings.limits) catch e {
       match e {
         Rejection(reason) => if reason.ends_connection { fail reason } else { "ERR {reason.name}" }
         error.Error(failure) => {
@@ -94,14 +94,14 @@ pub fn send_goodbye(socket: net.Conn, reason: listener.EndReason) {
   }
 }
 
-fn respond(caller: Caller, line: [u8], silence_limit: Duration) -> Text {
+fn respond(caller: Caller, line: [u8], limits: Limits) -> Text {
   match (caller, protocol.parse(line)) {
     (:operator, :query(query)) => {
-      mark_silent_machines(silence_limit)
+      age_machines(limits)
       queries.run(database.state(), query)
     }
     (:operator, :command(command)) => save_command(command)
-    (:agent(machine), :report(report)) => save_report(machine, report, silence_limit)
+    (:agent(machine), :report(report)) => save_report(machine, report, limits)
     (:operator, :report(_)) | (:agent(_), :query(_) | :command(_)) => fail Rejection.not_allowed
   }
 }
@@ -116,15 +116,15 @@ fn save_command(command: Command) -> Text {
   })
 }
 
-fn save_report(machine: Name, report: Report, silence_limit: Duration) -> Text {
-  claim before agents.run(_, named, said, _, limit) {
-    named == machine and said == report and limit == silence_limit
+fn save_report(machine: Name, report: Report, limits: Limits) -> Text {
+  claim before agents.run(_, named, said, _, given) {
+    named == machine and said == report and given == limits
   }
 
   loop {
     answer = database.change(rules.no_caller(), (state, tx) => {
       tx.allow_when_full()  // Outages that have begun have to be able to end.
-      agents.run(edit state, machine, report, tx.now, silence_limit)
+      agents.run(edit state, machine, report, tx.now, limits)
     })
 
     return agents.reply_for(answer else continue)
@@ -132,12 +132,12 @@ fn save_report(machine: Name, report: Report, silence_limit: Duration) -> Text {
 }
 
 // Agents' reports do this too, but a query has to be right even when no agent is calling.
-fn mark_silent_machines(silence_limit: Duration) {
-  var is_done = database.state().fleet.overdue(Clock.now(), silence_limit, 1).is_empty()
+fn age_machines(limits: Limits) {
+  var is_done = not database.state().fleet.needs_aging(Clock.now(), limits)
   while not is_done {
     is_done = database.change(rules.no_caller(), (state, tx) => {
       tx.allow_when_full()
-      state.fleet.mark_silent(tx.now, silence_limit)
+      state.fleet.age(tx.now, limits)
     })
   }
 }
