@@ -1,13 +1,13 @@
 // The map of the data center: its services, the machines that host their replicas, and which of
 // those machines are healthy.
 import server/store
+import ./holds { max_replicas_per_machine }
 import ./names { Name }
 import ./rejection { Rejection }
 
 const max_services = 10_000
 const max_machines = 50_000
 const max_machines_per_rack = 1_000
-const max_replicas_per_machine = 256
 
 // Marking this many of the largest machines edits under 10,000 rows, which suits one change.
 pub const machine_batch = 30
