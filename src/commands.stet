@@ -121,10 +121,18 @@ pub fn run(edit state: State, command: Command) -> Text {
     }
     :order(machine, id, kind) => {
       _ = state.fleet.machine(machine)
-      return "OK {state.orders.submit(machine, id, kind).name}"
+      status = state.orders.submit(machine, id, kind)
+      state.update_place(machine)
+      return "OK {status.name}"
     }
-    :cancel(machine, id) => state.orders.cancel(machine, id)
-    :urgent(machine, id) => state.orders.mark_urgent(machine, id)
+    :cancel(machine, id) => {
+      state.orders.cancel(machine, id)
+      state.update_place(machine)
+    }
+    :urgent(machine, id) => {
+      state.orders.mark_urgent(machine, id)
+      state.update_place(machine)
+    }
     :machine_down(name) => _ = outages.report_down(edit state, name)
     :rack_down(rack) => outages.report_rack_down(edit state, rack)
   }

@@ -61,6 +61,28 @@ test "only a pending order can be marked urgent, and it keeps its mark" {
   expect bench.operator("ORDERS a") == "OK 2\nx repair released\ny repair released urgent"
 }
 
+test "urgent orders come first in line, by when they were queued, and then the rest" {
+  var bench = Bench(["MACHINE a r", "MACHINE b r", "MACHINE c r"])
+  for (request, line) in [
+    ("ORDER c x reboot", "c"),
+    ("ORDER b x reboot", "c b"),
+    ("ORDER a x reboot", "c b a"),
+    ("ORDER b y repair", "c b a"),
+    ("ORDER c y repair", "c b a"),
+    ("URGENT b y", "b c a"),
+    ("URGENT a x", "a b c"),
+    ("URGENT b x", "b a c"),
+    ("CANCEL b x", "a b c"),
+    ("CANCEL b y", "a c"),
+  ] {
+    expect bench.operator(request).starts_with("OK")
+    expect bench.state.fleet.machines_in_line().join(" ") == line
+  }
+
+  expect bench.agent("a", "CALL") == "OK OUTAGE 1 x:reboot"
+  expect bench.state.fleet.machines_in_line() == ["c"]
+}
+
 test "a machine can't be retired while an order is waiting for it" {
   var bench = small_map()
   expect bench.operator("ORDER a x reboot") == "OK pending"

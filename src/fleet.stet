@@ -1,7 +1,7 @@
 // The map of the data center: its services, the machines that host their replicas, and which of
 // those machines are healthy.
 import server/store
-import ./holds { max_replicas_per_machine }
+import ./holds { Place, max_replicas_per_machine }
 import ./names { Name }
 import ./rejection { Rejection }
 
@@ -69,6 +69,9 @@ pub type Fleet {
   // Each service's healthy copies, so that a call doesn't have to visit all of the service's hosts.
   // A service that has none has no row.
   healthy_counts: store.Table<Name, Int> = store.Table(),
+
+  // The place of each machine that has a pending order.
+  pub readonly line: store.Table<Name, Place> = store.Table(),
 
   // The machines that were retired during an outage, and haven't been loaded again.
   retired_outages: store.Table<Name, Outage> = store.Table(),
@@ -286,6 +289,17 @@ pub fn Fleet.retire_machine(edit self, name: Name) {
   if machine.health.outage() is some(outage) { @retired_outages.put(name, outage) }
   count_copies(edit @healthy_counts, machine, -1)
   @machines.remove(name)
+}
+
+// ## The line
+
+pub fn Fleet.set_place(edit self, name: Name, place: Place?) {
+  if @line.get(name) == place { return }
+  if place is some(given) { @line.put(name, given) } else { @line.remove(name) }
+}
+
+pub fn Fleet.machines_in_line(self) -> List<Name> {
+  @line.all().to_list().sorted_by(((_, place)) => place).map(((name, _)) => name)
 }
 
 // ## What a service can spare

@@ -1,6 +1,7 @@
 // The maintenance orders. An order is kept after it ends, so that its id can't be used to queue it
 // again.
 import server/store
+import ./holds { Place }
 import ./names { Name }
 import ./rejection { Rejection }
 
@@ -12,21 +13,45 @@ pub type Status = pending | released | confirmed | canceled
 // The operator chooses the id, so one campaign can use the same id on every machine.
 pub type Key = (Name, Name)  // the machine and the id
 
-// `position` is the number of orders that its machine had been given before it.
-pub data Order { kind: Kind, status: Status, position: Int, is_urgent: Bool = false }
+// Every urgent order's place is ahead of this one.
+const first_routine_place = 1 << 53
 
-// Each index finds a machine's orders that have one status.
-pub data OrderIndexes { pending: store.Index<Name>, released: store.Index<Name> }
+// Orders are numbered as they're queued, across the whole fleet.
+pub type Number = Int where 0 <= it < first_routine_place
+
+pub data Order {
+  kind: Kind,
+  status: Status,
+  position: Int,  // how many orders its machine had been given before it
+  is_urgent: Bool = false,
+  number: Number? = none,  // An order that was saved before there was a line has none.
+}
+
+// The place in line that the order entitles its machine to.
+pub fn Order.place(self) -> Place? {
+  if @status is not :pending { return none }
+  number = try @number
+  if @is_urgent { number } else { first_routine_place + number }
+}
+
+// Each index finds a machine's orders: those that have one status, or those that have a place.
+pub data OrderIndexes {
+  pending: store.Index<Name>,
+  released: store.Index<Name>,
+  place: store.Index<(Name, Int)>,
+}
 
 pub OrderIndexes is store.Indexes<Key, Order> {
   fn add_keys(edit self, key: Key, order: Order) {
     if order.status is :pending { @pending.add(key.0) }
     if order.status is :released { @released.add(key.0) }
+    if order.place() is some(place) { @place.add((key.0, place)) }
   }
 }
 
 pub type Orders {
   pub readonly rows: store.Table<Key, Order, store.InMemory, OrderIndexes> = store.Table(),
+  pub readonly next_number: Number = 0,
 }
 
 pub Orders is store.Tables
@@ -84,6 +109,11 @@ pub fn Orders.unconfirmed_count(self, machine: Name) -> Int {
   @rows.count_by(it => it.released, machine)
 }
 
+// A machine stands at the best place that any of its orders has.
+pub fn Orders.best_place(self, machine: Name) -> Place? {
+  @rows.all_by(it => it.place).under(machine).limit(1).values().first()?.place()
+}
+
 pub fn Orders.history(self, machine: Name) -> List<(Key, Order)> {
   oldest_first(@rows.all().under(machine).to_list())
 }
@@ -111,9 +141,15 @@ pub fn Orders.submit(edit self, machine: Name, id: Name, kind: Kind) -> Status {
     kind,
     status: :pending,
     position: @rows.count_under(machine),
+    number: @take_number(),
   })
 
   :pending
+}
+
+fn Orders.take_number(edit self) -> Number {
+  @next_number += 1
+  @next_number - 1
 }
 
 pub fn Orders.mark_urgent(edit self, machine: Name, id: Name) {

@@ -106,6 +106,7 @@ pub fn call_in(edit state: State, name: Name, now: Moment) -> Answer {
 fn release(edit state: State, name: Name, now: Moment) -> Answer {
   outage = state.fleet.begin_maintenance(name, now)
   state.orders.release_pending(name)
+  state.update_place(name)
   :outage(outage, state.orders.bundle(name))
 }
 

@@ -73,6 +73,11 @@ pub State is saved_state.Stored {
   }
 }
 
+// Call this after any edit to a machine's pending orders.
+pub fn State.update_place(edit self, machine: Name) {
+  @fleet.set_place(machine, @orders.best_place(machine))
+}
+
 // Whether every machine that has an unconfirmed order is in maintenance, and so counts as down.
 pub spec fn State.has_takers_down(self) -> Bool {
   every key: Key {
