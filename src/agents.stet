@@ -6,7 +6,7 @@ import ./outages { Answer }
 import ./protocol { Report }
 import ./state { State }
 
-// Returns the answer, or none if there were too many quiet or late machines to mark in one change.
+// Returns the answer, or none if there were too many machines to mark or to settle in one change.
 // Then save the draft and call this again, so that no report is answered while a quiet machine
 // still counts.
 pub fn run(

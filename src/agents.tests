@@ -63,13 +63,14 @@ test "a machine that goes silent after taking an order still counts as down" {
 test "machines that come back from silence aren't released as if they were down" {
   var bench = three_reboots()
   bench.now += 3m
-  for machine in ["a", "b"] { expect bench.agent(machine, "CALL") == "OK WAIT db" }
+  for machine in ["c", "b"] { expect bench.agent(machine, "CALL") == "OK WAIT db" }
 
-  expect bench.agent("c", "CALL") == "OK OUTAGE 1 kernel:reboot"
+  expect bench.agent("a", "CALL") == "OK OUTAGE 1 kernel:reboot"
 }
 
 test "a confirmed order is never sent again, even if it's queued again" {
-  var bench = three_reboots()
+  var bench = three_copies()
+  expect bench.operator("ORDER a kernel reboot") == "OK pending"
   expect bench.operator("ORDER a disk repair") == "OK pending"
   expect bench.agent("a", "CONFIRM kernel") == "ERR not_released"
   for _ in 0..2 {
@@ -95,6 +96,7 @@ test "a late report can't end a later outage" {
   }
 
   expect bench.operator("ORDER a bios reboot") == "OK pending"
+  expect bench.operator("URGENT a bios") == "OK"
   for request in ["CALL", "CONFIRM bios"] { expect bench.agent("a", request).starts_with("OK") }
 
   expect bench.agent("a", "HEALTHY 1") == "ERR stale_outage"
@@ -114,16 +116,16 @@ test "canceling a released order doesn't end its outage" {
 test "a machine that's down by accident blocks the others until it reports healthy" {
   var bench = three_reboots()
   reply = if each(true, false) {
-    bench.operator("DOWN MACHINE a")
+    bench.operator("DOWN MACHINE b")
   } else {
-    bench.agent("a", "DOWN")
+    bench.agent("b", "DOWN")
   }
 
   expect reply == "OK"
-  expect bench.agent("a", "CALL") == "OK OUTAGE 1"
-  expect bench.agent("b", "CALL") == "OK WAIT db"
-  expect bench.agent("a", "HEALTHY 1") == "OK"
-  expect bench.agent("b", "CALL") == "OK OUTAGE 2 kernel:reboot"
+  expect bench.agent("b", "CALL") == "OK OUTAGE 1"
+  expect bench.agent("a", "CALL") == "OK WAIT db"
+  expect bench.agent("b", "HEALTHY 1") == "OK"
+  expect bench.agent("a", "CALL") == "OK OUTAGE 2 kernel:reboot"
 }
 
 test "a rack that comes back isn't rebooted just because it was reported down" {
@@ -217,6 +219,25 @@ test "no call is answered until all of the quiet machines have been marked" {
   expect bench.operator("ORDER m0 kernel reboot") == "OK pending"
   bench.now += 3m
   expect bench.agent("m0", "CALL") == "OK WAIT db"
+}
+
+test "no call is answered until every machine ahead has been given its holds" {
+  var bench = Bench(["SERVICE db 101", "SERVICE web 100", "MACHINE z r1 web"])
+  for i in 0..100 {
+    name = Name("m{i}")
+    expect bench.operator("MACHINE {name} r1 db web") == "OK"
+    expect bench.operator("ORDER {name} kernel reboot") == "OK pending"
+    expect bench.agent(name, "CALL") == "OK WAIT db web"
+  }
+
+  expect bench.agent("z", "CALL") == "OK IDLE"
+  for request in ["SERVICE db 0", "SERVICE web 1", "ORDER z kernel reboot"] {
+    expect bench.operator(request).starts_with("OK")
+  }
+
+  expect bench.agent("z", "CALL") == "OK WAIT web"
+  expect bench.operator("SERVICE db 100") == "OK"
+  expect bench.agent("z", "CALL") == "OK OUTAGE 1 kernel:reboot"
 }
 
 fn health_of(edit bench: Bench, machine: Str) -> Text {

@@ -1,7 +1,7 @@
 // The map of the data center: its services, the machines that host their replicas, and which of
 // those machines are healthy.
 import server/store
-import ./holds { Place, max_replicas_per_machine }
+import ./holds { Candidate, Holds, Place, last_place, max_replicas_per_machine }
 import ./names { Name }
 import ./rejection { Rejection }
 
@@ -43,6 +43,8 @@ pub data Release { at: Moment, is_late: Bool = false }
 // maintenance has a `release`.
 pub data Machine { rack: Name, replicas: List<Name>, health: Health, release: Release? = none }
 
+pub fn Machine.is_healthy(self) -> Bool { @health is :healthy(_) }
+
 pub fn Machine.is_late(self) -> Bool { @release is some(release) and release.is_late }
 
 pub data MachineIndexes {
@@ -70,8 +72,13 @@ pub type Fleet {
   // A service that has none has no row.
   healthy_counts: store.Table<Name, Int> = store.Table(),
 
+  // The same, for the copies on machines that are in maintenance and aren't late.
+  returning_counts: store.Table<Name, Int> = store.Table(),
+
   // The place of each machine that has a pending order.
   pub readonly line: store.Table<Name, Place> = store.Table(),
+
+  pub readonly holds: Holds = Holds.new(),
 
   // The machines that were retired during an outage, and haven't been loaded again.
   retired_outages: store.Table<Name, Outage> = store.Table(),
@@ -221,11 +228,13 @@ pub spec fn Fleet.cannot_spare(self, machine: Machine, service: Name) -> Bool {
 pub fn Fleet.set_service(edit self, name: Name, required: Size) {
   if @services.size() >= max_services and not @services.has(name) { fail Rejection.over_quota }
   @services.put(name, Service { required })
+  @holds.mark_service(name)
 }
 
 pub fn Fleet.drop_service(edit self, name: Name) {
   if not @hosts_of(name).is_empty() { fail Rejection.in_use }
   @services.remove(name)
+  @holds.mark_service(name)
 }
 
 pub fn Fleet.required(self, service: Name) -> Size {
@@ -287,7 +296,9 @@ fn Fleet.admit(edit self, name: Name) -> Health {
 pub fn Fleet.retire_machine(edit self, name: Name) {
   machine = @machine(name)
   if machine.health.outage() is some(outage) { @retired_outages.put(name, outage) }
-  count_copies(edit @healthy_counts, machine, -1)
+  recount(edit @healthy_counts, edit @holds, machine.serving(), [])
+  recount(edit @returning_counts, edit @holds, machine.returning(), [])
+  @holds.mark_machine(name)
   @machines.remove(name)
 }
 
@@ -296,10 +307,45 @@ pub fn Fleet.retire_machine(edit self, name: Name) {
 pub fn Fleet.set_place(edit self, name: Name, place: Place?) {
   if @line.get(name) == place { return }
   if place is some(given) { @line.put(name, given) } else { @line.remove(name) }
+  @holds.mark_machine(name)
 }
+
+pub fn Fleet.place(self, name: Name) -> Place { @line.get(name) else last_place }
 
 pub fn Fleet.machines_in_line(self) -> List<Name> {
   @line.all().to_list().sorted_by(((_, place)) => place).map(((name, _)) => name)
+}
+
+// Brings the holds of up to `most` machines up to date, and returns whether that was all of them.
+pub fn Fleet.settle(edit self, most: Size = machine_batch) -> Bool {
+  if not @holds.has_begun() { @holds.begin(@services.all().keys(), @line.all().keys()) }
+  for service in @holds.stale_services.all().keys() { @holds.set_spare(service, @spare(service)) }
+  for name in @holds.stale_machines.all().limit(most).keys() {
+    @holds.set_candidate(name, @candidate(name))
+  }
+
+  @holds.is_settled()
+}
+
+// The copies that a service could lose, were every machine in maintenance that isn't late healthy
+// again.
+fn Fleet.spare(self, service: Name) -> Int {
+  required = @services.get(service)?.required else return 0  // It has been dropped.
+  @healthy_count(service) + (@returning_counts.get(service) else 0) - required
+}
+
+fn Fleet.candidate(self, name: Name) -> Candidate? {
+  place = try @line.get(name)
+  machine = try @machines.get(name)
+  if machine.is_healthy() { Candidate { place, replicas: machine.replicas } } else { none }
+}
+
+// Returns a copy of the fleet that's settled, and in which the machine is healthy if it was silent.
+pub fn Fleet.as_if_heard_from(self, name: Name) -> Fleet {
+  var fleet = copy self
+  if @machine(name).health is :silent { fleet.set_health(name, :healthy(Moment.epoch())) }
+  while not fleet.settle() {}
+  fleet
 }
 
 // ## What a service can spare
@@ -309,10 +355,9 @@ pub fn Fleet.healthy_elsewhere(self, machine: Machine, service: Name) -> Int {
   @healthy_count(service) - machine.serving().count(replica => replica == service)
 }
 
-// Returns the services that can't spare a machine. A silent machine has to pass the same test as a
-// healthy one, since it may have been serving all along. Nothing blocks one that's already in an
-// outage.
-pub fn Fleet.blockers(self, machine: Machine) -> List<Name> {
+// Returns the services that block a machine, in a fleet that's settled. Nothing blocks one that's
+// already in an outage.
+pub fn Fleet.blockers(self, machine: Machine, place: Place) -> List<Name> {
   claim if @has_true_counts() {
     every service: Name {
       result.has(service)
@@ -323,7 +368,8 @@ pub fn Fleet.blockers(self, machine: Machine) -> List<Name> {
   var blockers = List<Name>()
   if machine.health.outage() is not none { return blockers }
   for service in machine.replicas {
-    if @healthy_elsewhere(machine, service) < @required(service) { blockers.push_unique(service) }
+    free = @healthy_elsewhere(machine, service) - @holds.held_ahead(service, place)
+    if free < @required(service) { blockers.push_unique(service) }
   }
 
   blockers
@@ -442,11 +488,18 @@ fn Fleet.put_machine(edit self, name: Name, take machine: Machine) {
   claim if (old self).has_true_counts() { @has_true_counts() }
 
   match @machines.get(name) {
-    none => count_copies(edit @healthy_counts, machine, 1)
-    // Most calls change only the time that the machine was last heard, and so no count.
-    some(was) => if was.serving() != machine.serving() {
-      count_copies(edit @healthy_counts, was, -1)
-      count_copies(edit @healthy_counts, machine, 1)
+    none => {
+      recount(edit @healthy_counts, edit @holds, [], machine.serving())
+      recount(edit @returning_counts, edit @holds, [], machine.returning())
+      @holds.mark_machine(name)
+    }
+    // Most calls change only the time that the machine was last heard, and so nothing here.
+    some(was) => {
+      recount(edit @healthy_counts, edit @holds, was.serving(), machine.serving())
+      recount(edit @returning_counts, edit @holds, was.returning(), machine.returning())
+      if was.is_healthy() != machine.is_healthy() or was.replicas != machine.replicas {
+        @holds.mark_machine(name)
+      }
     }
   }
 
@@ -455,25 +508,46 @@ fn Fleet.put_machine(edit self, name: Name, take machine: Machine) {
 
 // The replicas that count as healthy.
 fn Machine.serving(self) -> [Name] {
-  if @health is :healthy(_) { @replicas } else { [] }
+  if @is_healthy() { @replicas } else { [] }
 }
 
-// Adds `step` to a service's count for each healthy copy that the machine hosts.
-fn count_copies(edit counts: store.Table<Name, Int>, machine: Machine, step: Int) {
+// The replicas that are down for maintenance, and can be expected back.
+fn Machine.returning(self) -> [Name] {
+  if @health is :maintenance(_) and @release is some(release) and not release.is_late {
+    @replicas
+  } else {
+    []
+  }
+}
+
+// Counts the replicas in `now` in place of those in `was`.
+fn recount(edit counts: store.Table<Name, Int>, edit holds: Holds, was: [Name], now: [Name]) {
+  if was == now { return }
+  count_copies(edit counts, edit holds, was, -1)
+  count_copies(edit counts, edit holds, now, 1)
+}
+
+// Adds `step` to a service's count for each of its replicas in the list.
+fn count_copies(
+  edit counts: store.Table<Name, Int>,
+  edit holds: Holds,
+  replicas: [Name],
+  step: Int,
+) {
   claim every service: Name {
     (counts.row(service) else 0)
-      == ((old counts).row(service) else 0) + step * machine.healthy_copies(service)
+      == ((old counts).row(service) else 0) + step * replicas.count(replica => replica == service)
   }
 
-  serving = machine.serving()
-  for done, service in serving {
+  for done, service in replicas {
     invariant every name: Name {
       (counts.row(name) else 0)
         == ((old counts).row(name) else 0)
-          + step * serving[..done].count(replica => replica == name)
+          + step * replicas[..done].count(replica => replica == name)
     }
 
     count = (counts.get(service) else 0) + step
     if count == 0 { counts.remove(service) } else { counts.put(service, count) }
+    holds.mark_service(service)
   }
 }

@@ -37,6 +37,8 @@ pub type Holds {
   holders: store.Table<Name, Candidate, store.Unsaved> = store.Table(),
   copies: Copies = store.Table(),
 
+  // This has one row, except after a start, when everything is stale and has yet to be marked.
+  begun: store.Table<Int, Bool, store.Unsaved> = store.Table(),
   pub readonly stale_services: Marks = store.Table(),
   pub readonly stale_machines: Marks = store.Table(),
 }
@@ -49,8 +51,10 @@ pub fn Holds.new() -> Holds { Holds {} }
 
 // ## Reading
 
+pub fn Holds.has_begun(self) -> Bool { @begun.has(0) }
+
 pub fn Holds.is_settled(self) -> Bool {
-  @stale_services.size() == 0 and @stale_machines.size() == 0
+  @has_begun() and @stale_services.size() == 0 and @stale_machines.size() == 0
 }
 
 pub fn Holds.is_holding(self, machine: Name) -> Bool { @holders.has(machine) }
@@ -78,6 +82,13 @@ fn Holds.spare(self, service: Name) -> Int { @spares.get(service) else 0 }
 fn Candidate.copies(self, service: Name) -> Int { @replicas.count(replica => replica == service) }
 
 // ## Editing
+
+// Call this once after each start, with all of the services and all of the machines in line.
+pub fn Holds.begin(edit self, services: [Name], machines: [Name]) {
+  for service in services { @mark_service(service) }
+  for machine in machines { @mark_machine(machine) }
+  @begun.put(0, true)
+}
 
 pub fn Holds.mark_service(edit self, service: Name) { @stale_services.put(service, true) }
 

@@ -4,6 +4,7 @@ const b = Candidate { place: 2, replicas: ["db"] }
 // The services can spare two copies each, so both machines hold theirs.
 fn two_holders() -> Holds {
   var holds = Holds.new()
+  holds.begin(["db", "web"], ["a", "b"])
   for service in ["db", "web"] { holds.set_spare(service, 2) }
   holds.set_candidate("b", b)
   holds.set_candidate("a", a)

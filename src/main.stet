@@ -30,11 +30,19 @@ claim never uses saved_state.Database.change except [
   talk.save_command,
   talk.save_report,
   talk.age_machines,
+  talk.settle_holds,
 ]
 
 claim never uses commands.run except [talk.save_command]
 claim never uses agents.run except [talk.save_report]
-claim never uses Fleet.put_machine except [agents.run, commands.run, Fleet.age]
+
+claim never uses Fleet.put_machine except [
+  agents.run,
+  commands.run,
+  Fleet.age,
+  Fleet.as_if_heard_from,
+]
+
 claim never uses Fleet.set_service except [commands.run]
 claim never uses Fleet.drop_service except [commands.run]
 claim never uses Fleet.retire_machine except [commands.run]

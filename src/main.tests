@@ -250,10 +250,10 @@ test "a shutdown doesn't wait for an idle client" {
   })
 }
 
-test "when three machines call at once and one can be spared, just one is released" {
+test "when three machines call at once and one can be spared, just the first in line is released" {
   with_three_reboots(() => {
     replies = simulate(only: [], () => tasks.map(["a", "b", "c"], machine => send(machine, "CALL")))
-    expect replies.sorted() == ["OK OUTAGE 1 kernel:reboot", "OK WAIT db", "OK WAIT db"]
+    expect replies == ["OK OUTAGE 1 kernel:reboot", "OK WAIT db", "OK WAIT db"]
   })
 }
 
@@ -346,15 +346,25 @@ test "a release that can't be saved isn't sent" {
   })
 }
 
+test "the server starts and answers queries while the disk is full" {
+  with_three_reboots(() => {
+    power_loss()
+    set_disk_fault(:full)
+    start([])
+    reconnect("ann")
+    expect send("ann", "WHY b").starts_with("OK 1\ndb required=2 elsewhere=2")
+  })
+}
+
 test "after the server has been off, or its clock set back, machines count once they call again" {
   with_three_reboots(() => {
     power_loss()
     move_clock(each(1h, -1h))
     start([])
     for machine in ["a", "b", "c"] { reconnect(machine) }
-    for machine in ["a", "b"] { expect send(machine, "CALL") == "OK WAIT db" }
+    for machine in ["c", "b"] { expect send(machine, "CALL") == "OK WAIT db" }
 
-    expect send("c", "CALL") == "OK OUTAGE 1 kernel:reboot"
+    expect send("a", "CALL") == "OK OUTAGE 1 kernel:reboot"
   })
 }
 

@@ -45,9 +45,38 @@ fn Model.healthy(self, service: Str, leaving_out: Str = "") -> Int {
   total
 }
 
+fn Model.copies(self, name: Str, service: Str) -> Int {
+  @hosts[name].copies.count(copy_of => copy_of == service)
+}
+
+// The jobs are kept in the order that they were queued.
+fn Model.line(self) -> List<Text> {
+  pending = @jobs.filter(job => job.stage == "pending")
+  Set.of((pending.filter(job => job.is_urgent) + pending).map(job => job.host)).keys()
+}
+
+fn Model.holds(self, name: Str) -> Bool {
+  others = @names_where(host => @health(host) is "healthy" | "maintenance").filter(it => it != name)
+  @health(@hosts[name]) == "healthy"
+    and @hosts[name].copies.all(
+      service => others.sum(it => @copies(it, service)) >= @needs[service]
+    )
+}
+
+fn Model.holders_ahead(self, name: Str, service: Str) -> List<Text> {
+  line = @line()
+  line[..line.find(name) else line.size].filter(it => @holds(it) and @copies(it, service) > 0)
+}
+
+fn Model.held(self, name: Str, service: Str) -> Int {
+  @holders_ahead(name, service).sum(it => @copies(it, service))
+}
+
 fn Model.blockers(self, name: Str) -> List<Text> {
   if @hosts[name].outage is not none { return [] }
-  Set.of(@hosts[name].copies).keys().filter(service => @healthy(service, name) < @needs[service])
+  Set.of(@hosts[name].copies).keys().filter(service => {
+    @healthy(service, name) - @held(name, service) < @needs[service]
+  })
 }
 
 fn Model.ids(self, name: Str, stage: Str) -> List<Text> {
@@ -225,7 +254,9 @@ fn Model.list_orders(self, name: Str) -> Text {
 
 fn Model.why(self, name: Str) -> Text {
   if not @hosts.has(name) { return "ERR no_such_machine" }
-  listing(@blockers(name).map(service => {
+  var heard = copy self
+  heard.hosts[name].heard_at = @seconds
+  listing(heard.blockers(name).map(service => {
     "{service} required={@needs[service]} elsewhere={@healthy(service, name)}"
   }))
 }

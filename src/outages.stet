@@ -53,19 +53,27 @@ spec fn touches_only(name: Name, before: State, after: State) -> Bool {
 
 // A machine that's in an outage is told about that one again, in case it missed the reply or has
 // rebooted since. Orders that came later wait for its next outage.
-pub fn call_in(edit state: State, name: Name, now: Moment) -> Answer {
+//
+// Returns none if there were too many holds to settle in one change.
+pub fn call_in(edit state: State, name: Name, now: Moment) -> Answer? {
   spec before = old state
   spec was_in_service = before.fleet.outage_of(name) is none
 
   claim succeeds == before.fleet.machines.has(name)
-  claim if succeeds and before.fleet.has_true_counts() { result.is_true_of(state, name) }
+  claim if succeeds and result is some(answer) and before.fleet.has_true_counts() {
+    answer.is_true_of(state, name)
+  }
+
   claim touches_only(name, before, state)
   claim if not was_in_service { identical(state, before) }
-  claim if succeeds and was_in_service and result is :outage(_, _) {
+  claim if succeeds and was_in_service and result is some(:outage(_, _)) {
     before.orders.has_pending(name) and not state.orders.has_pending(name)
   }
 
-  claim if succeeds { result.sends_only_open_orders(name, before, state) }
+  claim if succeeds and result is some(answer) {
+    answer.sends_only_open_orders(name, before, state)
+  }
+
   claim if succeeds and before.has_takers_down() { state.has_takers_down() }
   claim if before.fleet.has_true_counts() { state.fleet.released_only_spares(before.fleet) }
 
@@ -83,11 +91,12 @@ pub fn call_in(edit state: State, name: Name, now: Moment) -> Answer {
       and before.orders.has_pending(name)
       and before.fleet.has_true_counts()
       and before.fleet.machines.row(name) is some(was) {
-    (result is :outage(_, _)) == every service: Name { not before.fleet.cannot_spare(was, service) }
+    (result is some(:outage(_, _)))
+      == every service: Name { not before.fleet.cannot_spare(was, service) }
   }
 
   // Its bundle has every pending order.
-  claim if succeeds and was_in_service and result is :outage(_, bundle) {
+  claim if succeeds and was_in_service and result is some(:outage(_, bundle)) {
     every id: Name {
       if before.orders.status((name, id)) == :pending { bundle.any(item => item.0 == (name, id)) }
     }
@@ -99,7 +108,8 @@ pub fn call_in(edit state: State, name: Name, now: Moment) -> Answer {
   state.fleet.set_health(name, :healthy(now))
   if state.orders.pending_count(name) == 0 { return :idle }
 
-  blockers = state.fleet.blockers(state.fleet.machine(name))
+  if not state.fleet.settle() { return none }
+  blockers = state.fleet.blockers(state.fleet.machine(name), state.fleet.place(name))
   if blockers.is_empty() { release(edit state, name, now) } else { :wait(blockers) }
 }
 

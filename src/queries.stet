@@ -13,7 +13,7 @@ pub fn run(state: State, query: Query) -> Text {
     :rack(rack) => machine_lines(state, state.fleet.machines_in(rack))
     :hosts(service) => machine_lines(state, state.fleet.hosts_of(service))
     :orders(machine) => order_lines(state, machine)
-    :why(machine) => blocker_lines(state.fleet, machine)
+    :why(machine) => blocker_lines(state.fleet.as_if_heard_from(machine), machine)
   }
 
   var reply = "OK {lines.size}"
@@ -21,6 +21,9 @@ pub fn run(state: State, query: Query) -> Text {
 
   reply
 }
+
+// Such a query is right even if the fleet isn't settled, but then it has to settle a copy.
+pub fn reads_holds(query: Query) -> Bool { query is :why(_) }
 
 fn service_lines(state: State) -> List<Text> {
   state.fleet.services.all().to_list().map(((name, service)) => {
@@ -47,7 +50,7 @@ fn blocker_lines(fleet: Fleet, name: Name) -> List<Text> {
   }
 
   machine = fleet.machine(name)
-  fleet.blockers(machine).map(service => blocker_line(fleet, machine, service))
+  fleet.blockers(machine, fleet.place(name)).map(service => blocker_line(fleet, machine, service))
 }
 
 fn blocker_line(fleet: Fleet, machine: Machine, service: Name) -> Text {

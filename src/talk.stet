@@ -98,6 +98,7 @@ fn respond(caller: Caller, line: [u8], limits: Limits) -> Text {
   match (caller, protocol.parse(line)) {
     (:operator, :query(query)) => {
       age_machines(limits)
+      if queries.reads_holds(query) { settle_holds() }
       queries.run(database.state(), query)
     }
     (:operator, :command(command)) => save_command(command)
@@ -139,5 +140,18 @@ fn age_machines(limits: Limits) {
       tx.allow_when_full()
       state.fleet.age(tx.now, limits)
     })
+  }
+}
+
+// This only saves a query from settling a copy, so it can be skipped while the store is read-only.
+fn settle_holds() {
+  var is_done = database.state().fleet.holds.is_settled()
+  while not is_done {
+    is_done = database.change(rules.no_caller(), (state, tx) => {
+      tx.allow_when_full()
+      state.fleet.settle()
+    }) catch _ {
+      return
+    }
   }
 }
