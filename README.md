@@ -27,7 +27,7 @@ Then, in bash in another terminal:
     ann 'ORDER m1 kernel reboot' 'ORDER m1 disk repair' 'ORDER m2 kernel reboot'
     m1 CALL        # OK WAIT db, since m2 has yet to call
     m2 CALL        # OK OUTAGE 1 kernel:reboot
-    ann 'WHY m1'   # OK 1, and then: db required=1 elsewhere=0
+    ann 'WHY m1'   # OK 1, and then: db required=1 elsewhere=0 held=0 ahead= down=m2
     m2 'CONFIRM kernel' 'HEALTHY 1'
     m1 CALL        # OK OUTAGE 2 kernel:reboot disk:repair
 
@@ -44,7 +44,7 @@ A request is a line of words. The first is `AUTH OPERATOR token` or `AUTH AGENT 
 | `CANCEL machine id` | cancel an order that isn't confirmed |
 | `URGENT machine id` | mark a pending order as urgent |
 | `DOWN MACHINE name`, `DOWN RACK name` | report an accident |
-| `WHY machine` | list each service that can't spare it, with the copies that it requires and that are healthy elsewhere |
+| `WHY machine` | list each service that blocks it, with the copies that are `required`, healthy `elsewhere` and `held` by machines ahead. `ahead` names the first five of those machines, and `down` the first five other hosts that aren't healthy |
 | `SERVICES` | list the services, with their required and healthy counts |
 | `MACHINES`, `SHOW machine`, `RACK rack`, `HOSTS service` | list machines, each `healthy`, `silent`, in `maintenance`, `late` or `failed`. Only the first counts as healthy |
 | `ORDERS machine` | list its orders, each `pending`, `released`, `confirmed` or `canceled`, and then `urgent` if it was marked |

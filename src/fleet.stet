@@ -50,14 +50,20 @@ pub fn Machine.is_late(self) -> Bool { @release is some(release) and release.is_
 pub data MachineIndexes {
   rack: store.Index<Name>,
   last_heard: store.Index<Moment>,
+  down: store.Index<Name>,       // the machines that aren't healthy, by name
   on_time: store.Index<Moment>,  // These two go by the time of the release.
   late: store.Index<Moment>,
 }
 
 pub MachineIndexes is store.Indexes<Name, Machine> {
-  fn add_keys(edit self, _name: Name, machine: Machine) {
+  fn add_keys(edit self, name: Name, machine: Machine) {
     @rack.add(machine.rack)
-    if machine.health is :healthy(last_heard) { @last_heard.add(last_heard) }
+    if machine.health is :healthy(last_heard) {
+      @last_heard.add(last_heard)
+    } else {
+      @down.add(name)
+    }
+
     if machine.release is some(release) {
       if release.is_late { @late.add(release.at) } else { @on_time.add(release.at) }
     }
@@ -373,6 +379,21 @@ pub fn Fleet.blockers(self, machine: Machine, place: Place) -> List<Name> {
   }
 
   blockers
+}
+
+// Returns the first `most` of each service's hosts that aren't healthy, by name.
+pub fn Fleet.down_hosts(self, services: [Name], most: Size) -> Map<Name, List<Name>> {
+  var hosts = Map.of(services, service => (service, List<Name>()))
+  for row in @machines.all_by(it => it.down) {
+    if hosts.all((_, names) => names.size == most) { break }
+    for service in row.value().replicas {
+      if edit hosts.get(service) is some(names) and names.size < most {
+        names.push_unique(row.key())
+      }
+    }
+  }
+
+  hosts
 }
 
 // ## Health

@@ -352,7 +352,7 @@ test "the server starts and answers queries while the disk is full" {
     set_disk_fault(:full)
     start([])
     reconnect("ann")
-    expect send("ann", "WHY b").starts_with("OK 1\ndb required=2 elsewhere=2")
+    expect send("ann", "WHY b") == "OK 1\ndb required=2 elsewhere=2 held=1 ahead=a down="
   })
 }
 

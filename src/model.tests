@@ -257,7 +257,11 @@ fn Model.why(self, name: Str) -> Text {
   var heard = copy self
   heard.hosts[name].heard_at = @seconds
   listing(heard.blockers(name).map(service => {
-    "{service} required={@needs[service]} elsewhere={@healthy(service, name)}"
+    ahead = heard.holders_ahead(name, service).first_items(5).join(",")
+    hosts = @names_where(host => host.copies.has(service) and @health(host) != "healthy")
+    down = hosts.filter(it => it != name).first_items(5).join(",")
+    counts = "elsewhere={@healthy(service, name)} held={heard.held(name, service)}"
+    "{service} required={@needs[service]} {counts} ahead={ahead} down={down}"
   }))
 }
 
@@ -373,6 +377,7 @@ test "random runs reach the rarer replies" {
     ("DROP", "ERR in_use"),
     ("DOWN MACHINE", "OK"),
     ("WHY", "elsewhere=1"),
+    ("WHY", "held=1"),
     ("MACHINES", "health=maintenance"),
     ("MACHINES", "health=late"),
     ("ORDERS", "released"),

@@ -4,6 +4,9 @@ import ./names { Name }
 import ./protocol { Query }
 import ./state { State }
 
+// A line of WHY names this many of the machines ahead, and as many of those that are down.
+const max_names = 5
+
 // Returns the reply, which is a count and then that many lines.
 pub fn run(state: State, query: Query) -> Text {
   lines = match query {
@@ -37,11 +40,11 @@ fn blocker_lines(fleet: Fleet, name: Name) -> List<Text> {
   claim if succeeds and fleet.has_true_counts() and fleet.machines.row(name) is some(asked) {
     if fleet.outage_of(name) is none {
       (every service: Name {
-        if fleet.cannot_spare(asked, service) { result.has(blocker_line(fleet, asked, service)) }
+        if fleet.cannot_spare(asked, service) { result.has(blocker_line(fleet, name, service, [])) }
       })
         and every line in result {
           any service: Name {
-            fleet.cannot_spare(asked, service) and line == blocker_line(fleet, asked, service)
+            fleet.cannot_spare(asked, service) and line == blocker_line(fleet, name, service, [])
           }
         }
     } else {
@@ -49,13 +52,17 @@ fn blocker_lines(fleet: Fleet, name: Name) -> List<Text> {
     }
   }
 
-  machine = fleet.machine(name)
-  fleet.blockers(machine, fleet.place(name)).map(service => blocker_line(fleet, machine, service))
+  blockers = fleet.blockers(fleet.machine(name), fleet.place(name))
+  down = fleet.down_hosts(blockers, max_names)
+  blockers.map(service => blocker_line(fleet, name, service, down[service]))
 }
 
-fn blocker_line(fleet: Fleet, machine: Machine, service: Name) -> Text {
-  elsewhere = fleet.healthy_elsewhere(machine, service)
-  "{service} required={fleet.required(service)} elsewhere={elsewhere}"
+fn blocker_line(fleet: Fleet, name: Name, service: Name, down: [Name]) -> Text {
+  elsewhere = fleet.healthy_elsewhere(fleet.machine(name), service)
+  held = fleet.holds.held_ahead(service, fleet.place(name))
+  ahead = fleet.holds.holders_ahead(service, fleet.place(name), max_names)
+  counts = "required={fleet.required(service)} elsewhere={elsewhere} held={held}"
+  "{service} {counts} ahead={ahead.join(",")} down={down.join(",")}"
 }
 
 fn order_lines(state: State, machine: Name) -> List<Text> {
