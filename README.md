@@ -45,6 +45,7 @@ A request is a line of words. The first is `AUTH OPERATOR token` or `AUTH AGENT 
 | `URGENT machine id` | mark a pending order as urgent |
 | `DOWN MACHINE name`, `DOWN RACK name` | report an accident |
 | `WHY machine` | list each service that blocks it, with the copies that are `required`, healthy `elsewhere` and `held` by machines ahead. `ahead` names the first five of those machines, and `down` the first five other hosts that aren't healthy |
+| `QUEUE` | list the line in order. Each machine is `urgent` or `routine`, and then `ready` (healthy, and nothing blocks it), `waiting` (blocked, and holds its copies), `stuck` (healthy, but holds nothing) or `away` (not healthy) |
 | `SERVICES` | list the services, with their required and healthy counts |
 | `MACHINES`, `SHOW machine`, `RACK rack`, `HOSTS service` | list machines, each `healthy`, `silent`, in `maintenance`, `late` or `failed`. Only the first counts as healthy |
 | `ORDERS machine` | list its orders, each `pending`, `released`, `confirmed` or `canceled`, and then `urgent` if it was marked |

@@ -346,12 +346,17 @@ fn Fleet.candidate(self, name: Name) -> Candidate? {
   if machine.is_healthy() { Candidate { place, replicas: machine.replicas } } else { none }
 }
 
+pub fn Fleet.settled(self) -> Fleet {
+  var fleet = copy self
+  while not fleet.settle() {}
+  fleet
+}
+
 // Returns a copy of the fleet that's settled, and in which the machine is healthy if it was silent.
 pub fn Fleet.as_if_heard_from(self, name: Name) -> Fleet {
   var fleet = copy self
   if @machine(name).health is :silent { fleet.set_health(name, :healthy(Moment.epoch())) }
-  while not fleet.settle() {}
-  fleet
+  fleet.settled()
 }
 
 // ## What a service can spare

@@ -2,8 +2,8 @@
 import random
 import tasks
 import server/scenarios {
-  checkpoint, close, count_writes_containing, move_clock, power_loss, send_sigterm, set_disk_fault,
-  start, wait, write_bytes, write_file,
+  checkpoint, close, count_writes_containing, kill, move_clock, power_loss, send_sigterm,
+  set_disk_fault, start, wait, write_bytes, write_file,
 }
 import ./model
 
@@ -108,7 +108,9 @@ test "nothing runs without a good token" {
 test "neither role can use the other's commands" {
   with_three_copies(() => {
     expect send("ann", "CALL") == "ERR not_allowed"
-    for request in ["SERVICE db 0", "SERVICES"] { expect send("a", request) == "ERR not_allowed" }
+    for request in ["SERVICE db 0", "SERVICES", "URGENT a k", "QUEUE"] {
+      expect send("a", request) == "ERR not_allowed"
+    }
   })
 }
 
@@ -365,6 +367,50 @@ test "after the server has been off, or its clock set back, machines count once 
     for machine in ["c", "b"] { expect send(machine, "CALL") == "OK WAIT db" }
 
     expect send("a", "CALL") == "OK OUTAGE 1 kernel:reboot"
+  })
+}
+
+test "urgent work goes first, also after the server is killed" {
+  with_server(() => {
+    expect send("ann", "SERVICE db 1") == "OK"
+    for machine in ["a", "b"] {
+      expect send("ann", "MACHINE {machine} r db") == "OK"
+      sign_in(machine)
+      expect send(machine, "CALL") == "OK IDLE"
+    }
+
+    for order in ["a k reboot", "b k reboot", "b disk repair"] {
+      expect send("ann", "ORDER {order}") == "OK pending"
+    }
+
+    for _ in 0..2 { expect send("ann", "URGENT b disk") == "OK" }
+    expect send("ann", "ORDERS b") == "OK 2\nk reboot pending\ndisk repair pending urgent"
+    expect send("ann", "QUEUE") == "OK 2\nb urgent ready\na routine waiting"
+    if each(true, false) { kill() } else { power_loss() }
+    start([])
+    reconnect("ann")
+    expect send("ann", "QUEUE") == "OK 2\nb urgent ready\na routine waiting"
+
+    expect send("ann", "CANCEL b disk") == "OK"
+    expect send("ann", "QUEUE") == "OK 2\na routine ready\nb routine waiting"
+    expect send("ann", "URGENT b disk") == "ERR not_pending"
+    expect send("ann", "URGENT b nope") == "ERR no_such_order"
+  })
+}
+
+test "when an order is marked urgent during two calls, just one machine is released" {
+  with_three_reboots(() => {
+    replies = simulate(only: [], () => {
+      tasks.all(
+        () => send("a", "CALL"),
+        () => send("c", "CALL"),
+        () => send("ann", "URGENT c kernel"),
+      )
+    })
+
+    expect replies is ("OK OUTAGE 1 kernel:reboot", "OK WAIT db", "OK")
+      | ("OK WAIT db", "OK OUTAGE 1 kernel:reboot" | "OK WAIT db", "OK")
+    if replies.0 == "OK WAIT db" { expect send("c", "CALL") == "OK OUTAGE 1 kernel:reboot" }
   })
 }
 

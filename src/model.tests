@@ -2,6 +2,7 @@
 // keeps no counts, and works out from the time whether a machine has gone silent.
 import random
 import ./bench { Bench }
+import ./names { Name }
 
 // This is short, so that many machines become late.
 const outage_seconds = 90
@@ -265,6 +266,23 @@ fn Model.why(self, name: Str) -> Text {
   }))
 }
 
+fn Model.queue(self) -> Text {
+  listing(@line().map(name => {
+    is_urgent = @jobs.any(job => job.host == name and job.stage == "pending" and job.is_urgent)
+    standing = if @health(@hosts[name]) != "healthy" {
+      "away"
+    } else if @blockers(name).is_empty() {
+      "ready"
+    } else if @holds(name) {
+      "waiting"
+    } else {
+      "stuck"
+    }
+
+    "{name} {if is_urgent { "urgent" } else { "routine" }} {standing}"
+  }))
+}
+
 // ## Random runs
 
 // A request with the reply that it should get, or some time that passes.
@@ -297,7 +315,7 @@ fn Model.step(edit self, edit rng: random.Rng) -> Step {
   id = if rng.below(4) == 0 { any_id } else { @ids(name, "released").first() else any_id }
   outage = max((@hosts.get(name)?.outage else 1) - if rng.below(4) == 0 { 1 } else { 0 }, 0)
   pending_id = if rng.below(4) == 0 { any_id } else { @ids(name, "pending").last() else any_id }
-  match rng.below(52) {
+  match rng.below(55) {
     0..=9 => :agent(name, "CALL", @call(name))
     10..=15 => :agent(name, "CONFIRM {id}", @end_job(name, id, "confirmed"))
     16..=23 => :agent(name, "HEALTHY {outage}", @healthy_report(name, outage))
@@ -318,6 +336,8 @@ fn Model.step(edit self, edit rng: random.Rng) -> Step {
     46 => :operator("HOSTS {service}", @list_hosts(service))
     47 => :operator("ORDERS {name}", @list_orders(name))
     48..=49 => :operator("URGENT {name} {pending_id}", @urgent(name, pending_id))
+    50..=51 => :operator("QUEUE", @queue())
+    52 => :operator("WHY {name}", @why(name))
     else => {
       seconds = [1, 30, 60, 120][rng.below(4)]
       @seconds += seconds
@@ -351,7 +371,52 @@ test "every reply agrees with a plain model" (seed: u32) {
   }
 }
 
-// A change to the odds could otherwise leave the test above with nothing but refusals to compare.
+// The runs above seldom have a long line, since they have few machines and many accidents.
+test "a long line agrees with the plain model" (seed: u32) {
+  var model = Model {}, rng = random.new(seed), bench = Bench {}
+  bench.limits.outage = 1s * outage_seconds
+  machines = List.filled_by(8, i => Name("m{i}"))
+  for turn in 0..200 {
+    name = machines[rng.below(machines.size)]
+    service = pick(edit rng, ["db", "web", "mail"])
+    outage = model.hosts.get(name)?.outage else 0
+    match if model.needs.size < 3 { 0 } else if model.hosts.has(name) { rng.below(20) } else { 1 } {
+      0 => {
+        need = max(model.healthy(service) - rng.below(4), 0)
+        expect bench.operator("SERVICE {service} {need}") == model.set_service(service, need)
+      }
+      1 => {
+        copies = List.filled_by(rng.below(4), _ => pick(edit rng, ["db", "web", "mail"]))
+        request = "MACHINE {name} r {copies.join(" ")}"
+        expect bench.operator(request) == model.set_host(name, "r", copies)
+      }
+      2..=6 =>
+        expect bench.operator("ORDER {name} {turn} reboot") == model.order(name, "{turn}", "reboot")
+      7 => {
+        id = model.ids(name, "pending").last() else "none"
+        expect bench.operator("URGENT {name} {id}") == model.urgent(name, id)
+      }
+      8..=10 => {
+        for id in model.ids(name, "released") {
+          expect bench.agent(name, "CONFIRM {id}") == model.end_job(name, id, "confirmed")
+        }
+
+        expect bench.agent(name, "HEALTHY {outage}") == model.healthy_report(name, outage)
+      }
+      11 => {
+        model.seconds += 30
+        bench.now += 30s
+      }
+      12..=13 => {
+        expect bench.operator("QUEUE") == model.queue()
+        expect bench.operator("WHY {name}") == model.why(name)
+      }
+      else => expect bench.agent(name, "CALL") == model.call(name)
+    }
+  }
+}
+
+// A change to the odds could otherwise leave the first test with nothing but refusals to compare.
 test "random runs reach the rarer replies" {
   var exchanges = List<Text>()
   for seed in 0..20 {
@@ -378,6 +443,10 @@ test "random runs reach the rarer replies" {
     ("DOWN MACHINE", "OK"),
     ("WHY", "elsewhere=1"),
     ("WHY", "held=1"),
+    ("QUEUE", "urgent ready"),
+    ("QUEUE", "waiting"),
+    ("QUEUE", "stuck"),
+    ("QUEUE", "away"),
     ("MACHINES", "health=maintenance"),
     ("MACHINES", "health=late"),
     ("ORDERS", "released"),

@@ -34,6 +34,8 @@ pub fn Order.place(self) -> Place? {
   if @is_urgent { number } else { first_routine_place + number }
 }
 
+pub fn is_urgent_place(place: Place) -> Bool { place < first_routine_place }
+
 // Each index finds a machine's orders: those that have one status, or those that have a place.
 pub data OrderIndexes {
   pending: store.Index<Name>,

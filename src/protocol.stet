@@ -15,6 +15,7 @@ pub type Query =
   | hosts(service: Name)
   | orders(machine: Name)
   | why(machine: Name)
+  | queue
 
 pub type Command =
   | set_service(name: Name, required: Size)
@@ -63,6 +64,7 @@ pub fn parse(line: [u8]) -> Request {
     ["HOSTS", service] => :query(:hosts(parse_name(service)))
     ["ORDERS", machine] => :query(:orders(parse_name(machine)))
     ["WHY", machine] => :query(:why(parse_name(machine)))
+    ["QUEUE"] => :query(:queue)
     ["CALL"] => :report(:call)
     ["CONFIRM", id] => :report(:confirm(parse_name(id)))
     ["HEALTHY", outage] => :report(:healthy(parse_outage(outage)))
@@ -76,7 +78,7 @@ pub fn parse(line: [u8]) -> Request {
 fn is_command(word: Str) -> Bool {
   word is "SERVICE" | "DROP" | "MACHINE" | "RETIRE" | "SERVICES" | "MACHINES" | "SHOW" | "RACK"
     | "HOSTS" | "ORDER" | "CANCEL" | "ORDERS" | "WHY" | "CALL" | "CONFIRM" | "HEALTHY" | "BROKEN"
-    | "DOWN" | "URGENT"
+    | "DOWN" | "URGENT" | "QUEUE"
 }
 
 fn parse_name(word: Str) -> Name { Name.of(word) else fail Rejection.bad_arguments }

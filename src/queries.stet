@@ -1,6 +1,7 @@
 // The requests that only read.
 import ./fleet { Fleet, Health, Machine }
 import ./names { Name }
+import ./orders
 import ./protocol { Query }
 import ./state { State }
 
@@ -17,6 +18,7 @@ pub fn run(state: State, query: Query) -> Text {
     :hosts(service) => machine_lines(state, state.fleet.hosts_of(service))
     :orders(machine) => order_lines(state, machine)
     :why(machine) => blocker_lines(state.fleet.as_if_heard_from(machine), machine)
+    :queue => queue_lines(state.fleet.settled())
   }
 
   var reply = "OK {lines.size}"
@@ -26,7 +28,7 @@ pub fn run(state: State, query: Query) -> Text {
 }
 
 // Such a query is right even if the fleet isn't settled, but then it has to settle a copy.
-pub fn reads_holds(query: Query) -> Bool { query is :why(_) }
+pub fn reads_holds(query: Query) -> Bool { query is :why(_) | :queue }
 
 fn service_lines(state: State) -> List<Text> {
   state.fleet.services.all().to_list().map(((name, service)) => {
@@ -63,6 +65,22 @@ fn blocker_line(fleet: Fleet, name: Name, service: Name, down: [Name]) -> Text {
   ahead = fleet.holds.holders_ahead(service, fleet.place(name), max_names)
   counts = "required={fleet.required(service)} elsewhere={elsewhere} held={held}"
   "{service} {counts} ahead={ahead.join(",")} down={down.join(",")}"
+}
+
+fn queue_lines(fleet: Fleet) -> List<Text> {
+  fleet.machines_in_line().map(name => {
+    urgency = if orders.is_urgent_place(fleet.place(name)) { "urgent" } else { "routine" }
+    "{name} {urgency} {standing(fleet, name).name}"
+  })
+}
+
+type Standing = ready | waiting | stuck | away
+
+fn standing(fleet: Fleet, name: Name) -> Standing {
+  machine = fleet.machine(name)
+  if not machine.is_healthy() { return :away }
+  if not fleet.holds.is_holding(name) { return :stuck }
+  if fleet.blockers(machine, fleet.place(name)).is_empty() { :ready } else { :waiting }
 }
 
 fn order_lines(state: State, machine: Name) -> List<Text> {
