@@ -1,7 +1,7 @@
 // The map of the data center: its services, the machines that host their replicas, and which of
 // those machines are healthy.
 import server/store
-import ./holds { Candidate, Holds, Place, last_place, max_replicas_per_machine }
+import ./holds { Holds, Place, Seat, copies_in, last_place, max_replicas_per_machine }
 import ./names { Name }
 import ./rejection { Rejection }
 
@@ -70,16 +70,21 @@ pub MachineIndexes is store.Indexes<Name, Machine> {
   }
 }
 
+// `returning` is the copies on machines that are in maintenance and aren't late.
+pub data Counts { healthy: Int = 0, returning: Int = 0 }
+
+pub Counts is store.Row {
+  version = 2
+  fn upgrade(take healthy: Int) -> Counts { Counts { healthy } }
+}
+
 pub type Fleet {
   pub readonly services: store.Table<Name, Service> = store.Table(),
   pub readonly machines: store.Table<Name, Machine, store.InMemory, MachineIndexes> = store.Table(),
 
-  // Each service's healthy copies, so that a call doesn't have to visit all of the service's hosts.
-  // A service that has none has no row.
-  healthy_counts: store.Table<Name, Int> = store.Table(),
-
-  // The same, for the copies on machines that are in maintenance and aren't late.
-  returning_counts: store.Table<Name, Int> = store.Table(),
+  // Each service's copies, so that a call doesn't have to visit all of the service's hosts. A
+  // service that has none to count has no row.
+  counts: store.Table<Name, Counts> = store.Table(),
 
   // The place of each machine that has a pending order.
   pub readonly line: store.Table<Name, Place> = store.Table(),
@@ -92,7 +97,7 @@ pub type Fleet {
   pub readonly outages_begun: Int = 0,
 }
 
-pub Fleet is store.Tables
+pub Fleet is store.Tables { counts as "healthy_counts" }
 
 pub fn Fleet.new() -> Fleet { Fleet {} }
 
@@ -114,7 +119,7 @@ pub spec fn Fleet.required_copies(self, service: Name) -> Int {
 // State.rules proves that every change keeps this true.
 pub spec fn Fleet.has_true_counts(self) -> Bool {
   every service: Name {
-    (@healthy_counts.row(service) else 0) == @healthy_copies(service)
+    (@counts.row(service)?.healthy else 0) == @healthy_copies(service)
   }
 }
 
@@ -233,21 +238,21 @@ pub spec fn Fleet.cannot_spare(self, machine: Machine, service: Name) -> Bool {
 
 pub fn Fleet.set_service(edit self, name: Name, required: Size) {
   if @services.size() >= max_services and not @services.has(name) { fail Rejection.over_quota }
+  was = @spare(name)
   @services.put(name, Service { required })
-  @holds.mark_service(name)
+  @holds.mark_hosts(name, was, @spare(name))
 }
 
 pub fn Fleet.drop_service(edit self, name: Name) {
   if not @hosts_of(name).is_empty() { fail Rejection.in_use }
   @services.remove(name)
-  @holds.mark_service(name)
 }
 
 pub fn Fleet.required(self, service: Name) -> Size {
   @services.get(service)?.required else panic("a service stays in the map while it has a host")
 }
 
-pub fn Fleet.healthy_count(self, service: Name) -> Int { @healthy_counts.get(service) else 0 }
+pub fn Fleet.healthy_count(self, service: Name) -> Int { @counts.get(service)?.healthy else 0 }
 
 pub fn Fleet.hosts_of(self, service: Name) -> List<Name> {
   claim if succeeds and result.is_empty() {
@@ -302,9 +307,7 @@ fn Fleet.admit(edit self, name: Name) -> Health {
 pub fn Fleet.retire_machine(edit self, name: Name) {
   machine = @machine(name)
   if machine.health.outage() is some(outage) { @retired_outages.put(name, outage) }
-  recount(edit @healthy_counts, edit @holds, machine.serving(), [])
-  recount(edit @returning_counts, edit @holds, machine.returning(), [])
-  @holds.mark_machine(name)
+  @recount(name, machine, Machine { ..machine, health: :silent })
   @machines.remove(name)
 }
 
@@ -313,7 +316,7 @@ pub fn Fleet.retire_machine(edit self, name: Name) {
 pub fn Fleet.set_place(edit self, name: Name, place: Place?) {
   if @line.get(name) == place { return }
   if place is some(given) { @line.put(name, given) } else { @line.remove(name) }
-  @holds.mark_machine(name)
+  @holds.mark(name)
 }
 
 pub fn Fleet.place(self, name: Name) -> Place { @line.get(name) else last_place }
@@ -324,26 +327,25 @@ pub fn Fleet.machines_in_line(self) -> List<Name> {
 
 // Brings the holds of up to `most` machines up to date, and returns whether that was all of them.
 pub fn Fleet.settle(edit self, most: Size = machine_batch) -> Bool {
-  if not @holds.has_begun() { @holds.begin(@services.all().keys(), @line.all().keys()) }
-  for service in @holds.stale_services.all().keys() { @holds.set_spare(service, @spare(service)) }
-  for name in @holds.stale_machines.all().limit(most).keys() {
-    @holds.set_candidate(name, @candidate(name))
-  }
-
+  if not @holds.has_begun() { @holds.begin(@line.all().keys()) }
+  for name in @holds.stale.all().limit(most).keys() { @holds.set_seat(name, @seat(name)) }
   @holds.is_settled()
 }
 
 // The copies that a service could lose, were every machine in maintenance that isn't late healthy
 // again.
 fn Fleet.spare(self, service: Name) -> Int {
-  required = @services.get(service)?.required else return 0  // It has been dropped.
-  @healthy_count(service) + (@returning_counts.get(service) else 0) - required
+  counts = @counts.get(service) else Counts {}
+  counts.healthy + counts.returning - (@services.get(service)?.required else 0)
 }
 
-fn Fleet.candidate(self, name: Name) -> Candidate? {
+fn Fleet.seat(self, name: Name) -> Seat? {
   place = try @line.get(name)
   machine = try @machines.get(name)
-  if machine.is_healthy() { Candidate { place, replicas: machine.replicas } } else { none }
+  if not machine.is_healthy() { return none }
+  replicas = machine.replicas
+  stuck_on = replicas.first_where(service => copies_in(replicas, service) > @spare(service))
+  Seat { place, replicas, stuck_on }
 }
 
 pub fn Fleet.settled(self) -> Fleet {
@@ -513,23 +515,30 @@ fn Fleet.put_machine(edit self, name: Name, take machine: Machine) {
     and @machines.differs_only_at(old @machines, name)
   claim if (old self).has_true_counts() { @has_true_counts() }
 
-  match @machines.get(name) {
-    none => {
-      recount(edit @healthy_counts, edit @holds, [], machine.serving())
-      recount(edit @returning_counts, edit @holds, [], machine.returning())
-      @holds.mark_machine(name)
-    }
-    // Most calls change only the time that the machine was last heard, and so nothing here.
-    some(was) => {
-      recount(edit @healthy_counts, edit @holds, was.serving(), machine.serving())
-      recount(edit @returning_counts, edit @holds, was.returning(), machine.returning())
-      if was.is_healthy() != machine.is_healthy() or was.replicas != machine.replicas {
-        @holds.mark_machine(name)
-      }
-    }
+  @recount(name, @machines.get(name) else Machine { ..machine, health: :silent }, machine)
+  @machines.put(name, machine)
+}
+
+// Brings the counts into line with an edit to a machine, and marks the holds that it affects. One
+// that's out of the map counts for as much as if it were silent.
+fn Fleet.recount(edit self, name: Name, was: Machine, now: Machine) {
+  // Most calls change only the time that the machine was last heard, and so nothing here.
+  if was.serving() != now.serving() or was.returning() != now.returning() {
+    count_copies(edit @counts, was, -1)
+    count_copies(edit @counts, now, 1)
   }
 
-  @machines.put(name, machine)
+  if was.is_healthy() != now.is_healthy() or was.replicas != now.replicas {
+    if @line.has(name) { @holds.mark(name) }
+  }
+
+  if was.expected() != now.expected() and @holds.seats.size() > 0 {
+    for service in was.expected() + now.expected() {
+      gain = copies_in(now.expected(), service) - copies_in(was.expected(), service)
+      spare = @spare(service)
+      @holds.mark_hosts(service, spare - gain, spare)
+    }
+  }
 }
 
 // The replicas that count as healthy.
@@ -546,34 +555,21 @@ fn Machine.returning(self) -> [Name] {
   }
 }
 
-// Counts the replicas in `now` in place of those in `was`.
-fn recount(edit counts: store.Table<Name, Int>, edit holds: Holds, was: [Name], now: [Name]) {
-  if was == now { return }
-  count_copies(edit counts, edit holds, was, -1)
-  count_copies(edit counts, edit holds, now, 1)
+// The replicas that are serving or returning.
+fn Machine.expected(self) -> [Name] {
+  if @is_healthy() { @replicas } else { @returning() }
 }
 
-// Adds `step` to a service's count for each of its replicas in the list.
-fn count_copies(
-  edit counts: store.Table<Name, Int>,
-  edit holds: Holds,
-  replicas: [Name],
-  step: Int,
-) {
+// Adds `step` to a service's counts for each copy that the machine is serving or will return.
+fn count_copies(edit counts: store.Table<Name, Counts>, machine: Machine, step: Int) {
   claim every service: Name {
-    (counts.row(service) else 0)
-      == ((old counts).row(service) else 0) + step * replicas.count(replica => replica == service)
+    (counts.row(service)?.healthy else 0)
+      == ((old counts).row(service)?.healthy else 0) + step * machine.healthy_copies(service)
   }
 
-  for done, service in replicas {
-    invariant every name: Name {
-      (counts.row(name) else 0)
-        == ((old counts).row(name) else 0)
-          + step * replicas[..done].count(replica => replica == name)
-    }
-
-    count = (counts.get(service) else 0) + step
-    if count == 0 { counts.remove(service) } else { counts.put(service, count) }
-    holds.mark_service(service)
+  for service in machine.expected() {
+    var count = counts.get(service) else Counts {}
+    if machine.is_healthy() { count.healthy += step } else { count.returning += step }
+    if count == Counts {} { counts.remove(service) } else { counts.put(service, count) }
   }
 }

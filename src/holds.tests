@@ -1,18 +1,15 @@
-const a = Candidate { place: 1, replicas: ["db", "web", "db"] }
-const b = Candidate { place: 2, replicas: ["db"] }
-
-// The services can spare two copies each, so both machines hold theirs.
-fn two_holders() -> Holds {
+// Machines a and b hold their copies, and c is stuck.
+fn three_seats() -> Holds {
   var holds = Holds.new()
-  holds.begin(["db", "web"], ["a", "b"])
-  for service in ["db", "web"] { holds.set_spare(service, 2) }
-  holds.set_candidate("b", b)
-  holds.set_candidate("a", a)
+  holds.begin(["a", "b", "c"])
+  holds.set_seat("b", Seat { place: 2, replicas: ["db"], stuck_on: none })
+  holds.set_seat("a", Seat { place: 1, replicas: ["db", "web", "db"], stuck_on: none })
+  holds.set_seat("c", Seat { place: 0, replicas: ["db", "mail"], stuck_on: "mail" })
   holds
 }
 
 test "only the copies that are ahead of a place are counted" {
-  holds = two_holders()
+  holds = three_seats()
   expect [1, 2, last_place].map(place => holds.held_ahead("db", Place(place))) == [0, 2, 3]
   expect holds.held_ahead("web", last_place) == 1
   expect holds.holders_ahead("db", last_place, 5) == ["a", "b"]
@@ -20,22 +17,21 @@ test "only the copies that are ahead of a place are counted" {
 }
 
 test "a change to what a service can spare marks just the machines that it matters to" {
-  var holds = two_holders()
-  holds.set_spare("db", 999)
-  expect holds.is_settled()
-
-  holds.set_spare("db", 1)
-  expect holds.stale_machines.all().keys() == ["a"]
-  holds.set_candidate("a", a)
-  expect not holds.is_holding("a") and holds.held_ahead("web", last_place) == 0
-
-  holds.set_spare("db", -5)
-  expect holds.stale_machines.all().keys() == ["b"]
+  for (service, was, now, marked) in [
+    ("db", 2, 999, ""),
+    ("db", 2, 1, "a"),
+    ("db", 999, -5, "a b"),
+    ("mail", -3, 0, ""),
+    ("mail", 0, 1, "c"),
+  ] {
+    var holds = three_seats()
+    holds.mark_hosts(Name(service), was, now)
+    expect holds.stale.all().keys().join(" ") == marked
+  }
 }
 
 test "a machine that leaves the line leaves nothing behind" {
-  var holds = two_holders()
-  for machine in ["a", "b"] { holds.set_candidate(machine, none) }
-  expect [holds.candidates.size(), holds.hosts.size(), holds.holders.size(), holds.copies.size()]
-    == [0, 0, 0, 0]
+  var holds = three_seats()
+  for machine in ["a", "b", "c"] { holds.set_seat(machine, none) }
+  expect [holds.seats.size(), holds.copies.size(), holds.watchers.size()] == [0, 0, 0]
 }
