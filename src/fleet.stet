@@ -429,6 +429,20 @@ pub fn Fleet.begin_maintenance(edit self, name: Name, now: Moment) -> Outage {
   outage
 }
 
+// Returns the machines whose bundles went out before the times of releases were saved.
+pub fn Fleet.undated(self) -> List<Name> {
+  @machines.all_by(it => it.down).keys().filter(name => {
+    @is_in_maintenance(name) and @machines.get(name)?.release is none
+  })
+}
+
+pub fn Fleet.date_release(edit self, name: Name, now: Moment) {
+  machine = @machines.get(name) else panic("an undated machine is in the map")
+  if machine.health is :maintenance(_) and machine.release is none {
+    @put_machine(name, Machine { ..machine, release: Release { at: now } })
+  }
+}
+
 pub fn Fleet.new_outage(edit self) -> Outage {
   @outages_begun += 1
   Outage(@outages_begun)

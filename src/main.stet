@@ -15,6 +15,7 @@ import ./orders { Orders }
 import ./queries
 import ./state { database }
 import ./talk
+import ./upgrade
 
 // A request runs only for the caller that the connection's token was last found to belong to.
 claim before talk.save_command(_) inside talk.converse { last access.identify returned :operator }
@@ -31,6 +32,7 @@ claim never uses saved_state.Database.change except [
   talk.save_report,
   talk.age_machines,
   talk.settle_holds,
+  upgrade.run,
 ]
 
 claim never uses commands.run except [talk.save_command]
@@ -41,8 +43,11 @@ claim never uses Fleet.put_machine except [
   commands.run,
   Fleet.age,
   Fleet.as_if_heard_from,
+  Fleet.date_release,
 ]
 
+claim never uses Fleet.date_release except [upgrade.run]
+claim never uses Orders.give_number except [upgrade.run]
 claim never uses Fleet.set_service except [commands.run]
 claim never uses Fleet.drop_service except [commands.run]
 claim never uses Fleet.retire_machine except [commands.run]
@@ -95,6 +100,9 @@ fn main() {
   var agent_tokens = config.LiveTokensState.new(config.tokens_from_file(agents_file))
   with config.LiveTokens = edit agent_tokens,
       saved_state.Store = database.open_in(options.data.path()) {
-    database.upkeep().run(() => serve(options.listen, agents_file, settings))
+    database.upkeep().run(() => {
+      upgrade.run()
+      serve(options.listen, agents_file, settings)
+    })
   }
 }

@@ -149,6 +149,18 @@ pub fn Orders.submit(edit self, machine: Name, id: Name, kind: Kind) -> Status {
   :pending
 }
 
+// Returns the pending orders that have no number, by machine name.
+pub fn Orders.unnumbered(self) -> List<Key> {
+  @rows.all_by(it => it.pending).keys().filter(key => @rows.get(key)?.number is none)
+}
+
+pub fn Orders.give_number(edit self, key: Key) {
+  order = @rows.get(key) else panic("an order is never removed")
+  if order.status is :pending and order.number is none {
+    @rows.put(key, Order { ..order, number: @take_number() })
+  }
+}
+
 fn Orders.take_number(edit self) -> Number {
   @next_number += 1
   @next_number - 1
