@@ -1,6 +1,10 @@
 #!/usr/bin/env python3
-"""Puts 20,000 machines of 20 replicas in line, with one service on all of them, and times the calls."""
+"""Puts 20,000 machines of 20 replicas in line, with one service on all of them, and times the calls.
+
+The limits are on the server's own CPU time, since the gate runs other scripts beside this one.
+"""
 import asyncio
+import os
 import sys
 import time
 
@@ -11,12 +15,17 @@ machines = [f"m{i}" for i in range(20_000)]
 services = [f"s{i}" for i in range(2_000)]
 
 
+def server_seconds():
+    with open(f"/proc/{server.pid}/stat") as stat:
+        return sum(map(int, stat.read().split()[13:15])) / os.sysconf("SC_CLK_TCK")
+
+
 async def timed(label, limit, work):
-    began = time.monotonic()
+    began, used_before = time.monotonic(), server_seconds()
     result = await work
-    seconds = time.monotonic() - began
-    print(f"{label}: {seconds:.2f} s", flush=True)
-    assert seconds < limit, f"{label} took over {limit} s"
+    used = server_seconds() - used_before
+    print(f"{label}: {time.monotonic() - began:.2f} s, with {used:.2f} s of the server's CPU", flush=True)
+    assert used < limit, f"{label} took over {limit} s"
     return result
 
 
