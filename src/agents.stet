@@ -20,13 +20,21 @@ pub fn run(
     state.fleet.counts_only_the_recent(now, limits.silence)
   }
 
-  // A report is put off only if one more overdue machine has been marked, so its turn comes.
+  // A report is put off only if one more machine has been marked, or it's a CALL that's
+  // waiting for Fleet.settle to finish. So its turn comes.
   claim if succeeds and result is none {
-    any name: Name {
-      (old state).fleet.is_overdue(name, now, limits.silence)
-        and state.fleet.last_heard(name) is none
-    }
+    state.fleet.has_marked_one((old state).fleet, now, limits)
+      or (report is :call and not state.fleet.holds.is_settled())
   }
+
+  // Whenever a report is answered, just those machines are late whose time is up. Only a new bundle
+  // renews that time. The condition leaves out a limit of 0s, and the earliest time that there is.
+  claim if succeeds and result is not none and now - limits.outage < now {
+    state.fleet.knows_who_is_late(now, limits.outage)
+  }
+
+  claim outages.times_only_new_bundles(machine, old state, state, now)
+  claim if succeeds { state.follows_from(old state) }
 
   // A machine leaves an outage only when its own agent reports it healthy after that very outage.
   claim every name: Name {
@@ -83,10 +91,19 @@ pub fn run(
     state.orders.status((machine, id)) == :confirmed
   }
 
-  // WAIT names just the services that can't spare the machine, and OUTAGE has all of its
+  // WAIT names just the services that block the machine, and OUTAGE has all of its
   // unconfirmed orders.
-  claim if succeeds and result is some(answer) and (old state).fleet.has_true_counts() {
+  claim if succeeds and result is some(answer) and (old state).fleet.is_sound() {
     answer.is_true_of(state, machine)
+  }
+
+  // A release by CALL leaves the required copies, even if all who hold copies ahead then go too.
+  claim if report is :call
+      and succeeds
+      and result is some(:outage(_, _))
+      and (old state).fleet.outage_of(machine) is none
+      and (old state).fleet.is_sound() {
+    state.fleet.leaves_enough_for_those_ahead(machine, (old state).fleet.place(machine))
   }
 
   // CALL is accepted from any machine in the map. During an outage, it gets that outage again.

@@ -15,9 +15,12 @@ spec fn reports_down(command: Command, state: State, name: Name) -> Bool {
 
 // Returns the reply.
 pub fn run(edit state: State, command: Command) -> Text {
-  // No command starts maintenance.
+  // No command starts maintenance, or renews the time of a release.
   claim every name: Name {
-    if state.fleet.is_in_maintenance(name) { (old state).fleet.is_in_maintenance(name) }
+    if state.fleet.is_in_maintenance(name) {
+      (old state).fleet.is_in_maintenance(name)
+        and state.fleet.machines.row(name)?.release == (old state).fleet.machines.row(name)?.release
+    }
   }
 
   // No command ends a machine's outage, even by taking it out of the map or putting it back.

@@ -114,6 +114,19 @@ pub spec fn Fleet.healthy_copies(self, service: Name) -> Int {
   @machines.sum(machine => machine.healthy_copies(service))
 }
 
+// The copies on a machine that's in maintenance and isn't late.
+pub spec fn Machine.returning_copies(self, service: Name) -> Int {
+  if @health is :maintenance(_) and @release?.is_late == false {
+    @replicas.count(replica => replica == service)
+  } else {
+    0
+  }
+}
+
+pub spec fn Fleet.returning_copies(self, service: Name) -> Int {
+  @machines.sum(machine => machine.returning_copies(service))
+}
+
 pub spec fn Fleet.required_copies(self, service: Name) -> Int {
   @services.row(service)?.required else 0
 }
@@ -122,6 +135,7 @@ pub spec fn Fleet.required_copies(self, service: Name) -> Int {
 pub spec fn Fleet.has_true_counts(self) -> Bool {
   every service: Name {
     (@counts.row(service)?.healthy else 0) == @healthy_copies(service)
+      and (@counts.row(service)?.returning else 0) == @returning_copies(service)
   }
 }
 
@@ -154,6 +168,16 @@ pub spec fn Fleet.is_overdue(self, name: Name, now: Moment, silence_limit: Durat
     and (heard < now - silence_limit or heard > now)
 }
 
+// Whether the machine's mark of lateness is wrong.
+pub spec fn Fleet.is_mistimed(self, name: Name, now: Moment, outage_limit: Duration) -> Bool {
+  @machines.row(name)?.release is some(release)
+    and release.is_late != (release.at <= now - outage_limit)
+}
+
+pub spec fn Fleet.knows_who_is_late(self, now: Moment, outage_limit: Duration) -> Bool {
+  every name: Name { not @is_mistimed(name, now, outage_limit) }
+}
+
 // Whether the machine is still in the map or still out of it, with the same rack and replicas.
 pub spec fn Fleet.has_same_place(self, before: Fleet, name: Name) -> Bool {
   @machines.row(name)?.rack == before.machines.row(name)?.rack
@@ -163,6 +187,12 @@ pub spec fn Fleet.has_same_place(self, before: Fleet, name: Name) -> Bool {
 // This is none unless the machine is in maintenance.
 pub spec fn Fleet.released_at(self, name: Name) -> Moment? {
   if @is_in_maintenance(name) { @machines.row(name)?.release?.at } else { none }
+}
+
+spec fn Fleet.differs_only_in_lateness(self, before: Fleet, name: Name) -> Bool {
+  @has_same_place(before, name)
+    and @machines.row(name)?.health == before.machines.row(name)?.health
+    and @machines.row(name)?.release?.at == before.machines.row(name)?.release?.at
 }
 
 // Whether the machine is as it was, but for its mark of lateness, or else was overdue and has only
@@ -179,6 +209,15 @@ pub spec fn Fleet.has_only_aged(
     and (@machines.row(name)?.health == before.machines.row(name)?.health
       or (before.is_overdue(name, now, silence_limit)
         and @machines.row(name)?.health is some(:silent)))
+}
+
+// Whether some machine that was overdue has been marked silent, or a wrong mark of lateness mended.
+pub spec fn Fleet.has_marked_one(self, before: Fleet, now: Moment, limits: Limits) -> Bool {
+  any name: Name {
+    (before.is_overdue(name, now, limits.silence) and @last_heard(name) is none)
+      or (before.is_mistimed(name, now, limits.outage)
+        and not @is_mistimed(name, now, limits.outage))
+  }
 }
 
 // Whether each machine that has gone from service into maintenance has left all of its services
@@ -239,6 +278,8 @@ pub spec fn Fleet.cannot_spare(self, machine: Machine, service: Name) -> Bool {
 // ## Services
 
 pub fn Fleet.set_service(edit self, name: Name, required: Size) {
+  claim if (old self).has_true_holds() { @has_true_holds() }
+
   if @services.size() >= max_services and not @services.has(name) { fail Rejection.over_quota }
   was = @spare(name)
   @services.put(name, Service { required })
@@ -246,6 +287,8 @@ pub fn Fleet.set_service(edit self, name: Name, required: Size) {
 }
 
 pub fn Fleet.drop_service(edit self, name: Name) {
+  claim if (old self).has_true_holds() { @has_true_holds() }
+
   if not @hosts_of(name).is_empty() { fail Rejection.in_use }
   @services.remove(name)
 }
@@ -309,8 +352,7 @@ fn Fleet.admit(edit self, name: Name) -> Health {
 pub fn Fleet.retire_machine(edit self, name: Name) {
   machine = @machine(name)
   if machine.health.outage() is some(outage) { @retired_outages.put(name, outage) }
-  @recount(name, machine, Machine { ..machine, health: :silent })
-  @machines.remove(name)
+  @put_machine(name, none)
 }
 
 // ## Health
@@ -347,6 +389,18 @@ pub fn Fleet.undated(self) -> List<Name> {
 }
 
 pub fn Fleet.date_release(edit self, name: Name, now: Moment) {
+  // It changes nothing but the time of a release that had none.
+  claim every other: Name {
+    @has_same_place(old self, other)
+      and @machines.row(other)?.health == (old @machines).row(other)?.health
+      and @released_at(other)
+        == if other == name and @is_in_maintenance(name) {
+          (old self).released_at(name) else now
+        } else {
+          (old self).released_at(other)
+        }
+  }
+
   machine = @machines.get(name) else panic("an undated machine is in the map")
   if machine.health is :maintenance(_) and machine.release is none {
     @put_machine(name, Machine { ..machine, release: Release { at: now } })
@@ -387,7 +441,13 @@ pub fn Fleet.mark_silent(
 
   claim succeeds and @outages_begun == old @outages_begun
   claim every name: Name { @has_only_aged(old self, name, now, silence_limit) }
+  claim every name: Name {
+    @machines.row(name)?.release is none
+      or @machines.row(name)?.release == (old @machines).row(name)?.release
+  }
+
   claim if (old self).has_true_counts() { @has_true_counts() }
+  claim if (old self).has_true_holds() { @has_true_holds() }
 
   names = @overdue(now, silence_limit, most)
   for done, name in names {
@@ -402,6 +462,9 @@ pub fn Fleet.mark_silent(
 // Returns up to `most` of the machines whose mark of lateness is wrong. One that's marked late is
 // among them if the clock was set back, or the limit raised.
 pub fn Fleet.mistimed(self, now: Moment, outage_limit: Duration, most: Size) -> List<Name> {
+  claim every name in result { @is_mistimed(name, now, outage_limit) }
+  claim if most > 0 { result.is_empty() == @knows_who_is_late(now, outage_limit) }
+
   due = @machines.all_by(it => it.on_time).through(now - outage_limit).limit(most).keys()
   due + @machines.all_by(it => it.late).after(now - outage_limit).limit(most - due.size).keys()
 }
@@ -413,7 +476,23 @@ pub fn Fleet.mark_late(
   outage_limit: Duration,
   most: Size = machine_batch,
 ) -> Bool {
-  for name in @mistimed(now, outage_limit, most) {
+  claim if succeeds and result { @knows_who_is_late(now, outage_limit) }
+  claim if succeeds and not result and most > 0 {
+    any name: Name {
+      (old self).is_mistimed(name, now, outage_limit) and not @is_mistimed(name, now, outage_limit)
+    }
+  }
+
+  claim succeeds and @outages_begun == old @outages_begun
+  claim every name: Name { @differs_only_in_lateness(old self, name) }
+  claim if (old self).has_true_counts() { @has_true_counts() }
+  claim if (old self).has_true_holds() { @has_true_holds() }
+
+  names = @mistimed(now, outage_limit, most)
+  for done, name in names {
+    invariant if done > 0 { not @is_mistimed(names[0], now, outage_limit) }
+    invariant every other: Name { @differs_only_in_lateness(old self, other) }
+
     machine = @machine(name)
     at = machine.release?.at else panic("a mistimed machine has a release")
     @put_machine(name, Machine {
@@ -427,6 +506,17 @@ pub fn Fleet.mark_late(
 
 // Marks a batch of the machines that time has caught up with, and returns whether that was all.
 pub fn Fleet.age(edit self, now: Moment, limits: Limits) -> Bool {
+  claim if succeeds and result {
+    @counts_only_the_recent(now, limits.silence) and @knows_who_is_late(now, limits.outage)
+  }
+
+  claim if succeeds and not result { @has_marked_one(old self, now, limits) }
+  claim succeeds and @outages_begun == old @outages_begun
+  claim every name: Name { @has_only_aged(old self, name, now, limits.silence) }
+  claim if (old self).has_true_counts() { @has_true_counts() }
+  claim if (old self).has_true_holds() { @has_true_holds() }
+  claim every name: Name { @outage_of(name) == (old self).outage_of(name) }
+
   @mark_silent(now, limits.silence) and @mark_late(now, limits.outage)
 }
 
@@ -434,66 +524,78 @@ pub fn Fleet.needs_aging(self, now: Moment, limits: Limits) -> Bool {
   not (@overdue(now, limits.silence, 1).is_empty() and @mistimed(now, limits.outage, 1).is_empty())
 }
 
-fn Fleet.put_machine(edit self, name: Name, take machine: Machine) {
-  claim identical(@machines.row(name), some(old machine))
-    and @machines.differs_only_at(old @machines, name)
+// Adds, replaces or removes a machine, and keeps the counts and the holds in step.
+fn Fleet.put_machine(edit self, name: Name, machine: Machine?) {
+  claim identical(@machines.row(name), machine) and @machines.differs_only_at(old @machines, name)
   claim if (old self).has_true_counts() { @has_true_counts() }
+  claim if (old self).has_true_holds() { @has_true_holds() }
 
-  @recount(name, @machines.get(name) else Machine { ..machine, health: :silent }, machine)
-  @machines.put(name, machine)
+  was = Share.of(@machines.get(name))
+  now = Share.of(machine)
+  if machine is some(given) { @machines.put(name, given) } else { @machines.remove(name) }
+
+  // Most calls change only the time that the machine was last heard.
+  if was == now { return }
+  if @line.has(name) { @holds.mark(name) }
+  count_copies(edit @counts, was, -1)
+  count_copies(edit @counts, now, 1)
+  @mark_hosts(was.replicas, now.replicas)
 }
 
-// Brings the counts into line with an edit to a machine, and marks the holds that it affects. One
-// that's out of the map counts for as much as if it were silent.
-fn Fleet.recount(edit self, name: Name, was: Machine, now: Machine) {
-  // Most calls change only the time that the machine was last heard, and so nothing here.
-  if was.serving() != now.serving() or was.returning() != now.returning() {
-    count_copies(edit @counts, was, -1)
-    count_copies(edit @counts, now, 1)
-  }
+// What a machine adds to its services' counts: the replicas that are healthy, or else returning.
+data Share { replicas: List<Name> = [], is_healthy: Bool = false }
 
-  if was.is_healthy() != now.is_healthy() or was.replicas != now.replicas {
-    if @line.has(name) { @holds.mark(name) }
-  }
-
-  if was.expected() != now.expected() and @holds.seats.size() > 0 {
-    for service in was.expected() + now.expected() {
-      gain = copies_in(now.expected(), service) - copies_in(was.expected(), service)
-      spare = @spare(service)
-      @holds.mark_hosts(service, spare - gain, spare)
-    }
-  }
-}
-
-// The replicas that count as healthy.
-fn Machine.serving(self) -> [Name] {
-  if @is_healthy() { @replicas } else { [] }
-}
-
-// The replicas that are down for maintenance, and can be expected back.
-fn Machine.returning(self) -> [Name] {
-  if @health is :maintenance(_) and @release is some(release) and not release.is_late {
-    @replicas
-  } else {
-    []
+fn Share.of(machine: Machine?) -> Share {
+  match machine {
+    some(Machine { health: :healthy(_), replicas, .. }) => Share { replicas, is_healthy: true }
+    some(Machine {
+      health: :maintenance(_),
+      release: some(Release { is_late: false, .. }),
+      replicas,
+      ..,
+    }) => Share { replicas }
+    else => Share {}
   }
 }
 
-// The replicas that are serving or returning.
-fn Machine.expected(self) -> [Name] {
-  if @is_healthy() { @replicas } else { @returning() }
-}
-
-// Adds `step` to a service's counts for each copy that the machine is serving or will return.
-fn count_copies(edit counts: store.Table<Name, Counts>, machine: Machine, step: Int) {
+// Adds `step` to a service's count for each of its copies in the share.
+fn count_copies(edit counts: store.Table<Name, Counts>, share: Share, step: Int) {
   claim every service: Name {
-    (counts.row(service)?.healthy else 0)
-      == ((old counts).row(service)?.healthy else 0) + step * machine.healthy_copies(service)
+    has_gained(
+      counts,
+      old counts,
+      service,
+      share.is_healthy,
+      step * copies_in(share.replicas, service),
+    )
   }
 
-  for service in machine.expected() {
+  for done, service in share.replicas {
+    invariant every name: Name {
+      has_gained(
+        counts,
+        old counts,
+        name,
+        share.is_healthy,
+        step * copies_in(share.replicas[..done], name),
+      )
+    }
+
     var count = counts.get(service) else Counts {}
-    if machine.is_healthy() { count.healthy += step } else { count.returning += step }
+    if share.is_healthy { count.healthy += step } else { count.returning += step }
     if count == Counts {} { counts.remove(service) } else { counts.put(service, count) }
   }
+}
+
+spec fn has_gained(
+  counts: store.Table<Name, Counts>,
+  before: store.Table<Name, Counts>,
+  service: Name,
+  is_healthy: Bool,
+  gain: Int,
+) -> Bool {
+  (counts.row(service)?.healthy else 0)
+      == (before.row(service)?.healthy else 0) + (if is_healthy { gain } else { 0 })
+    and (counts.row(service)?.returning else 0)
+      == (before.row(service)?.returning else 0) + (if is_healthy { 0 } else { gain })
 }

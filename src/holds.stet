@@ -139,6 +139,7 @@ pub fn Holds.is_holding(self, machine: Name) -> Bool {
 }
 
 pub fn Holds.held_ahead(self, service: Name, place: Place) -> Int {
+  claim result >= 0
   claim if @are_indexed() { result == @seated_ahead(service, place) }
 
   count = @copies.all().from(service).before((service, slot(place, 0))).count()

@@ -25,8 +25,9 @@ claim before talk.save_report(machine, _, _) inside talk.converse {
   last access.identify returned :agent(own) and own == machine
 }
 
-// There's no way around the claims on agents.run, commands.run and Fleet.age. Each of the
-// functions that may save calls one of those, and nothing else edits the map, a health or an order.
+// There's no way around the claims on agents.run, commands.run, Fleet.age, Fleet.settle and the
+// upgrade's steps. Each of the functions that may save calls one of those, and nothing else edits
+// the map, a health or an order. Fleet.as_if_heard_from only edits a copy.
 claim never uses saved_state.Database.change except [
   talk.save_command,
   talk.save_report,
@@ -51,6 +52,7 @@ claim never uses Orders.give_number except [upgrade.run]
 claim never uses Fleet.set_service except [commands.run]
 claim never uses Fleet.drop_service except [commands.run]
 claim never uses Fleet.retire_machine except [commands.run]
+claim never uses Fleet.as_if_heard_from except [queries.run]
 claim never uses Orders.submit except [commands.run]
 claim never uses Orders.mark_urgent except [commands.run]
 claim never uses Orders.cancel except [commands.run]

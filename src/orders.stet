@@ -1,7 +1,7 @@
 // The maintenance orders. An order is kept after it ends, so that its id can't be used to queue it
 // again.
 import server/store
-import ./holds { Place }
+import ./holds { Place, last_place }
 import ./names { Name }
 import ./rejection { Rejection }
 
@@ -32,6 +32,17 @@ pub fn Order.place(self) -> Place? {
   if @status is not :pending { return none }
   number = try @number
   if @is_urgent { number } else { first_routine_place + number }
+}
+
+// Urgent orders are ahead of routine ones, and otherwise the one that was queued first is ahead.
+pub proof fn places_go_by_urgency_and_age(a: Order, b: Order) {
+  claim (a.place() is not none) == (a.status is :pending and a.number is not none)
+  claim if (a.place(), b.place(), a.number, b.number)
+      is (some(place), some(other), some(m), some(n)) {
+    (place < other) == (if a.is_urgent == b.is_urgent { m < n } else { a.is_urgent })
+      and is_urgent_place(place) == a.is_urgent
+      and place < last_place
+  }
 }
 
 pub fn is_urgent_place(place: Place) -> Bool { place < first_routine_place }
@@ -66,17 +77,38 @@ pub spec fn Orders.is_unchanged(self, before: Orders, key: Key) -> Bool {
   @rows.row(key) == before.rows.row(key)
 }
 
-// Whether the order has stayed as it was or taken one step forward. It's never lost, and never
-// turns into another kind.
+// Whether the order has stayed as it was or taken one step forward. It's never lost, never
+// turns into another kind, and keeps its number and its mark.
 pub spec fn Orders.has_kept_course(self, before: Orders, key: Key) -> Bool {
   match (before.rows.row(key), @rows.row(key)) {
     (none, none) => true
-    (none, some(now)) => now.status is :pending
+    (none, some(now)) =>
+      now.status is :pending and not now.is_urgent and now.number == before.next_number
     (some(_), none) => false
     (some(was), some(now)) => now.kind == was.kind
+      and (was.number is none or now.number == was.number)
+      and (now.is_urgent or not was.is_urgent)
       and (now.status == was.status
         or (was.status, now.status) is (:pending, :released | :canceled)
           | (:released, :confirmed | :canceled))
+  }
+}
+
+// State.rules proves that every change keeps this true, so a new order is behind all of the others.
+pub spec fn Orders.has_counted_orders(self) -> Bool {
+  every key: Key {
+    if @rows.row(key)?.number is some(number) { number < @next_number }
+  }
+}
+
+pub proof fn new_orders_are_counted() { claim Orders {}.has_counted_orders() }
+
+pub spec fn Orders.place(self, key: Key) -> Place? { @rows.row(key)?.place() }
+
+// Whether this is the best place that any of the machine's orders has, or none if none has one.
+pub spec fn Orders.is_best_place(self, machine: Name, best: Place?) -> Bool {
+  (best is none or any key: Key { key.0 == machine and @place(key) == best }) and every key: Key {
+    if key.0 == machine and @place(key) is some(place) { best is some(given) and given <= place }
   }
 }
 
@@ -113,6 +145,8 @@ pub fn Orders.unconfirmed_count(self, machine: Name) -> Int {
 
 // A machine stands at the best place that any of its orders has.
 pub fn Orders.best_place(self, machine: Name) -> Place? {
+  claim @is_best_place(machine, result)
+
   @rows.all_by(it => it.place).under(machine).limit(1).values().first()?.place()
 }
 
@@ -175,7 +209,7 @@ pub fn Orders.mark_urgent(edit self, machine: Name, id: Name) {
 pub fn Orders.release_pending(edit self, machine: Name) {
   claim every key: Key {
     if key.0 == machine and (old self).status(key) == :pending {
-      @status(key) == :released and @rows.row(key)?.kind == (old @rows).row(key)?.kind
+      @rows.row(key) == (old @rows).row(key).map(order => Order { ..order, status: :released })
     } else {
       @rows.row(key) == (old @rows).row(key)
     }
@@ -185,7 +219,8 @@ pub fn Orders.release_pending(edit self, machine: Name) {
   for done, key in keys {
     invariant every other: Key {
       if keys[..done].has(other) {
-        @status(other) == :released and @rows.row(other)?.kind == (old @rows).row(other)?.kind
+        @rows.row(other)
+          == (old @rows).row(other).map(order => Order { ..order, status: :released })
       } else {
         @rows.row(other) == (old @rows).row(other)
       }

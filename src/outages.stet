@@ -1,5 +1,5 @@
 // How a machine goes into an outage, and how it comes back.
-import ./fleet { Outage }
+import ./fleet { Outage, Release }
 import ./names { Name }
 import ./orders { Key, Order }
 import ./rejection { Rejection }
@@ -30,18 +30,33 @@ pub spec fn Answer.is_true_of(self, state: State, name: Name) -> Bool {
   match self {
     :noted => true
     :idle => not state.orders.has_pending(name)
-    :wait(blockers) => state.fleet.machines.row(name) is some(machine)
-      and not blockers.is_empty()
-      and every service: Name {
-        blockers.has(service) == state.fleet.cannot_spare(machine, service)
-      }
+    :wait(blockers) => not blockers.is_empty()
+      and every service: Name { blockers.has(service) == state.fleet.blocks(name, service) }
     :outage(number, bundle) =>
       state.fleet.outage_of(name) == number and state.orders.is_bundle_of(name, bundle)
   }
 }
 
-// Whether all that has changed is the machine's health, and orders of its own that are now
-// released.
+// Whether a machine that's in maintenance counts as released now if it has just taken its pending
+// orders, and otherwise as released when it did before.
+pub spec fn times_only_new_bundles(name: Name, before: State, after: State, now: Moment) -> Bool {
+  if before.orders.has_pending(name) and not after.orders.has_pending(name) {
+    after.fleet.released_at(name) == now
+  } else {
+    not after.fleet.is_in_maintenance(name)
+      or after.fleet.released_at(name) == before.fleet.released_at(name)
+  }
+}
+
+// Whether the machine's release, if it has one, is the one that it had or one that's made now.
+spec fn keeps_lateness(name: Name, before: State, after: State, now: Moment) -> Bool {
+  if after.fleet.machines.row(name)?.release is some(release) {
+    release == before.fleet.machines.row(name)?.release or release == Release { at: now }
+  }
+}
+
+// Whether all that has changed, apart from the line and the holds, is the machine's health, and
+// orders of its own that are now released.
 spec fn touches_only(name: Name, before: State, after: State) -> Bool {
   after.fleet.machines.differs_only_at(before.fleet.machines, name)
     and after.fleet.has_same_place(before.fleet, name)
@@ -60,7 +75,7 @@ pub fn call_in(edit state: State, name: Name, now: Moment) -> Answer? {
   spec was_in_service = before.fleet.outage_of(name) is none
 
   claim succeeds == before.fleet.machines.has(name)
-  claim if succeeds and result is some(answer) and before.fleet.has_true_counts() {
+  claim if succeeds and result is some(answer) and before.fleet.is_sound() {
     answer.is_true_of(state, name)
   }
 
@@ -74,7 +89,6 @@ pub fn call_in(edit state: State, name: Name, now: Moment) -> Answer? {
     answer.sends_only_open_orders(name, before, state)
   }
 
-  claim if succeeds and before.has_takers_down() { state.has_takers_down() }
   claim if before.fleet.has_true_counts() { state.fleet.released_only_spares(before.fleet) }
 
   // A call never costs a service a copy that it needs, whether or not this machine hosts it.
@@ -85,15 +99,27 @@ pub fn call_in(edit state: State, name: Name, now: Moment) -> Answer? {
     }
   }
 
-  // A machine with an order pending is released exactly when every service can spare it.
+  // With the claim on WAIT, this says that a machine is released exactly when nothing blocks it.
   claim if succeeds
       and was_in_service
-      and before.orders.has_pending(name)
-      and before.fleet.has_true_counts()
-      and before.fleet.machines.row(name) is some(was) {
-    (result is some(:outage(_, _)))
-      == every service: Name { not before.fleet.cannot_spare(was, service) }
+      and result is some(:outage(_, _))
+      and before.fleet.is_sound() {
+    state.fleet.leaves_enough_for_those_ahead(name, before.fleet.place(name))
   }
+
+  claim if succeeds and result is none {
+    was_in_service and not state.fleet.holds.is_settled() and state.fleet.last_heard(name) == now
+  }
+
+  claim if succeeds and was_in_service and result is some(:idle | :wait(_)) {
+    state.fleet.last_heard(name) == now
+  }
+
+  claim if succeeds { result is not some(:noted) }
+  claim if fails { identical(state, before) }
+  claim state.follows_from(before)
+  claim keeps_lateness(name, before, state, now)
+  claim times_only_new_bundles(name, before, state, now)
 
   // Its bundle has every pending order.
   claim if succeeds and was_in_service and result is some(:outage(_, bundle)) {
@@ -109,20 +135,41 @@ pub fn call_in(edit state: State, name: Name, now: Moment) -> Answer? {
   if state.orders.pending_count(name) == 0 { return :idle }
 
   if not state.fleet.settle() { return none }
-  blockers = state.fleet.blockers(state.fleet.machine(name), state.fleet.place(name))
+  blockers = state.fleet.blockers(name)
   if blockers.is_empty() { release(edit state, name, now) } else { :wait(blockers) }
 }
 
 fn release(edit state: State, name: Name, now: Moment) -> Answer {
+  spec before = old state
+
+  claim if before.has_true_line() { state.has_true_line() }
+  claim if before.fleet.has_true_holds() { state.fleet.has_true_holds() }
+  claim if succeeds and before.fleet.last_heard(name) is not none {
+    every service: Name {
+      state.fleet.held_ahead(service, before.fleet.place(name))
+        == before.fleet.held_ahead(service, before.fleet.place(name))
+    }
+  }
+
   outage = state.fleet.begin_maintenance(name, now)
   state.orders.release_pending(name)
   state.update_place(name)
+  prove every service: Name {
+    if before.fleet.last_heard(name) is not none {
+      state.fleet.held_ahead(service, before.fleet.place(name))
+        == before.fleet.held_ahead(service, before.fleet.place(name))
+    }
+  } by {
+    fleet.a_release_changes_no_hold(before.fleet, state.fleet, name, service)
+  }
+
   :outage(outage, state.orders.bundle(name))
 }
 
 // The report names its outage, so that one which was delayed can't end a later outage.
 pub fn report_healthy(edit state: State, name: Name, outage: Outage, now: Moment) {
-  claim if succeeds and (old state).has_takers_down() { state.has_takers_down() }
+  claim state.follows_from(old state)
+  claim touches_only(name, old state, state) and keeps_lateness(name, old state, state, now)
 
   // With no outage to end, this is a retry of a report whose reply was lost.
   current = state.fleet.machine(name).health.outage() else return
@@ -143,7 +190,8 @@ pub fn report_broken(edit state: State, name: Name, outage: Outage, now: Moment)
   claim if fails { identical(state, old state) }
   claim if (old state).orders.has_unconfirmed(name) { identical(state.orders, (old state).orders) }
   claim touches_only(name, old state, state)
-  claim if succeeds and (old state).has_takers_down() { state.has_takers_down() }
+  claim times_only_new_bundles(name, old state, state, now)
+  claim state.follows_from(old state) and keeps_lateness(name, old state, state, now)
   claim every service: Name {
     state.fleet.healthy_copies(service) == (old state).fleet.healthy_copies(service)
   }
@@ -162,7 +210,7 @@ pub fn report_broken(edit state: State, name: Name, outage: Outage, now: Moment)
 pub fn report_down(edit state: State, name: Name) -> Outage {
   claim if (old state).fleet.machines.has(name) { succeeds }
   claim state.fleet.machines.differs_only_at((old state).fleet.machines, name)
-  claim if succeeds and (old state).has_takers_down() { state.has_takers_down() }
+  claim if succeeds { state.follows_from(old state) }
   claim if succeeds { state.fleet.has_new_outage((old state).fleet, name) }
 
   outage = state.fleet.new_outage()

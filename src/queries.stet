@@ -39,14 +39,15 @@ fn service_lines(state: State) -> List<Text> {
 fn blocker_lines(fleet: Fleet, name: Name) -> List<Text> {
   // WHY is answered for any machine in the map. It has a line for each blocker, and no other.
   claim succeeds == fleet.machines.has(name)
-  claim if succeeds and fleet.has_true_counts() and fleet.machines.row(name) is some(asked) {
+  claim if succeeds and fleet.is_ready() {
     if fleet.outage_of(name) is none {
+      hosts = fleet.down_hosts(fleet.blockers(name), max_names)
       (every service: Name {
-        if fleet.cannot_spare(asked, service) { result.has(blocker_line(fleet, name, service, [])) }
+        if fleet.blocks(name, service) { result.has(blocker_line(fleet, name, service, hosts)) }
       })
         and every line in result {
           any service: Name {
-            fleet.cannot_spare(asked, service) and line == blocker_line(fleet, name, service, [])
+            fleet.blocks(name, service) and line == blocker_line(fleet, name, service, hosts)
           }
         }
     } else {
@@ -54,17 +55,17 @@ fn blocker_lines(fleet: Fleet, name: Name) -> List<Text> {
     }
   }
 
-  blockers = fleet.blockers(fleet.machine(name), fleet.place(name))
+  blockers = fleet.blockers(name)
   down = fleet.down_hosts(blockers, max_names)
-  blockers.map(service => blocker_line(fleet, name, service, down[service]))
+  blockers.map(service => blocker_line(fleet, name, service, down))
 }
 
-fn blocker_line(fleet: Fleet, name: Name, service: Name, down: [Name]) -> Text {
+fn blocker_line(fleet: Fleet, name: Name, service: Name, down: Map<Name, List<Name>>) -> Text {
   elsewhere = fleet.healthy_elsewhere(fleet.machine(name), service)
-  held = fleet.holds.held_ahead(service, fleet.place(name))
+  held = fleet.held_count(service, fleet.place(name))
   ahead = fleet.holds.holders_ahead(service, fleet.place(name), max_names)
   counts = "required={fleet.required(service)} elsewhere={elsewhere} held={held}"
-  "{service} {counts} ahead={ahead.join(",")} down={down.join(",")}"
+  "{service} {counts} ahead={ahead.join(",")} down={down[service].join(",")}"
 }
 
 fn queue_lines(fleet: Fleet) -> List<Text> {
@@ -77,10 +78,19 @@ fn queue_lines(fleet: Fleet) -> List<Text> {
 type Standing = ready | waiting | stuck | away
 
 fn standing(fleet: Fleet, name: Name) -> Standing {
-  machine = fleet.machine(name)
-  if not machine.is_healthy() { return :away }
-  if not fleet.holds.is_holding(name) { return :stuck }
-  if fleet.blockers(machine, fleet.place(name)).is_empty() { :ready } else { :waiting }
+  claim if succeeds and fleet.is_ready() {
+    is_blocked = any service: Name { fleet.blocks(name, service) }
+    match result {
+      :ready => fleet.holds_copies(name) and not is_blocked
+      :waiting => fleet.holds_copies(name) and is_blocked
+      :stuck => fleet.last_heard(name) is not none and not fleet.holds_copies(name)
+      :away => fleet.last_heard(name) is none
+    }
+  }
+
+  if not fleet.machine(name).is_healthy() { return :away }
+  if not fleet.is_holding(name) { return :stuck }
+  if fleet.blockers(name).is_empty() { :ready } else { :waiting }
 }
 
 fn order_lines(state: State, machine: Name) -> List<Text> {

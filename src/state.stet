@@ -57,6 +57,9 @@ pub State is saved_state.Stored {
         after.fleet.hosts_only_known_services()
       }
 
+      proved require if before.fleet.has_true_holds() { after.fleet.has_true_holds() }
+      proved require if before.has_true_line() { after.has_true_line() }
+      proved require if before.orders.has_counted_orders() { after.orders.has_counted_orders() }
       proved require if before.has_takers_down() { after.has_takers_down() }
       proved require if before.fleet.has_counted_outages() { after.fleet.has_counted_outages() }
       proved require after.fleet.outages_begun >= before.fleet.outages_begun
@@ -75,8 +78,37 @@ pub State is saved_state.Stored {
 
 // Call this after any edit to a machine's pending orders.
 pub fn State.update_place(edit self, machine: Name) {
+  claim if (old self).has_true_line_but_for(machine) { @has_true_line() }
+
   @fleet.set_place(machine, @orders.best_place(machine))
 }
+
+// The facts of State.rules that it takes longest to prove of an agent's report. Each function that
+// carries one out claims them, so that the proof is made in small pieces.
+pub spec fn State.follows_from(self, before: State) -> Bool {
+  (if before.fleet.has_true_counts() { @fleet.has_true_counts() })
+    and (if before.fleet.has_true_holds() { @fleet.has_true_holds() })
+    and (if before.has_true_line() { @has_true_line() })
+    and (if before.orders.has_counted_orders() { @orders.has_counted_orders() })
+    and (if before.has_takers_down() { @has_takers_down() })
+    and (if before.fleet.has_counted_outages() { @fleet.has_counted_outages() })
+    and @fleet.outages_begun >= before.fleet.outages_begun
+    and @fleet.reuses_no_outage(before.fleet)
+    and every key: Key { @orders.has_kept_course(before.orders, key) }
+}
+
+// Whether every machine stands in line at the best place that any of its orders has.
+pub spec fn State.has_true_line(self) -> Bool {
+  every name: Name { @orders.is_best_place(name, @fleet.line.row(name)) }
+}
+
+pub spec fn State.has_true_line_but_for(self, machine: Name) -> Bool {
+  every name: Name {
+    name == machine or @orders.is_best_place(name, @fleet.line.row(name))
+  }
+}
+
+pub proof fn a_new_state_has_a_true_line() { claim State {}.has_true_line() }
 
 // Whether every machine that has an unconfirmed order is in maintenance, and so counts as down.
 pub spec fn State.has_takers_down(self) -> Bool {

@@ -2,7 +2,7 @@
 // request is served, and if it's interrupted, it carries on at the next start.
 import server/rules
 import ./fleet { machine_batch }
-import ./orders { Key }
+import ./orders { Key, Order }
 import ./state { State, database }
 
 const order_batch = 1_000
@@ -12,7 +12,7 @@ pub fn run() {
   for keys in unnumbered.chunks(order_batch) {
     database.change(rules.no_caller(), (state, tx) => {
       tx.allow_when_full()
-      for key in keys { join_line(edit state, key) }
+      join_line(edit state, keys)
     })
   }
 
@@ -25,7 +25,22 @@ pub fn run() {
   }
 }
 
-fn join_line(edit state: State, key: Key) {
-  state.orders.give_number(key)
-  state.update_place(key.0)
+// Whether the order is as it was, or else was pending with no number and has only been given one.
+spec fn is_only_numbered(before: State, after: State, key: Key) -> Bool {
+  after.orders.is_unchanged(before.orders, key)
+    or (before.orders.rows.row(key) is some(was)
+      and after.orders.rows.row(key) is some(now)
+      and was.status is :pending
+      and was == Order { ..now, number: none })
+}
+
+fn join_line(edit state: State, keys: [Key]) {
+  claim every key: Key { is_only_numbered(old state, state, key) }
+
+  for key in keys {
+    invariant every other: Key { is_only_numbered(old state, state, other) }
+
+    state.orders.give_number(key)
+    state.update_place(key.0)
+  }
 }
