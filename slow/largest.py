@@ -1,5 +1,6 @@
 #!/usr/bin/env python3
 """Fills the quotas for services, machines, racks, replicas and one bundle, and times each request.
+At the end it puts the whole fleet in line.
 
 Run it in an empty folder, with the built program in PROGRAM and a free port in PORT.
 """
@@ -28,13 +29,13 @@ async def timed(label, work):
     return result
 
 
-async def everyone_calls():
+async def everyone_calls(replies="OK IDLE"):
     names = iter(machines)
 
     async def work():
         for name in names:
             agent = await Client.connect("AGENT", name)
-            assert await agent.ask("CALL") == "OK IDLE"
+            assert (await agent.ask("CALL")).startswith(replies)
             agent.writer.close()
 
     await asyncio.gather(*(work() for _ in range(100)))
@@ -69,8 +70,33 @@ async def call_after_silence():
     assert sum("health=silent" in line for line in await operator.listing("MACHINES")) >= 50_000 - 1002
 
 
+async def fill_the_line():
+    await timed("an order for each", run_all(f"ORDER {name} k reboot" for name in machines))
+    await run_all(["SERVICE service-0 60000"])
+    await timed("calls, with none to spare", everyone_calls(("OK WAIT", "OK OUTAGE")))
+    operator = await Client.connect("OPERATOR", "ann")
+    assert await timed("URGENT", operator.ask("URGENT m49999 k")) == "OK"
+
+    # If m1 were to call, every machine would begin to hold its copies.
+    await run_all(["CANCEL m1 k", "RETIRE m1", "MACHINE m1 r0 service-0 service-0"], connections=1)
+    counts = {line.split()[0]: int(line.split("healthy=")[1]) for line in await operator.listing("SERVICES")}
+    await run_all([f"SERVICE service-0 {counts['service-0']}"])
+    assert await timed("WHY, for a silent machine that all wait for", operator.listing("WHY m1"))
+
+    await timed("SERVICE", run_all(f"SERVICE {name} {count - 2}" for name, count in counts.items()))
+    for label in ["QUEUE, as all begin to hold", "QUEUE"]:
+        lines = await timed(label, operator.listing("QUEUE"))
+        assert len(lines) == 49_999 and lines[0] == "m49999 urgent ready"
+    last = next(line.split()[0] for line in reversed(lines) if line.endswith("waiting"))
+    assert await timed("WHY", operator.listing(f"WHY {last}"))
+    agent = await Client.connect("AGENT", last)
+    assert (await timed("a call from the back", agent.ask("CALL"))).startswith("OK WAIT")
+    assert await timed("DOWN RACK, which stops all from holding", operator.ask("DOWN RACK r2")) == "OK"
+    assert (await timed("a call after that", agent.ask("CALL"))).startswith("OK WAIT")
+
+
 write_agent_tokens(machines)
-for work, silence_limit in [(fill, "1h"), (call_after_silence, "1s")]:
+for work, silence_limit in [(fill, "1h"), (call_after_silence, "1s"), (fill_the_line, "1h")]:
     began = time.monotonic()
     server = start_server("--silence-limit", silence_limit)
     print(f"start: {time.monotonic() - began:.1f} s")

@@ -1,5 +1,6 @@
 // Handles one connection. A write gets its reply only once it's safely on disk, and a read sees
 // only what's on disk.
+import cores
 import error
 import net
 import tasks
@@ -98,8 +99,12 @@ fn respond(caller: Caller, line: [u8], limits: Limits) -> Text {
   match (caller, protocol.parse(line)) {
     (:operator, :query(query)) => {
       age_machines(limits)
-      if queries.reads_holds(query) { settle_holds() }
-      queries.run(database.state(), query)
+      if not queries.reads_holds(query) { return queries.run(database.state(), query) }
+
+      // These may go through every replica in line, so they let other requests run meanwhile.
+      settle_holds()
+      state = database.state()
+      cores.compute(() => queries.run(state, query)) else fail Rejection.try_again
     }
     (:operator, :command(command)) => save_command(command)
     (:agent(machine), :report(report)) => save_report(machine, report, limits)
