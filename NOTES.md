@@ -27,7 +27,7 @@ None.
 - Every machine with a pending order stands in one line. Those with an urgent pending order come first, by when their oldest such order was queued, and not by when it was marked. The rest follow by their oldest pending order.
 - A machine in line holds its copies if it's healthy, and each of its services could spare it, ignoring the line, were every machine in maintenance that isn't late healthy again. Otherwise it keeps its position but holds nothing.
 - An order keeps its urgent mark once it's released, confirmed or canceled, but only a pending one moves its machine up. `URGENT` for a machine that isn't in the map gets `no_such_order`, as `CANCEL` does.
-- A machine in maintenance is late from the moment that the outage limit has passed since its bundle was released. Only a new bundle renews that time. A late machine still counts as down.
+- A machine in maintenance is late from the moment that the outage limit has passed since its bundle was released. Only a new bundle renews that time. A late machine still counts as down. The limit has to be positive.
 - Lateness goes by the date and the limit now in force. So a machine stops being late if the clock is set back, or the server is started with a longer limit.
 - In data from before the line, pending orders count as queued before any new ones, by machine name, and bundles as released when this server first starts. That start has to be able to save.
 - A bundle lists its orders oldest first. Orders that are queued during an outage wait for the next one.

@@ -1,6 +1,6 @@
 # Fleet maintenance work queue
 
-A TCP server that releases reboot and repair orders to machines only while every service they host can spare them. Operators load a map and queue orders. Each machine's agent calls in, and gets all of its pending orders as one outage when that's safe. Everything is saved before it's acknowledged.
+A TCP server that releases reboot and repair orders to machines only while every service they host can spare them. Operators load a map and queue orders. Each machine's agent calls in, and gets all of its pending orders as one outage when that's safe. Machines take turns in one line, with urgent work first: a machine can go early only if that leaves enough for those ahead of it. NOTES.md has the exact rules. Everything is saved before it's acknowledged.
 
 ## Running it
 
@@ -14,7 +14,7 @@ A TCP server that releases reboot and repair orders to machines only while every
 - `--silence-limit` is how long a machine counts as healthy after its agent's last call. The default is `2m`.
 - `--outage-limit` is how long after its bundle's release a machine in maintenance becomes late. The default is `30m`.
 
-Make each real token from 16 random bytes. Nothing is encrypted, so use a trusted network or a TLS proxy. After the first start, set `DATA_THERE=1`, so that the server refuses to start if its data is missing.
+Make each real token from 16 random bytes. Nothing is encrypted, so use a trusted network or a TLS proxy. After the first start, set `DATA_THERE=1`, so that the server refuses to start if its data is missing. Data from before there was a line is upgraded at the first start, and the earlier server can't open it after that, so take a backup.
 
 Then, in bash in another terminal:
 
@@ -62,15 +62,26 @@ An accident starts a new outage, which has no orders but those that were still u
 
 The server closes the connection after `bad_token`, `unknown_command`, `line_too_long` and `try_again`. After `try_again` or no reply, a request may or may not have been saved, and it's safe to send it again.
 
+## A long line
+
+With 20,000 machines of 20 replicas in line, a call from each takes about 10 seconds when 50 call at a time, and about 25 when they connect strictly one after another. `QUEUE` takes about a second. After a restart, or when a service that's on every machine begins or ceases to spare one, the next call waits about 2 seconds for the holds to be worked out. Those last two grow with the replicas in line, to a minute or two at the quotas, and other requests run meanwhile.
+
 ## What's proved
 
 The numbers are those of the rules in NOTES.md.
 
-**Releases (1, 4)**
-- A release to a machine that's in service leaves each of its services with its required healthy copies, counted from the machines themselves. A release to a machine that's already in an outage changes no count.
-- A `CALL` from any machine in the map is accepted. If it's in service and has an order pending, it's released exactly if all of its services can spare it, and its bundle has every pending order.
+**Releases (1, 4, 8, 10)**
+- A release to a machine that's in service leaves each of its services with its required healthy copies, counted from the machines themselves, whatever is urgent or late. It would still do so if every machine ahead that holds copies went too. A release to a machine that's already in an outage changes no count.
+- A `CALL` from any machine in the map is accepted. If it's in service and has an order pending, it's released exactly if no service blocks it, and its bundle has every pending order.
 - A machine that's in an outage gets pending orders only by its own agent's `BROKEN` for that outage, once no order is unconfirmed. Such a `BROKEN` is accepted, and gets all of them.
 - The map changes only by a command, and just as that says. A service stays in it while it has a host, and a machine while it has an open order.
+
+**The line (4, 9)**
+- A machine's place is that of its oldest urgent pending order, or else of its oldest pending one, and every urgent place is ahead of every routine one. A new order is numbered after all of the others.
+- The held copies that a call is judged by are just those that the rule for holding gives, counted from the machines in line.
+- When every machine in maintenance is late, nothing blocks the first healthy machine in line that its services can spare. So its next call releases it.
+- Whenever an agent's report is answered, a machine is late exactly if the outage limit has passed since its release. No request renews that time but one that releases a new bundle.
+- The word that `QUEUE` gives a machine, from `ready` to `away`, is the right one.
 
 **Health (1, 2)**
 - `DOWN` is accepted for any machine in the map, or any rack that holds one, and leaves just those machines in an outage. That outage has a number that was never used, and no machine ever goes back to an earlier one. An accepted `BROKEN` gives a new number too, so a `HEALTHY` for an earlier outage can't undo either.
@@ -82,22 +93,23 @@ The numbers are those of the rules in NOTES.md.
 
 **Orders (3)**
 - A `CONFIRM` of an order that's released or already confirmed is accepted, and leaves it confirmed. Nothing else confirms an order.
+- `URGENT` is accepted for just the orders that are pending, and leaves the order marked for good.
 - An accepted `ORDER` leaves the machine with that order, and an accepted `CANCEL` leaves it canceled. An order is never lost, never changes its kind, and never goes back to an earlier status.
 - A bundle has each of its machine's released orders once, and no other, so never a confirmed or canceled one. A `CALL` during an outage gets that outage and that bundle again.
 
 **Blockers (5)**
-- `WAIT` names exactly the services that can't spare the machine, and there's at least one. For a machine in service, `WHY` has a line for each of those and no other.
+- `WAIT` names exactly the services that block the machine, and there's at least one. For a machine in service, `WHY` has a line for each of those and no other, taking a silent machine to be healthy.
 
 **Roles (7)**
 - A command or a query runs only if the connection's token was last found to be an operator's, and a report only for the machine that it was last found to belong to.
-- A report can't change the map or another machine's orders. All that it can do to another machine is to mark it silent when that's due.
+- A report can't change the map or another machine's orders. All that it can do to another machine is to mark it silent when that's due, or correct its mark of lateness.
 
 ### Where the proofs stop
-- They start from a parsed request and the time that it's given, and end at the answer, before that's put into words. For `WHY`, they end at which services get a line.
+- They start from a parsed request and the time that it's given, and end at the answer, before that's put into words. For `WHY`, they end at which services get a line. For `WHY` and `QUEUE`, they cover making a settled copy of the fleet and judging by it, and not the line of code that joins the two.
 - They rest on the store working as documented: its tables, running one change at a time, and discarding one that's rejected. A request that's proved to be accepted can still get `try_again` if the store can't save it.
 - Some rest on facts that are proved of a new server and kept by every change, such as that the saved counts are right. Those aren't checked when data is loaded.
-- They cover the requests that finish, and don't rule out a panic, which would save nothing and end that connection.
-- The server has to take the map, the agents and the clock at their word. How long a machine has been quiet is measured by that clock.
+- They cover the requests that finish, and don't rule out a panic, which would save nothing and end that connection. A `CALL` first waits for the holds to be brought up to date in batches. Each batch makes progress, but other requests can add to that work.
+- The server has to take the map, the agents and the clock at their word. How long a machine has been quiet or in maintenance is measured by that clock.
 
 ## What's also checked at run time
 
@@ -109,8 +121,9 @@ The numbers are those of the rules in NOTES.md.
 ## What's only tested
 - That nothing acknowledged is lost in a crash (6), and that simultaneous requests act one after another.
 - Finding whose a token is, doing so again at each request, and keeping tokens out of replies, logs and saved data.
-- Parsing requests, wording replies, the order of a bundle, the numbers in `WHY`, and the other listings.
-- That quiet machines are marked before a query is answered.
-- That valid commands other than `DOWN` are accepted, the reason that each refusal gives, the quotas, and the limits on connections.
+- Parsing requests, wording replies, the order of a bundle, the numbers and names in `WHY`, the order of `QUEUE` and which of its machines are urgent, and the other listings.
+- That quiet and late machines are marked before a query is answered.
+- That every order and bundle in data from before the line is given its place or its time, and that no machine is starved by orders that keep arriving.
+- That valid commands other than `DOWN` and `URGENT` are accepted, the reason that each refusal gives, the quotas, and the limits on connections.
 
-Every kind of request is compared with a plain model, both directly and through the whole server with power failures between requests. src/harm.tests checks on the same runs, from the replies alone, that only `HEALTHY` brings a machine back. test/rollout.py takes 2,000 machines through 4,000 orders and kills the server halfway. slow/largest.py runs the largest fleet, and is the only test of the quotas on services and machines.
+Every kind of request is compared with a plain model, both directly and through the whole server with power failures between requests. src/harm.tests checks on the same runs, from the replies alone, that only `HEALTHY` brings a machine back. test/rollout.py takes 2,000 machines through 4,000 orders and kills the server halfway. test/long_line.py times a line of 20,000 machines, and test/old_data.py starts on data from before the line. slow/largest.py runs the largest fleet, all of it in line, and is the only test of the quotas on services and machines.
