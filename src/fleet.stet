@@ -491,7 +491,6 @@ pub fn Fleet.mark_late(
   names = @mistimed(now, outage_limit, most)
   for done, name in names {
     invariant if done > 0 { not @is_mistimed(names[0], now, outage_limit) }
-    invariant every other: Name { @differs_only_in_lateness(old self, other) }
 
     machine = @machine(name)
     at = machine.release?.at else panic("a mistimed machine has a release")

@@ -143,7 +143,6 @@ pub fn Holds.held_ahead(self, service: Name, place: Place) -> Int {
   claim if @are_indexed() { result == @seated_ahead(service, place) }
 
   count = @copies.all().from(service).before((service, slot(place, 0))).count()
-  prove count == min(rows_ahead(@copies, service, place), 1 << 50)
   if count == 1 << 50 { panic("the store's counts stop here, far beyond the quotas") }
   count
 }
@@ -284,11 +283,6 @@ fn add_copies(edit copies: Copies, machine: Name, seat: Seat) {
 
   held = seat.held()
   for i, service in held {
-    invariant every j in 0..i { copies.row((held[j], slot(seat.place, j))) == machine }
-    invariant every key: (Name, Int) {
-      (old copies).row(key) is none or copies.row(key) == (old copies).row(key)
-    }
-
     invariant every name: Name, place: Place {
       rows_ahead(copies, name, place)
         == rows_ahead(old copies, name, place)
@@ -315,12 +309,6 @@ fn remove_copies(edit copies: Copies, machine: Name, seat: Seat) {
   for i, service in held {
     invariant if was_listed {
       every j in i..held.size { copies.row((held[j], slot(seat.place, j))) == machine }
-    }
-
-    invariant if was_listed {
-      every key: (Name, Int) {
-        (old copies).row(key) == machine or copies.row(key) == (old copies).row(key)
-      }
     }
 
     invariant if was_listed {

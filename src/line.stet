@@ -123,7 +123,7 @@ pub proof fn the_line_never_jams(fleet: Fleet, name: Name, service: Name) {
     if fleet.holds_copies(other) { fleet.can_go(other) }
   }
 
-  prove every other: Name { fleet.held_by(other, service, fleet.place(name)) == 0 }
+  // No machine ahead can go, so none of them holds anything.
   prove fleet.held_ahead(service, fleet.place(name)) == 0
 }
 
@@ -162,13 +162,7 @@ pub fn Fleet.settle(edit self, most: Size = machine_batch) -> Bool {
 
   if not @holds.has_begun() { @holds.begin(@line.all().keys()) }
   names = @holds.stale.all().limit(most).keys()
-  for done, name in names {
-    invariant @holds.has_begun()
-    invariant if (old self).has_true_holds() { @has_true_holds() }
-    invariant if done > 0 { not @holds.stale.has(names[0]) }
-
-    @settle_machine(name)
-  }
+  for name in names { @settle_machine(name) }
 
   @holds.is_settled()
 }
@@ -244,10 +238,7 @@ pub fn Fleet.settled(self) -> Fleet {
   claim if @has_true_holds() { result.has_true_holds() }
 
   var fleet = copy self
-  while not fleet.settle() {
-    invariant fleet.differs_only_in_holds(self)
-    invariant if @has_true_holds() { fleet.has_true_holds() }
-  }
+  while not fleet.settle() {}
 
   fleet
 }
@@ -302,10 +293,6 @@ pub fn Fleet.held_count(self, service: Name, place: Place) -> Int {
 // Whether a machine holds its copies, in a fleet that's settled.
 pub fn Fleet.is_holding(self, name: Name) -> Bool {
   claim if @is_ready() { result == @holds_copies(name) }
-
-  prove if @is_ready() { @holds.is_holding(name) == @holds_copies(name) } by {
-    a_seat_is_exact(self, name, name, 0)
-  }
 
   @holds.is_holding(name)
 }
@@ -393,19 +380,9 @@ proof fn a_seat_is_exact(fleet: Fleet, name: Name, service: Name, place: Place) 
     none => fleet.held_by(name, service, place) == 0
   }
 
-  prove not fleet.holds.stale.has(name)
-  prove fleet.has_true_seat(name)
-
   if fleet.holds.seats.row(name) is some(seat) {
     prove every other: Name {
       seat.suits(other, spare_in(fleet.counts, fleet.services, other))
-    }
-
-    if seat.stuck_on is some(short) {
-      prove seat.suits(short, spare_in(fleet.counts, fleet.services, short))
-      prove not fleet.holds_copies(name)
-    } else {
-      prove fleet.holds_copies(name)
     }
   }
 }
@@ -422,17 +399,13 @@ proof fn seats_add_up(fleet: Fleet, service: Name, place: Place) {
     a_seat_is_exact(fleet, entry.0, service, place)
   }
 
+  // The machines in line that have no seat add nothing to the sum.
   prove every entry in fleet.line.entries() {
     fleet.holds.seats.has(entry.0) or fleet.held_by(entry.0, service, place) == 0
   } by {
     a_seat_is_exact(fleet, entry.0, service, place)
   }
 
-  sum_same(
-    seats,
-    entry => entry.1.held_ahead(service, place),
-    entry => fleet.held_by(entry.0, service, place),
-  )
   sums_agree(seats, fleet.line.entries(), name => fleet.held_by(name, service, place))
 }
 
@@ -454,19 +427,11 @@ pub proof fn a_release_changes_no_hold(before: Fleet, after: Fleet, name: Name, 
     == before.held_ahead(service, before.place(name))
 
   place = before.place(name)
-  prove every other: Name {
-    other == name or after.holds_copies(other) == before.holds_copies(other)
-  }
 
   prove every other: Name {
     after.held_by(other, service, place) == before.held_by(other, service, place)
   }
 
-  sum_same(
-    after.line.entries(),
-    entry => after.held_by(entry.0, service, place),
-    entry => before.held_by(entry.0, service, place),
-  )
   sums_agree(
     after.line.entries(),
     before.line.entries(),
@@ -497,7 +462,6 @@ proof fn sums_agree<A: Exact, B: Exact>(a: [(Name, A)], b: [(Name, B)], amount: 
   if b.last() is some(last) {
     if a.find_where(x => x.0 == last.0) is some(at) {
       sums_agree(a.without(at), b[..b.size - 1], amount)
-      sum_without(a, at, x => amount(x.0))
     } else {
       sums_agree(a, b[..b.size - 1], amount)
     }

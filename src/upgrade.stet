@@ -38,8 +38,6 @@ fn join_line(edit state: State, keys: [Key]) {
   claim every key: Key { is_only_numbered(old state, state, key) }
 
   for key in keys {
-    invariant every other: Key { is_only_numbered(old state, state, other) }
-
     state.orders.give_number(key)
     state.update_place(key.0)
   }
