@@ -1,7 +1,7 @@
 # Notes
 
 ## Open questions
-None.
+- Should `REQUEUE` bring back a confirmed order? Its ticket says "whatever became of it", but SPEC.md and rule 3 say that a confirmed order is never in a later bundle, and the ticket doesn't lift that. So it gets `ERR confirmed`, and doing a confirmed job again takes a new id.
 
 ## Rules that must always hold
 1. No release takes a service below its required healthy count, and machines that are down by accident don't count toward it.
@@ -14,6 +14,8 @@ None.
 8. A release by `CALL` leaves each service on that machine with its required copies, even if every machine ahead that holds copies then goes too.
 9. The line never jams: when every machine in maintenance is late, or there is none, the first healthy machine in line that its services can spare is released at its next call.
 10. Neither urgency nor lateness lets a release take a service below its required count.
+11. A requeued order waits its turn, and is released only as any other pending order would be.
+12. `REQUEUE` changes no order but the one that it names, and a refused one changes nothing.
 
 ## Other rules
 - A broken machine is repaired even while its service is short of copies, and whatever the line. It gets its orders only when it already counts as down and its own agent then says that it's still broken. An operator's report isn't enough.
@@ -30,8 +32,11 @@ None.
 - A machine in maintenance is late from the moment that the outage limit has passed since its bundle was released. Only a new bundle renews that time. A late machine still counts as down. The limit has to be positive.
 - Lateness goes by the date and the limit now in force. So a machine stops being late if the clock is set back, or the server is started with a longer limit.
 - In data from before the line, pending orders count as queued before any new ones, by machine name, and bundles as released when this server first starts. That start has to be able to save.
-- A bundle lists its orders oldest first. Orders that are queued during an outage wait for the next one.
-- `HEALTHY` is refused while an order is unconfirmed. If a machine can't do an order, an operator cancels it, which doesn't end the outage.
+- `ORDERS` and bundles list orders by when they were first given. Orders that are queued or requeued during an outage wait for the next one.
+- `REQUEUE` makes a canceled or released order pending, with its kind and any urgent mark. For the line, it counts as queued now. One that's already pending keeps its place, and gets `OK` even at the quota.
+- A released order that's requeued leaves its bundle. Its `CONFIRM` gets `not_released` until it's released again.
+- `REQUEUE` is refused with the first of these that applies: `no_such_machine`, `no_such_order`, `confirmed` and `over_quota`.
+- `HEALTHY` is refused while an order is unconfirmed. If a machine can't do an order, an operator cancels or requeues it, which doesn't end the outage.
 - `DOWN` and `BROKEN` give a machine a new outage number, so that an earlier health check can't undo them. A monitor should send `DOWN` once for each accident. Only the machine's agent can end that outage.
 - `WHY` judges a machine without pending orders as if last in line, and a silent one as if it were healthy again, which may let machines ahead of it hold their copies. It lists nothing for a machine that's in an outage.
 - With 20,000 machines of 20 replicas all in line, one call from each fits in 30 seconds, even when one service is on every machine, and `QUEUE` takes a few seconds at most.
@@ -41,5 +46,5 @@ None.
 - Retiring a machine doesn't forget its orders. Finished orders are kept for good, in memory.
 - The quotas are 10,000 services, 50,000 machines, 1,000 machines in a rack, and 256 replicas and 1,000 pending orders on a machine. A line may have 40,000 bytes.
 - A machine's agent may have 32 connections open. One more gets `try_again` when it signs in. Operators have no such limit.
-- When memory or disk is short, `SERVICE`, `MACHINE` and `ORDER` are the first to get `try_again`. A `DOWN RACK` for a very large rack may then fail too, and its machines have to be reported one at a time.
+- When memory or disk is short, `SERVICE`, `MACHINE`, `ORDER` and `REQUEUE` are the first to get `try_again`. A `DOWN RACK` for a very large rack may then fail too, and its machines have to be reported one at a time.
 - A client has 10 seconds to sign in, and may then be idle for 5 minutes. An agent's withdrawn token stops working on open connections too.
