@@ -42,6 +42,7 @@ A request is a line of words. The first is `AUTH OPERATOR token` or `AUTH AGENT 
 | `DROP service`, `RETIRE machine` | remove a service that has no hosts, or a machine that has no open orders |
 | `ORDER machine id reboot` or `… repair` | queue an order, unless the machine has had that id before. The reply has its status |
 | `CANCEL machine id` | cancel an order that isn't confirmed |
+| `REQUEUE machine id` | make a canceled or released order pending again, as if it were queued now. A pending one is left as it is, and a confirmed one gets `ERR confirmed` |
 | `URGENT machine id` | mark a pending order as urgent |
 | `DOWN MACHINE name`, `DOWN RACK name` | report an accident |
 | `WHY machine` | list each service that blocks it, with the copies that are `required`, healthy `elsewhere` and `held` by machines ahead. `ahead` names the first five of those machines, and `down` the first five other hosts that aren't healthy |

@@ -136,6 +136,11 @@ pub fn run(edit state: State, command: Command) -> Text {
       state.orders.mark_urgent(machine, id)
       state.update_place(machine)
     }
+    :requeue(machine, id) => {
+      _ = state.fleet.machine(machine)
+      state.orders.requeue(machine, id)
+      state.update_place(machine)
+    }
     :machine_down(name) => _ = outages.report_down(edit state, name)
     :rack_down(rack) => outages.report_rack_down(edit state, rack)
   }
@@ -147,7 +152,7 @@ pub fn run(edit state: State, command: Command) -> Text {
 // accidents.
 pub fn adds_data(command: Command) -> Bool {
   match command {
-    :set_service(_, _) | :set_machine(_, _, _) | :order(_, _, _) => true
+    :set_service(_, _) | :set_machine(_, _, _) | :order(_, _, _) | :requeue(_, _) => true
     :drop_service(_) | :retire_machine(_) | :cancel(_, _) | :urgent(_, _) => false
     :machine_down(_) | :rack_down(_) => false
   }

@@ -56,6 +56,7 @@ claim never uses Fleet.as_if_heard_from except [queries.run]
 claim never uses Orders.submit except [commands.run]
 claim never uses Orders.mark_urgent except [commands.run]
 claim never uses Orders.cancel except [commands.run]
+claim never uses Orders.requeue except [commands.run]
 claim never uses Orders.release_pending except [agents.run]
 claim never uses Orders.confirm except [agents.run]
 

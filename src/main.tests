@@ -31,6 +31,20 @@ fn with_server(scenario: fn(), more_flags: [Text] = []) {
   )
 }
 
+// The service db needs one of its two copies, and both machines have called in.
+fn with_two_copies(scenario: fn()) {
+  with_server(() => {
+    expect send("ann", "SERVICE db 1") == "OK"
+    for machine in ["a", "b"] {
+      expect send("ann", "MACHINE {machine} r db") == "OK"
+      sign_in(machine)
+      expect send(machine, "CALL") == "OK IDLE"
+    }
+
+    scenario()
+  })
+}
+
 // The service db needs two of its three copies, and all three machines have called in.
 fn with_three_copies(scenario: fn()) {
   with_server(() => {
@@ -108,7 +122,7 @@ test "nothing runs without a good token" {
 test "neither role can use the other's commands" {
   with_three_copies(() => {
     expect send("ann", "CALL") == "ERR not_allowed"
-    for request in ["SERVICE db 0", "SERVICES", "URGENT a k", "QUEUE"] {
+    for request in ["SERVICE db 0", "SERVICES", "URGENT a k", "QUEUE", "REQUEUE a k"] {
       expect send("a", request) == "ERR not_allowed"
     }
   })
@@ -371,14 +385,7 @@ test "after the server has been off, or its clock set back, machines count once 
 }
 
 test "urgent work goes first, also after the server is killed" {
-  with_server(() => {
-    expect send("ann", "SERVICE db 1") == "OK"
-    for machine in ["a", "b"] {
-      expect send("ann", "MACHINE {machine} r db") == "OK"
-      sign_in(machine)
-      expect send(machine, "CALL") == "OK IDLE"
-    }
-
+  with_two_copies(() => {
     for order in ["a k reboot", "b k reboot", "b disk repair"] {
       expect send("ann", "ORDER {order}") == "OK pending"
     }
@@ -411,6 +418,29 @@ test "when an order is marked urgent during two calls, just one machine is relea
     expect replies is ("OK OUTAGE 1 kernel:reboot", "OK WAIT db", "OK")
       | ("OK WAIT db", "OK OUTAGE 1 kernel:reboot" | "OK WAIT db", "OK")
     if replies.0 == "OK WAIT db" { expect send("c", "CALL") == "OK OUTAGE 1 kernel:reboot" }
+  })
+}
+
+test "a canceled order comes back at the end of the line, also after the server is killed" {
+  with_two_copies(() => {
+    for machine in ["a", "b"] {
+      expect send("ann", "ORDER {machine} k reboot") == "OK pending"
+    }
+
+    expect send("ann", "CANCEL a k") == "OK"
+    expect send("ann", "ORDER a k reboot") == "OK canceled"
+    expect send("ann", "REQUEUE a k") == "OK"
+    expect send("ann", "ORDERS a") == "OK 1\nk reboot pending"
+    expect send("ann", "QUEUE") == "OK 2\nb routine ready\na routine waiting"
+    if each(true, false) { kill() } else { power_loss() }
+    start([])
+    for name in ["ann", "a", "b"] { reconnect(name) }
+    expect send("ann", "QUEUE") == "OK 2\nb routine ready\na routine waiting"
+
+    expect send("a", "CALL") == "OK WAIT db"
+    expect send("b", "CALL") == "OK OUTAGE 1 k:reboot"
+    for request in ["CONFIRM k", "HEALTHY 1"] { expect send("b", request) == "OK" }
+    expect send("a", "CALL") == "OK OUTAGE 2 k:reboot"
   })
 }
 

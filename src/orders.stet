@@ -1,5 +1,5 @@
-// The maintenance orders. An order is kept after it ends, so that its id can't be used to queue it
-// again.
+// The maintenance orders. An order is kept after it ends, so that sending its ORDER again doesn't
+// queue it again.
 import server/store
 import ./holds { Place, last_place }
 import ./names { Name }
@@ -16,7 +16,7 @@ pub type Key = (Name, Name)  // the machine and the id
 // Every urgent order's place is ahead of this one.
 const first_routine_place = 1 << 53
 
-// Orders are numbered as they're queued, across the whole fleet.
+// Orders are numbered as they're queued or requeued, across the whole fleet.
 pub type Number = Int where 0 <= it < first_routine_place
 
 pub data Order {
@@ -244,4 +244,19 @@ pub fn Orders.cancel(edit self, machine: Name, id: Name) {
   order = @rows.get((machine, id)) else fail Rejection.no_such_order
   if order.status is :confirmed { fail Rejection.confirmed }
   @rows.put((machine, id), Order { ..order, status: :canceled })
+}
+
+// Makes an order pending again. Its new number sends it to the back of the line, and it keeps its
+// position among its machine's orders. A confirmed one is refused, since it must never be in a
+// later bundle.
+pub fn Orders.requeue(edit self, machine: Name, id: Name) {
+  order = @rows.get((machine, id)) else fail Rejection.no_such_order
+  match order.status {
+    :pending => {}
+    :confirmed => fail Rejection.confirmed
+    :released | :canceled => {
+      if @pending_count(machine) >= max_pending_per_machine { fail Rejection.over_quota }
+      @rows.put((machine, id), Order { ..order, status: :pending, number: @take_number() })
+    }
+  }
 }

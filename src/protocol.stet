@@ -25,6 +25,7 @@ pub type Command =
   | order(machine: Name, id: Name, kind: Kind)
   | cancel(machine: Name, id: Name)
   | urgent(machine: Name, id: Name)
+  | requeue(machine: Name, id: Name)
   | machine_down(name: Name)
   | rack_down(name: Name)
 
@@ -55,6 +56,7 @@ pub fn parse(line: [u8]) -> Request {
       :command(:order(parse_name(machine), parse_name(id), parse_kind(kind)))
     ["CANCEL", machine, id] => :command(:cancel(parse_name(machine), parse_name(id)))
     ["URGENT", machine, id] => :command(:urgent(parse_name(machine), parse_name(id)))
+    ["REQUEUE", machine, id] => :command(:requeue(parse_name(machine), parse_name(id)))
     ["DOWN", "MACHINE", name] => :command(:machine_down(parse_name(name)))
     ["DOWN", "RACK", name] => :command(:rack_down(parse_name(name)))
     ["SERVICES"] => :query(:services)
@@ -78,7 +80,7 @@ pub fn parse(line: [u8]) -> Request {
 fn is_command(word: Str) -> Bool {
   word is "SERVICE" | "DROP" | "MACHINE" | "RETIRE" | "SERVICES" | "MACHINES" | "SHOW" | "RACK"
     | "HOSTS" | "ORDER" | "CANCEL" | "ORDERS" | "WHY" | "CALL" | "CONFIRM" | "HEALTHY" | "BROKEN"
-    | "DOWN" | "URGENT" | "QUEUE"
+    | "DOWN" | "URGENT" | "QUEUE" | "REQUEUE"
 }
 
 fn parse_name(word: Str) -> Name { Name.of(word) else fail Rejection.bad_arguments }

@@ -18,7 +18,7 @@ pub table Rejection | ends_connection: Bool {
   not_released      | false  // The order is still pending, so it can't be confirmed.
   not_pending       | false  // The order has gone out or ended, so it can't be marked urgent.
   canceled          | false  // The order was canceled, so it can't be confirmed.
-  confirmed         | false  // The order was confirmed, so it can't be canceled.
+  confirmed         | false  // The order was confirmed, so it can't be canceled or requeued.
   unconfirmed       | false  // The machine has yet to confirm an order of this outage.
   stale_outage      | false  // That isn't the machine's current outage.
 }
