@@ -32,6 +32,23 @@ test "a machine that went down never counts as healthy until its agent says so" 
   }
 }
 
+test "an order whose confirmation was acknowledged is never sent again" (seed: u32) {
+  var bench = Bench {}, confirmed = Set<(Text, Text)>()
+  for step in model.random_run(seed, 400) {
+    match step {
+      :operator(request, _) => _ = bench.operator(request)
+      :agent(machine, request, _) => {
+        reply = bench.agent(machine, request)
+        expect not confirmed.any(((owner, id)) => owner == machine and reply.contains(" {id}:"))
+        if reply == "OK" and request.strip_prefix("CONFIRM ") is some(id) {
+          confirmed.add((machine, id))
+        }
+      }
+      :wait(seconds) => bench.now += 1s * seconds
+    }
+  }
+}
+
 // Each round of calls releases at least the first in line, however eager the others are.
 test "no machine is starved by orders that keep arriving" (seed: u32) {
   var bench = Bench(["SERVICE x 0", "SERVICE y 0", "SERVICE z 0"]), rng = random.new(seed)

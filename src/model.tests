@@ -16,14 +16,15 @@ data Host {
   released_at: Int = 0,
 }
 
-data Job { host: Text, id: Text, kind: Text, stage: Text, is_urgent: Bool = false }
+data Job { host: Text, id: Text, kind: Text, stage: Text, queued: Int, is_urgent: Bool = false }
 
 data Model {
   seconds: Int = 0,
   needs: Map<Text, Int> = Map(),
   hosts: Map<Text, Host> = Map(),
   retired: Map<Text, Host> = Map(),
-  jobs: List<Job> = [],
+  jobs: List<Job> = [],  // in the order that they were first given
+  queuings: Int = 0,
   outages: Int = 0,
 }
 
@@ -50,9 +51,8 @@ fn Model.copies(self, name: Str, service: Str) -> Int {
   @hosts[name].copies.count(copy_of => copy_of == service)
 }
 
-// The jobs are kept in the order that they were queued.
 fn Model.line(self) -> List<Text> {
-  pending = @jobs.filter(job => job.stage == "pending")
+  pending = @jobs.filter(job => job.stage == "pending").sorted_by(job => job.queued)
   Set.of((pending.filter(job => job.is_urgent) + pending).map(job => job.host)).keys()
 }
 
@@ -196,8 +196,22 @@ fn Model.order(edit self, name: Str, id: Str, kind: Str) -> Text {
     return if job.kind == kind { "OK {job.stage}" } else { "ERR id_taken" }
   }
 
-  @jobs.push(Job { host: name, id, kind, stage: "pending" })
+  @queuings += 1
+  @jobs.push(Job { host: name, id, kind, stage: "pending", queued: @queuings })
   "OK pending"
+}
+
+fn Model.requeue(edit self, name: Str, id: Str) -> Text {
+  if not @hosts.has(name) { return "ERR no_such_machine" }
+  at = @jobs.find_where(it => it.host == name and it.id == id) else return "ERR no_such_order"
+  if @jobs[at].stage == "confirmed" { return "ERR confirmed" }
+  if @jobs[at].stage != "pending" {
+    @queuings += 1
+    @jobs[at].stage = "pending"
+    @jobs[at].queued = @queuings
+  }
+
+  "OK"
 }
 
 fn Model.urgent(edit self, name: Str, id: Str) -> Text {
@@ -315,7 +329,8 @@ fn Model.step(edit self, edit rng: random.Rng) -> Step {
   id = if rng.below(4) == 0 { any_id } else { @ids(name, "released").first() else any_id }
   outage = max((@hosts.get(name)?.outage else 1) - if rng.below(4) == 0 { 1 } else { 0 }, 0)
   pending_id = if rng.below(4) == 0 { any_id } else { @ids(name, "pending").last() else any_id }
-  match rng.below(55) {
+  canceled_id = if rng.below(4) == 0 { any_id } else { @ids(name, "canceled").first() else id }
+  match rng.below(57) {
     0..=9 => :agent(name, "CALL", @call(name))
     10..=15 => :agent(name, "CONFIRM {id}", @end_job(name, id, "confirmed"))
     16..=23 => :agent(name, "HEALTHY {outage}", @healthy_report(name, outage))
@@ -338,6 +353,7 @@ fn Model.step(edit self, edit rng: random.Rng) -> Step {
     48..=49 => :operator("URGENT {name} {pending_id}", @urgent(name, pending_id))
     50..=51 => :operator("QUEUE", @queue())
     52 => :operator("WHY {name}", @why(name))
+    53..=54 => :operator("REQUEUE {name} {canceled_id}", @requeue(name, canceled_id))
     else => {
       seconds = [1, 30, 60, 120][rng.below(4)]
       @seconds += seconds
@@ -380,7 +396,7 @@ test "a long line agrees with the plain model" (seed: u32) {
     name = machines[rng.below(machines.size)]
     service = pick(edit rng, ["db", "web", "mail"])
     outage = model.hosts.get(name)?.outage else 0
-    match if model.needs.size < 3 { 0 } else if model.hosts.has(name) { rng.below(20) } else { 1 } {
+    match if model.needs.size < 3 { 0 } else if model.hosts.has(name) { rng.below(23) } else { 1 } {
       0 => {
         need = max(model.healthy(service) - rng.below(4), 0)
         expect bench.operator("SERVICE {service} {need}") == model.set_service(service, need)
@@ -410,6 +426,15 @@ test "a long line agrees with the plain model" (seed: u32) {
       12..=13 => {
         expect bench.operator("QUEUE") == model.queue()
         expect bench.operator("WHY {name}") == model.why(name)
+      }
+      14 => {
+        id = model.ids(name, "pending").first() else "none"
+        expect bench.operator("CANCEL {name} {id}") == model.end_job(name, id, "canceled")
+      }
+      15..=16 => {
+        jobs = model.jobs.filter(job => job.host == name)
+        id = if jobs.is_empty() { "none" } else { jobs[rng.below(jobs.size)].id }
+        expect bench.operator("REQUEUE {name} {id}") == model.requeue(name, id)
       }
       else => expect bench.agent(name, "CALL") == model.call(name)
     }
@@ -452,6 +477,9 @@ test "random runs reach the rarer replies" {
     ("ORDERS", "released"),
     ("ORDERS", "pending urgent"),
     ("URGENT", "ERR not_pending"),
+    ("REQUEUE", "OK"),
+    ("REQUEUE", "ERR confirmed"),
+    ("REQUEUE", "ERR no_such_machine"),
   ] {
     expect exchanges.any(exchange => exchange.starts_with(request) and exchange.contains(reply))
   }
