@@ -313,7 +313,20 @@ test "when an order is confirmed and canceled at once, just one of the two is ac
   })
 }
 
-// These three run many times, each with a different fault inside `simulate`: a crash, a power loss,
+test "when an order is confirmed and requeued at once, just one of the two is acknowledged" {
+  with_three_reboots(() => {
+    expect send("a", "CALL") == "OK OUTAGE 1 kernel:reboot"
+    (confirm, requeue) = simulate(
+      only: [],
+      () => tasks.all(() => send("a", "CONFIRM kernel"), () => send("ann", "REQUEUE a kernel")),
+    )
+    outcome = (confirm, requeue, send("ann", "ORDERS a"))
+    expect outcome == ("OK", "ERR confirmed", "OK 1\nkernel reboot confirmed")
+      or outcome == ("ERR not_released", "OK", "OK 1\nkernel reboot pending")
+  })
+}
+
+// These four run many times, each with a different fault inside `simulate`: a crash, a power loss,
 // a full disk or a failed sync, at each write and sync in turn.
 test "whatever fails, a machine that was sent an order counts as down" {
   with_three_reboots(() => {
@@ -336,6 +349,20 @@ test "whatever fails, an order whose confirmation was acknowledged isn't sent ag
     bundle = send("a", "CALL")
     expect bundle == "OK OUTAGE 1"
       or (bundle == "OK OUTAGE 1 kernel:reboot" and reply is "" | "ERR try_again")
+  })
+}
+
+test "whatever fails, an order whose requeuing was acknowledged is at the end of the line" {
+  with_three_reboots(() => {
+    expect send("ann", "CANCEL a kernel") == "OK"
+    reply = simulate(() => send("ann", "REQUEUE a kernel"))
+
+    reconnect("ann")
+    shown = (send("ann", "ORDERS a"), send("ann", "QUEUE"))
+    others = "b routine ready\nc routine waiting"
+    was_saved = shown == ("OK 1\nkernel reboot pending", "OK 3\n{others}\na routine waiting")
+    was_dropped = shown == ("OK 1\nkernel reboot canceled", "OK 2\n{others}")
+    expect was_saved or (was_dropped and reply is "" | "ERR try_again")
   })
 }
 

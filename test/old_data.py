@@ -35,6 +35,19 @@ async def second_start():
     assert await operator.listing("SHOW d") == ["d rack=r health=late pending=0 unconfirmed=1"]
     assert await operator.listing("QUEUE") == [f"{name} urgent stuck" for name in "bca"]
 
+    # The orders that had been released or canceled were never given a number for the line.
+    for request in ["CANCEL a new", "REQUEUE d k", "REQUEUE a k"]:
+        assert await operator.ask(request) == "OK"
+
+
+async def third_start():
+    operator = await Client.connect("OPERATOR", "ann")
+    assert await operator.listing("ORDERS a") == ["k reboot pending", "new reboot canceled urgent"]
+    assert await operator.listing("SHOW d") == ["d rack=r health=late pending=1 unconfirmed=0"]
+    assert await operator.listing("QUEUE") == [
+        "b urgent stuck", "c urgent stuck", "d routine away", "a routine stuck",
+    ]
+
 
 def run(work, outage_limit):
     server = start_server("--outage-limit", outage_limit)
@@ -50,3 +63,4 @@ write_agent_tokens("abcd")
 run(first_start, "1m")
 time.sleep(2)
 run(second_start, "2s")
+run(third_start, "2s")
