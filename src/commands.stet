@@ -1,7 +1,7 @@
 // An operator's commands. Each one edits a draft of the State, which is discarded if the command
 // is rejected, so it doesn't have to undo its earlier edits.
 import ./names { Name }
-import ./orders { Key }
+import ./orders { Key, Order, is_urgent_place }
 import ./outages
 import ./protocol { Command }
 import ./rejection { Rejection }
@@ -72,14 +72,15 @@ pub fn run(edit state: State, command: Command) -> Text {
     }
   }
 
-  // A command can only queue, mark or cancel the order that it names. So none releases or confirms
-  // one.
+  // A command can only queue, mark, cancel or requeue the order that it names. So none releases or
+  // confirms one, and only REQUEUE takes one back to pending.
   claim every key: Key {
     if not state.orders.is_unchanged((old state).orders, key) {
-      match command {
-        :order(machine, id, _) => key == (machine, id) and state.orders.status(key) == :pending
-        :cancel(machine, id) => key == (machine, id) and state.orders.status(key) == :canceled
-        :urgent(machine, id) => key == (machine, id) and state.orders.status(key) == :pending
+      match (command, (old state).orders.status(key), state.orders.status(key)) {
+        (:order(machine, id, _), none, some(:pending)) => key == (machine, id)
+        (:cancel(machine, id), _, some(:canceled)) => key == (machine, id)
+        (:urgent(machine, id), some(:pending), some(:pending)) => key == (machine, id)
+        (:requeue(machine, id), some(:released | :canceled), some(:pending)) => key == (machine, id)
         else => false
       }
     }
@@ -99,6 +100,41 @@ pub fn run(edit state: State, command: Command) -> Text {
   claim if command is :urgent(machine, id) {
     succeeds == ((old state).orders.status((machine, id)) == :pending)
       and if succeeds { state.orders.rows.row((machine, id))?.is_urgent == true }
+  }
+
+  // REQUEUE is accepted for an order of a machine in the map, if it's pending already, or else
+  // isn't confirmed and fits the quota. A refused one changes nothing.
+  claim if command is :requeue(machine, id) {
+    succeeds
+      == ((old state).fleet.machines.has(machine)
+        and match (old state).orders.status((machine, id)) {
+          some(:pending) => true
+          some(:released | :canceled) => (old state).orders.pending_count(machine) < 1_000
+          some(:confirmed) | none => false
+        })
+  }
+
+  claim if fails and command is :requeue(_, _) { identical(state, old state) }
+
+  // An accepted one leaves the order pending, and numbered as if it were new unless it was pending.
+  claim if succeeds
+      and command is :requeue(machine, id)
+      and (old state).orders.rows.row((machine, id)) is some(was) {
+    number = if was.status is :pending { was.number } else { (old state).orders.next_number }
+    state.orders.rows.row((machine, id)) == Order { ..was, status: :pending, number }
+  }
+
+  // Nobody is overtaken by REQUEUE, except a routine machine by an order that's marked urgent.
+  claim if command is :requeue(machine, id)
+      and (old state).has_true_line()
+      and (old state).orders.has_counted_orders() {
+    every other: Name {
+      if (old state).fleet.place(other) < (old state).fleet.place(machine) {
+        state.fleet.place(other) < state.fleet.place(machine)
+          or (state.orders.rows.row((machine, id))?.is_urgent == true
+            and not is_urgent_place(state.fleet.place(other)))
+      }
+    }
   }
 
   // DOWN is accepted for any machine in the map, and for any rack that holds one. It leaves each

@@ -77,8 +77,12 @@ pub spec fn Orders.is_unchanged(self, before: Orders, key: Key) -> Bool {
   @rows.row(key) == before.rows.row(key)
 }
 
-// Whether the order has stayed as it was or taken one step forward. It's never lost, never
-// turns into another kind, and keeps its number and its mark.
+spec fn Order.has_number_of(self, was: Order) -> Bool {
+  was.number is none or @number == was.number
+}
+
+// Whether the order has stayed as it was, taken one step forward, or been requeued. It's never
+// lost, and keeps its kind, its position and its mark. It keeps its number unless it's requeued.
 pub spec fn Orders.has_kept_course(self, before: Orders, key: Key) -> Bool {
   match (before.rows.row(key), @rows.row(key)) {
     (none, none) => true
@@ -86,11 +90,14 @@ pub spec fn Orders.has_kept_course(self, before: Orders, key: Key) -> Bool {
       now.status is :pending and not now.is_urgent and now.number == before.next_number
     (some(_), none) => false
     (some(was), some(now)) => now.kind == was.kind
-      and (was.number is none or now.number == was.number)
+      and now.position == was.position
       and (now.is_urgent or not was.is_urgent)
-      and (now.status == was.status
-        or (was.status, now.status) is (:pending, :released | :canceled)
-          | (:released, :confirmed | :canceled))
+      and match (was.status, now.status) {
+        (:released | :canceled, :pending) => now.number == before.next_number
+        (:pending, :released | :canceled) | (:released, :confirmed | :canceled) =>
+          now.has_number_of(was)
+        else => now.status == was.status and now.has_number_of(was)
+      }
   }
 }
 
