@@ -61,6 +61,10 @@ async def fill():
 
     agent = await Client.connect("AGENT", "m0")
     assert len((await timed("release", agent.ask("CALL"))).split()) == 3 + 1000
+    await timed("requeue the bundle", run_all(f"REQUEUE m0 {i:0128}" for i in range(1000)))
+    assert await operator.listing("SHOW m0") == ["m0 rack=r0 health=maintenance pending=1000 unconfirmed=0"]
+    outage = (await agent.ask("CALL")).split()[2]
+    assert len((await timed("release again", agent.ask(f"BROKEN {outage}"))).split()) == 3 + 1000
 
 
 async def call_after_silence():
@@ -87,6 +91,8 @@ async def fill_the_line():
     for label in ["QUEUE, as all begin to hold", "QUEUE"]:
         lines = await timed(label, operator.listing("QUEUE"))
         assert len(lines) == 49_999 and lines[0] == "m49999 urgent ready"
+    await run_all(["CANCEL m2 k"])
+    assert await timed("REQUEUE, from the front to the back", operator.ask("REQUEUE m2 k")) == "OK"
     last = next(line.split()[0] for line in reversed(lines) if line.endswith("waiting"))
     assert await timed("WHY", operator.listing(f"WHY {last}"))
     agent = await Client.connect("AGENT", last)
