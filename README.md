@@ -59,9 +59,9 @@ A request is a line of words. The first is `AUTH OPERATOR token` or `AUTH AGENT 
 | `BROKEN n` | outage n has no orders left, and the machine is serving nothing | `OK OUTAGE n id:kind…`, with a new n and any orders that were pending |
 | `DOWN` | its machine has stopped serving by accident | `OK` |
 
-An accident starts a new outage, which has no orders but those that were still unconfirmed. During an outage, `CALL` repeats the orders that aren't confirmed yet, so an agent should note on its own disk that it has begun a reboot, and confirm it afterward. It should go by the order's id, since the outage's number may change. It should check its health for `HEALTHY n` after it has been told n and has done the orders. After `ERR stale_outage`, it should call again and check its health afresh. Outside an outage, a `CALL` says that the machine is serving, so an agent that knows otherwise should send `DOWN` first.
+An accident starts a new outage, which has no orders but those that were still unconfirmed. During an outage, `CALL` repeats the orders that aren't confirmed yet, so an agent should note on its own disk that it has begun a reboot, and confirm it afterward. It should go by the order's id, since the outage's number may change. An order that's requeued comes again under the same id, so the agent should drop its note once a reply to `CALL` no longer lists that order, or `CONFIRM` is refused with `not_released` or `canceled`. It should check its health for `HEALTHY n` after it has been told n and has done the orders. After `ERR stale_outage`, it should call again and check its health afresh. Outside an outage, a `CALL` says that the machine is serving, so an agent that knows otherwise should send `DOWN` first.
 
-The server closes the connection after `bad_token`, `unknown_command`, `line_too_long` and `try_again`. After `try_again` or no reply, a request may or may not have been saved, and it's safe to send it again.
+The server closes the connection after `bad_token`, `unknown_command`, `line_too_long` and `try_again`. After `try_again` or no reply, a request may or may not have been saved, and it's safe to send it again. But look at `ORDERS` before repeating a `REQUEUE`: if the first was saved and the order has gone out since, the second takes it back.
 
 ## A long line
 
@@ -78,7 +78,7 @@ The numbers are those of the rules in NOTES.md.
 - The map changes only by a command, and just as that says. A service stays in it while it has a host, and a machine while it has an open order.
 
 **The line (4, 9)**
-- A machine's place is that of its oldest urgent pending order, or else of its oldest pending one, and every urgent place is ahead of every routine one. A new order is numbered after all of the others.
+- A machine's place is that of its oldest urgent pending order, or else of its oldest pending one, and every urgent place is ahead of every routine one. A new or requeued order is numbered after all of the others.
 - The held copies that a call is judged by are just those that the rule for holding gives, counted from the machines in line.
 - When every machine in maintenance is late, nothing blocks the first healthy machine in line that its services can spare. So its next call releases it.
 - Whenever an agent's report is answered, a machine is late exactly if the outage limit has passed since its release. No request renews that time but one that releases a new bundle.
@@ -95,8 +95,13 @@ The numbers are those of the rules in NOTES.md.
 **Orders (3)**
 - A `CONFIRM` of an order that's released or already confirmed is accepted, and leaves it confirmed. Nothing else confirms an order.
 - `URGENT` is accepted for just the orders that are pending, and leaves the order marked for good.
-- An accepted `ORDER` leaves the machine with that order, and an accepted `CANCEL` leaves it canceled. An order is never lost, never changes its kind, and never goes back to an earlier status.
+- An accepted `ORDER` leaves the machine with that order, and an accepted `CANCEL` leaves it canceled. An order is never lost, and never changes its kind. Only `REQUEUE` takes one back to an earlier status, and never a confirmed one.
 - A bundle has each of its machine's released orders once, and no other, so never a confirmed or canceled one. A `CALL` during an outage gets that outage and that bundle again.
+
+**Requeuing (3, 11, 12)**
+- `REQUEUE` is accepted exactly if the machine is in the map and the order is pending, or is released or canceled and fits the quota. The count of pending orders for that quota is only tested.
+- It leaves the order pending, with its kind, its mark and its position in its machine's history, and a pending one just as it was. It changes no other order and no machine's health, and a refused one changes nothing.
+- Every machine that was ahead of the order's machine stays ahead of it, except that an urgent order passes routine ones. What's proved of releases covers requeued orders too.
 
 **Blockers (5)**
 - `WAIT` names exactly the services that block the machine, and there's at least one. For a machine in service, `WHY` has a line for each of those and no other, taking a silent machine to be healthy.
@@ -125,6 +130,6 @@ The numbers are those of the rules in NOTES.md.
 - Parsing requests, wording replies, the order of a bundle, the numbers and names in `WHY`, the order of `QUEUE` and which of its machines are urgent, and the other listings.
 - That quiet and late machines are marked before a query is answered.
 - That every order and bundle in data from before the line is given its place or its time, and that no machine is starved by orders that keep arriving.
-- That valid commands other than `DOWN` and `URGENT` are accepted, the reason that each refusal gives, the quotas, and the limits on connections.
+- That valid commands other than `DOWN`, `URGENT` and `REQUEUE` are accepted, the reason that each refusal gives, which commands are refused first when room is short, the quotas, and the limits on connections.
 
-Every kind of request is compared with a plain model, both directly and through the whole server with power failures between requests. src/harm.tests checks on the same runs, from the replies alone, that only `HEALTHY` brings a machine back. test/rollout.py takes 2,000 machines through 4,000 orders and kills the server halfway. test/long_line.py times a line of 20,000 machines, and test/old_data.py starts on data from before the line. slow/largest.py runs the largest fleet, all of it in line, and is the only test of the quotas on services and machines.
+Every kind of request is compared with a plain model, both directly and through the whole server with power failures between requests. src/harm.tests checks on the same runs, from the replies alone, that only `HEALTHY` brings a machine back, and that no confirmed order is sent again. test/rollout.py takes 2,000 machines through 4,000 orders and kills the server halfway. test/long_line.py times a line of 20,000 machines, and test/old_data.py starts on data from before the line and requeues its orders. slow/largest.py runs the largest fleet, all of it in line, and is the only test of the quotas on services and machines.
