@@ -69,23 +69,23 @@ With 20,000 machines of 20 replicas in line, a call from each takes about 10 sec
 
 ## What's proved
 
-The numbers are those of the rules in NOTES.md.
+The numbers are those of the rules in NOTES.md. A machine is *in service* if it isn't in an outage, so it's either healthy or silent. A *command* is an operator's request that changes something, and a *report* is any request from an agent.
 
 **Releases (1, 4, 8, 10)**
-- A release to a machine that's in service leaves each of its services with its required healthy copies, counted from the machines themselves, whatever is urgent or late. It would still do so if every machine ahead that holds copies went too. A release to a machine that's already in an outage changes no count.
+- A release to a machine that's in service leaves each of its services with its required healthy copies, whatever is urgent or late. It would still do so if every machine ahead that holds copies went too.
 - A `CALL` from any machine in the map is accepted. If it's in service and has an order pending, it's released exactly if no service blocks it, and its bundle has every pending order.
-- A machine that's in an outage gets pending orders only by its own agent's `BROKEN` for that outage, once no order is unconfirmed. Such a `BROKEN` is accepted, and gets all of them.
+- A machine that's in an outage gets pending orders only by its own agent's `BROKEN` for that outage, once no order is unconfirmed. Such a `BROKEN` gets all of them, whatever the line, and even if a service is short of copies. It changes no healthy count, since the machine already counts as down.
 - The map changes only by a command, and just as that says. A service stays in it while it has a host, and a machine while it has an open order.
 
 **The line (4, 9)**
-- A machine's place is that of its oldest urgent pending order, or else of its oldest pending one, and every urgent place is ahead of every routine one. A new or requeued order is numbered after all of the others.
-- The held copies that a call is judged by are just those that the rule for holding gives, counted from the machines in line.
+- A machine's place is that of its oldest urgent pending order, or else of its oldest pending one, and every urgent place is ahead of every routine one. A new or requeued order counts as the newest of all.
+- A call is judged by just the copies that the machines ahead of it hold, by the rule for holding in NOTES.md.
 - When every machine in maintenance is late, nothing blocks the first healthy machine in line that its services can spare. So its next call releases it.
 - Whenever an agent's report is answered, a machine is late exactly if the outage limit has passed since its release. No request renews that time but one that releases a new bundle.
 - The word that `QUEUE` gives a machine, from `ready` to `away`, is the right one.
 
 **Health (1, 2)**
-- `DOWN` is accepted for any machine in the map, or any rack that holds one, and leaves just those machines in an outage. That outage has a number that was never used, and no machine ever goes back to an earlier one. An accepted `BROKEN` gives a new number too, so a `HEALTHY` for an earlier outage can't undo either.
+- `DOWN` is accepted for any machine in the map, or any rack that holds one. It puts each of those machines in an outage, and no other. That outage has a number that was never used, and no machine ever goes back to an earlier one. An accepted `BROKEN` gives a new number too, so a `HEALTHY` for an earlier outage can't undo either.
 - A machine starts to count as healthy, or has its time renewed, only by its own agent's `CALL` or `HEALTHY`.
 - Whenever an agent's report is answered, no machine counts as healthy that has been quiet for longer than the silence limit. A machine is marked silent only if it has been, or if the clock was set back past its last call.
 - No command but `DOWN` changes the health of a machine that stays in the map.
@@ -93,14 +93,14 @@ The numbers are those of the rules in NOTES.md.
 - A `HEALTHY` for the current outage, with no order unconfirmed, is accepted and makes the machine count as healthy. No `HEALTHY` is acknowledged that leaves the machine in an outage.
 
 **Orders (3)**
-- A `CONFIRM` of an order that's released or already confirmed is accepted, and leaves it confirmed. Nothing else confirms an order.
+- A `CONFIRM` of an order that's released or already confirmed is accepted, and leaves it confirmed. Nothing else confirms an order. If an order was requeued and released again, a delayed `CONFIRM` from its first release counts for the second.
 - `URGENT` is accepted for just the orders that are pending, and leaves the order marked for good.
 - An accepted `ORDER` leaves the machine with that order, and an accepted `CANCEL` leaves it canceled. An order is never lost, and never changes its kind. Only `REQUEUE` takes one back to an earlier status, and never a confirmed one.
 - A bundle has each of its machine's released orders once, and no other, so never a confirmed or canceled one. A `CALL` during an outage gets that outage and that bundle again.
 
 **Requeuing (3, 11, 12)**
 - `REQUEUE` is accepted exactly if the machine is in the map and the order is pending, or is released or canceled and fits the quota. The count of pending orders for that quota is only tested.
-- It leaves the order pending, with its kind, its mark and its position in its machine's history, and a pending one just as it was. It changes no other order and no machine's health, and a refused one changes nothing.
+- It leaves the order pending, with its kind, its urgent mark and the record of when it was first given. One that was already pending is left as it was. It changes no other order and no machine's health, and a refused one changes nothing.
 - Every machine that was ahead of the order's machine stays ahead of it, except that an urgent order passes routine ones. What's proved of releases covers requeued orders too.
 
 **Blockers (5)**
@@ -111,11 +111,13 @@ The numbers are those of the rules in NOTES.md.
 - A report can't change the map or another machine's orders. All that it can do to another machine is to mark it silent when that's due, or correct its mark of lateness.
 
 ### Where the proofs stop
-- They start from a parsed request and the time that it's given, and end at the answer, before that's put into words. For `WHY`, they end at which services get a line. For `WHY` and `QUEUE`, they cover making a settled copy of the fleet and judging by it, and not the line of code that joins the two.
-- They rest on the store working as documented: its tables, running one change at a time, and discarding one that's rejected. A request that's proved to be accepted can still get `try_again` if the store can't save it.
-- Some rest on facts that are proved of a new server and kept by every change, such as that the saved counts are right. Those aren't checked when data is loaded.
-- They cover the requests that finish, and don't rule out a panic, which would save nothing and end that connection. A `CALL` first waits for the holds to be brought up to date in batches. Each batch makes progress, but other requests can add to that work.
-- The server has to take the map, the agents and the clock at their word. How long a machine has been quiet or in maintenance is measured by that clock.
+- They start from a parsed request and the time that it's given, and end at the answer, before that's put into words. For `WHY`, they end at which services get a line. For `WHY` and `QUEUE`, working out who holds copies is proved, and so is judging by that, but passing the one to the other is only tested.
+- They rest on the store working as documented: its tables, running one change at a time, and discarding one that's rejected.
+- "Accepted" means that no rule refuses the request. When memory or disk is short, any request can still get `try_again`, or lose its connection with no reply. That includes `DOWN`, and until that's saved, releases go on as if the machine were healthy.
+- Some proofs rest on facts that are proved of a new server and kept by every change, such as that the saved counts are right. Those aren't checked when data is loaded.
+- They cover the requests that finish, and don't rule out a panic, which would save nothing and end that connection.
+- They don't say how soon a request is answered. A `CALL` from a machine in line first waits while the server works out who holds copies. In a long line, one machine that keeps failing and recovering can hold up all of those calls for as long as it goes on.
+- The server has to take the map, the agents and the clock at their word. How long a machine has been quiet or in maintenance is measured by that clock, so setting it back can make a dead machine count as healthy for longer.
 
 ## What's also checked at run time
 
