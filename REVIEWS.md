@@ -60,3 +60,51 @@ Each of these was tried. They look deliberate, but could hurt.
 - Strangers, the wrong role's token, withdrawn and repeated tokens, odd names and numbers, CR LF, the longest line, and a thousand requests sent at once.
 - Each data file cut short, and a second server on the same data through a link.
 - slow/largest.py, and 50,000 machines that all host the same 256 services, with 128-byte names.
+
+## 2027-01-07, a second look, at b093655
+
+Two more bugs were seen, and both ended in a release below the required count. Neither needs memory to be short. The code hasn't changed since the review above, so its three bugs still stand.
+
+### 4. Where machines host many copies of one service, one dead machine stops the whole server
+**Input.** Send `SERVICE db 5119744`, so that db can spare one machine. Machines m0 to m19999 each name `db` 256 times, which the quotas allow. Add a machine x that hosts only a service of its own, which requires 0. Each calls once. Send `ORDER m0 k reboot`, and then the same for the rest but x. m9's `CALL` gets `OK WAIT db`. Then do one of these:
+- **Silence,** with the default limits. m0 calls and is released. m5 stops calling, and the others call every 30 seconds, 50 at a time.
+- **A report,** with `--silence-limit 1h`. Send `DOWN MACHINE m5`. A second later, x calls, and an operator sends `DOWN MACHINE x`. Once all are answered, m0 calls.
+
+**The right answer.** m5 becomes `silent` or `failed` within seconds, and other requests go on. README.md allows "a minute or two at the quotas" for working out the holds, but says that "other requests run meanwhile". After the report, m0 gets `OK WAIT db` (rule 1).
+
+**What it did.**
+- **Silence.** Until m5 was due, each round of calls fitted in its 30 seconds. In the 12 minutes after that, no request succeeded. Two calls got `ERR try_again`, and the rest had no reply. Nor did `SHOW m5`, m0's `CONFIRM k`, `DOWN MACHINE x` or `SERVICE`. It was still so when the run ended, and a restart cleared it.
+- **A report.** x's two requests waited 119 seconds. `DOWN MACHINE m5` got `ERR try_again` after 156 seconds, and `SHOW m5` still said `healthy`. m0 then got `OK OUTAGE 2 k:reboot`, which leaves db 256 real copies short.
+
+In smaller fleets of this shape the `DOWN` was saved, but slowly. In the one of 4,000, with agents calling, it took 30 seconds, and only 139 calls were answered in that half minute, where 3,999 usually were. The table is for a server with nothing else to save:
+
+| Machines | Copies on each | `DOWN MACHINE m5` took |
+|-|-|-|
+| 20,000 | 1 | 0.02 s |
+| 20,000 | 20 | 0.7 s |
+| 20,000 | 64 | 8 s |
+| 20,000 | 100 | 17 s |
+| 1,000 | 256 | 4 s |
+| 4,000 | 256 | 21 s |
+
+### 5. A machine that dies while its `CALL` is waiting counts as healthy past the silence limit
+**Input.** Load the large fleet of the review above, with the default limits and no order for m19999. Add `SERVICE pair 1`, and machines x and g that host only `pair`. Both call, and then x and g are given a reboot each, ahead of the rest. m19999 fails and recovers for 90 seconds, with pauses of 0.1 s, which keeps calls waiting as in bug 2. A second into that, g's agent sends one `CALL`, closes its connection half a second later, and is never heard from again. Once m19999 is steady, m1 to m19999 go on calling. x calls 200 seconds after g's last call.
+
+**The right answer.** g is `silent` 120 seconds after its call, and x gets `OK WAIT pair`. README.md says that the silence limit is "how long a machine counts as healthy after its agent's last call", and calls it proved that "no machine counts as healthy that has been quiet for longer than the silence limit". It allows that a call may wait, but not that the wait counts as hearing from the machine.
+
+**What it did.** `SHOW g` said `healthy` 125, 160 and 200 seconds after g's last call. x got `OK OUTAGE 365 k:reboot`, which leaves `pair` with no real copy. g was `silent` at 215 seconds, so the extra time was about as long as its call had waited. Calls can wait without bug 2 as well: in the fleet of bug 4, the first call after the orders took 20 seconds.
+
+### For the owner to decide
+Each of these was tried. They follow README.md and NOTES.md, but could hurt.
+- **Slow outages can starve an urgent machine.** db requires 3. a hosts two copies, and b, c and d one each. With `--outage-limit 1s` and outages of 1.5 s, b went out, and then a was given an urgent repair. b, c and d each got a new routine reboot after their last. They were released 39 times in 40 seconds, and a never was, since it holds nothing while another is late. README.md lists "no machine is starved by orders that keep arriving" as tested, but that test has no late machine.
+- **A `MACHINE` line that leaves out the rack loses a replica.** a hosted the only copy of db, and got `OK WAIT db`. `MACHINE a db web` got `OK`, taking `db` as the rack, and a's next `CALL` was released. No listing shows one machine's replicas.
+- **New hardware under an old name skips the old one's orders.** a confirmed k, and was retired and loaded again. `ORDER a k reboot` got `OK confirmed`, and a got `OK IDLE`.
+- **One bad line in the agents file keeps a withdrawn token working.** a's line was removed in the same edit that added a line with no 0. a could still sign in and call.
+
+### What was tried, and found right
+- Data from the first build (ae509f2), with 150,000 orders, bundles out and an accident. The server was stopped nine times before it was ready, at different moments of the upgrade. The listings that were compared were unchanged, the line was in order of name, and `REQUEUE` worked.
+- Writes that fail and later work again, and the data folder swapped for a copy while in use. Each write meanwhile got `try_again`, and none showed up afterward.
+- The agents file with a hash, CR LF, a byte order mark, two tokens for one machine, and the last token withdrawn by SIGHUP.
+- Names such as `HTTP/1.1`, `RACK` and `MACHINE`, counts near the largest, and time limits from `1ms` to `1000000d`.
+- 3,000 requests followed by a half close, a `DOWN` whose sender hangs up at once, and a last line with no line break.
+- On the large fleet: 500,000 calls with no growth in memory or on disk, and then, in under 5 seconds each, new replicas for every machine, `WHY` for every machine, and `DOWN RACK` for every rack.
