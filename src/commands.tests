@@ -20,6 +20,19 @@ test "loading a machine again replaces its rack and its replicas" {
   expect bench.operator("HOSTS web") == "OK 0"
 }
 
+test "a MACHINE line that leaves out the rack is refused, before any other reason" {
+  var bench = Bench(["SERVICE db 1", "SERVICE web 0", "MACHINE a r db web"])
+  expect bench.agent("a", "CALL") == "OK IDLE"
+  expect bench.operator("ORDER a k reboot") == "OK pending"
+  for line in ["a db web", "b db", "b db nope", "b db{" web".repeat(257)}"] {
+    expect bench.operator("MACHINE {line}") == "ERR rack_is_service"
+  }
+
+  expect bench.operator("MACHINE b db n:pe") == "ERR bad_arguments"
+  expect bench.operator("MACHINES") == "OK 1\na rack=r health=healthy pending=1 unconfirmed=0"
+  expect bench.agent("a", "CALL") == "OK WAIT db"
+}
+
 test "a service can be dropped once nothing hosts it" {
   var bench = small_map()
   expect bench.operator("DROP web") == "ERR in_use"

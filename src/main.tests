@@ -108,6 +108,19 @@ test "a retired machine's outage survives a power failure" {
   })
 }
 
+test "a rack keeps working when a service takes its name, but no machine is loaded into it" {
+  with_two_copies(() => {
+    expect send("ann", "SERVICE r 0") == "OK"
+    power_loss()
+    start([])
+    reconnect("ann")
+    expect send("ann", "RACK r").starts_with("OK 2\na rack=r ")
+    expect send("ann", "DOWN RACK r") == "OK"
+    expect send("ann", "MACHINE a r db") == "ERR rack_is_service"
+    expect send("ann", "MACHINE a r2 db") == "OK"
+  })
+}
+
 test "nothing runs without a good token" {
   with_server(() => {
     first_line =
