@@ -72,6 +72,13 @@ pub fn run(edit state: State, command: Command) -> Text {
     }
   }
 
+  // No service's name is ever taken for a rack, which would lose the replica that it stood for.
+  claim every name: Name {
+    if state.fleet.machines.row(name)?.rack is some(rack) and state.fleet.services.has(rack) {
+      state.fleet.has_same_place((old state).fleet, name)
+    }
+  }
+
   // A command can only queue, mark, cancel or requeue the order that it names. So none releases or
   // confirms one, and only REQUEUE takes one back to pending.
   claim every key: Key {

@@ -175,6 +175,7 @@ fn Model.drop_service(edit self, service: Str) -> Text {
 }
 
 fn Model.set_host(edit self, name: Str, rack: Str, copies: [Text]) -> Text {
+  if @needs.has(rack) { return "ERR rack_is_service" }
   if copies.any(service => not @needs.has(service)) { return "ERR no_such_service" }
   edit host = @hosts.get_or_insert(name, Host { rack, copies })
   host = Host { ..host, rack, copies }
@@ -316,7 +317,7 @@ fn pick_service(edit rng: random.Rng) -> Text {
 // machines get through many outages.
 fn Model.step(edit self, edit rng: random.Rng) -> Step {
   name = pick(edit rng, ["a", "b", "c", "d"])
-  rack = pick(edit rng, ["r1", "r2"])
+  rack = pick(edit rng, ["r1", "r2", "mail"])  // Sometimes mail is a service too.
   if rng.below(if @hosts.has(name) { 30 } else { 2 }) == 0 {
     copies = List.filled_by(rng.below(4), _ => pick_service(edit rng))
     return :operator("MACHINE {name} {rack} {copies.join(" ")}", @set_host(name, rack, copies))
@@ -462,6 +463,8 @@ test "random runs reach the rarer replies" {
     ("CONFIRM", "ERR canceled"),
     ("ORDER ", "OK confirmed"),
     ("ORDER ", "ERR id_taken"),
+    ("MACHINE ", "ERR rack_is_service"),
+    ("RACK mail", "rack=mail"),
     ("RETIRE", "OK"),
     ("DROP", "OK"),
     ("DROP", "ERR in_use"),
