@@ -1,7 +1,7 @@
 # Notes
 
 ## Open questions
-- Should `REQUEUE` bring back a confirmed order? Its ticket says "whatever became of it", but SPEC.md and rule 3 say that a confirmed order is never in a later bundle, and the ticket doesn't lift that. So it gets `ERR confirmed`, and doing a confirmed job again takes a new id.
+None.
 
 ## Rules that must always hold
 1. No release takes a service below its required healthy count, and machines that are down by accident don't count toward it.
@@ -35,13 +35,14 @@
 - `ORDERS` and bundles list orders by when they were first given. Orders that are queued or requeued during an outage wait for the next one.
 - `REQUEUE` makes a canceled or released order pending, with its kind and any urgent mark. For the line, it counts as queued now. One that's already pending keeps its place, and gets `OK` even at the quota.
 - A released order that's requeued leaves its bundle. Its `CONFIRM` gets `not_released` until it's released again.
-- `REQUEUE` is refused with the first of these that applies: `no_such_machine`, `no_such_order`, `confirmed` and `over_quota`.
+- `REQUEUE` is refused with the first of these that applies: `no_such_machine`, `no_such_order`, `confirmed` and `over_quota`. Doing a confirmed job again takes a new id.
 - `HEALTHY` is refused while an order is unconfirmed. If a machine can't do an order, an operator cancels or requeues it, which doesn't end the outage.
 - `DOWN` and `BROKEN` give a machine a new outage number, so that an earlier health check can't undo them. A monitor should send `DOWN` once for each accident. Only the machine's agent can end that outage.
 - `WHY` judges a machine without pending orders as if last in line, and a silent one as if it were healthy again, which may let machines ahead of it hold their copies. It lists nothing for a machine that's in an outage.
 - With 20,000 machines of 20 replicas all in line, one call from each fits in 30 seconds, even when one service is on every machine, and `QUEUE` takes a few seconds at most.
 - Edits to the map describe the data center, so they're accepted even if they leave a service short. They don't take back a bundle that has gone out.
 - The map is loaded a line at a time, services first. A machine's line has to name all of its replicas.
+- An operator's `MACHINE` gets `rack_is_service` before any refusal but `bad_arguments`. A service may still be given a rack's name. That rack keeps its machines, and can be listed and reported down, but a machine that's loaded again needs another rack.
 - A machine that's retired during an outage comes back as `failed`, in a new outage, if its name is ever loaded again.
 - Retiring a machine doesn't forget its orders. Finished orders are kept for good, in memory.
 - The quotas are 10,000 services, 50,000 machines, 1,000 machines in a rack, and 256 replicas and 1,000 pending orders on a machine. A line may have 40,000 bytes.

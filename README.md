@@ -38,7 +38,7 @@ A request is a line of words. The first is `AUTH OPERATOR token` or `AUTH AGENT 
 | An operator sends | To |
 |-|-|
 | `SERVICE name required` | add a service, or change how many healthy copies it needs |
-| `MACHINE name rack service…` | add a machine, or replace its rack and replicas. Name a service once for each copy |
+| `MACHINE name rack service…` | add a machine, or replace its rack and replicas. Name a service once for each copy. The rack can't have the name of a service in the map, or the line gets `ERR rack_is_service`. That catches a line whose rack was left out |
 | `DROP service`, `RETIRE machine` | remove a service that has no hosts, or a machine that has no open orders |
 | `ORDER machine id reboot` or `… repair` | queue an order, unless the machine has had that id before. The reply has its status |
 | `CANCEL machine id` | cancel an order that isn't confirmed |
@@ -75,7 +75,7 @@ The numbers are those of the rules in NOTES.md. A machine is *in service* if it 
 - A release to a machine that's in service leaves each of its services with its required healthy copies, whatever is urgent or late. It would still do so if every machine ahead that holds copies went too.
 - A `CALL` from any machine in the map is accepted. If it's in service and has an order pending, it's released exactly if no service blocks it, and its bundle has every pending order.
 - A machine that's in an outage gets pending orders only by its own agent's `BROKEN` for that outage, once no order is unconfirmed. Such a `BROKEN` gets all of them, whatever the line, and even if a service is short of copies. It changes no healthy count, since the machine already counts as down.
-- The map changes only by a command, and just as that says. A service stays in it while it has a host, and a machine while it has an open order.
+- The map changes only by a command, and just as that says. A service stays in it while it has a host, and a machine while it has an open order. No machine is loaded with a service's name for its rack.
 
 **The line (4, 9)**
 - A machine's place is that of its oldest urgent pending order, or else of its oldest pending one, and every urgent place is ahead of every routine one. A new or requeued order counts as the newest of all.

@@ -333,6 +333,7 @@ pub fn Fleet.machines_in(self, rack: Name) -> List<Name> {
 
 // Adds a machine, or replaces its rack and its replicas and leaves its health as it is.
 pub fn Fleet.set_machine(edit self, name: Name, rack: Name, take replicas: List<Name>) {
+  if @services.has(rack) { fail Rejection.rack_is_service }
   if replicas.size > max_replicas_per_machine { fail Rejection.over_quota }
   if not replicas.all(service => @services.has(service)) { fail Rejection.no_such_service }
   health = @machines.get(name)?.health else @admit(name)

@@ -8,6 +8,7 @@ pub table Rejection | ends_connection: Bool {
   try_again         | true
   bad_arguments     | false  // There are too many or too few, or one is malformed or out of range.
   not_allowed       | false  // The command is for the other role.
+  rack_is_service   | false  // The rack has a service's name, so it was probably left out.
   over_quota        | false
   no_such_service   | false
   no_such_machine   | false
