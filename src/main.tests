@@ -5,6 +5,7 @@ import server/scenarios {
   checkpoint, close, count_writes_containing, kill, move_clock, power_loss, send_sigterm,
   set_disk_fault, start, wait, write_bytes, write_file,
 }
+import ./fleet { machine_batch }
 import ./model
 
 with scenarios
@@ -201,6 +202,37 @@ test "operators see machines go silent even when no agent is calling" {
     expect send("ann", "SERVICES") == "OK 1\ndb required=2 healthy=3"
     wait(20s)
     expect send("ann", "SERVICES") == "OK 1\ndb required=2 healthy=0"
+  })
+}
+
+// Adds machines that call once and then go quiet, and waits until they're overdue. The next report
+// has to wait for a change to be saved for each batch of them.
+fn add_overdue_machines(batches: Size) {
+  quiet = List.filled_by(batches * machine_batch + 1, i => "q{i}")
+  write_file("agents", agent_tokens(["a", "b"]) + quiet.map(name => agent_tokens([name])).join(""))
+  wait(3s)
+  for name in quiet {
+    expect send("ann", "MACHINE {name} r") == "OK"
+    expect send(name, "AUTH AGENT {token_of(name)}\nCALL") == "OK\nOK IDLE"
+  }
+
+  move_clock(2m)
+}
+
+test "a machine that dies while its call waits is silent two minutes after the call" {
+  with_two_copies(() => {
+    expect send("ann", "ORDER a k reboot") == "OK pending"
+    add_overdue_machines(3)
+    set_disk_fault(:slow(10s))
+    expect write_bytes("b", "CALL\n", 1s).bytes().is_empty()
+    close("b")
+    wait(100s)
+    set_disk_fault(:ok)
+    expect send("ann", "SHOW b") == "OK 1\nb rack=r health=healthy pending=0 unconfirmed=0"
+
+    wait(24s)
+    expect send("ann", "SHOW b") == "OK 1\nb rack=r health=silent pending=0 unconfirmed=0"
+    expect send("a", "CALL") == "OK WAIT db"
   })
 }
 
