@@ -236,6 +236,35 @@ test "a machine that dies while its call waits is silent two minutes after the c
   })
 }
 
+type SyncSeconds = Int where 1 <= it <= 100
+
+// The report waits for other machines to be marked, or behind requests that were sent with it. Some
+// of these waits are longer than the silence limit.
+test "however a report waits, its machine is silent two minutes after it was read" (
+  sync_seconds: SyncSeconds,
+  is_recovering: Bool,
+  has_overdue_machines: Bool,
+  earlier_requests: u8,
+) {
+  set_time_limit(120s)
+  with_two_copies(() => {
+    if is_recovering { expect send("b", "DOWN") == "OK" }
+    if has_overdue_machines { add_overdue_machines(2) }
+    report = if is_recovering { "HEALTHY 1\n" } else { "CALL\n" }
+    set_disk_fault(:slow(1s * sync_seconds))
+    _ = write_bytes("b", "CALL\n".repeat(earlier_requests % 3) + report, 100ms)
+    wait(121s)
+    set_disk_fault(:ok)
+
+    // Whatever was still waiting finishes in this time.
+    for _ in 0..3 {
+      shown = write_bytes("ann", "SHOW b\n", 200s).bytes().utf8_lossy()
+      expect shown.starts_with("OK 1") and not shown.contains("health=healthy")
+      wait(50s)
+    }
+  })
+}
+
 test "a client has ten seconds to sign in, and may then be idle for longer" {
   with_server(() => {
     expect write_bytes("stranger", "", 11s).is_closed()
