@@ -16,11 +16,13 @@ None.
 10. Neither urgency nor lateness lets a release take a service below its required count.
 11. A requeued order waits its turn, and is released only as any other pending order would be.
 12. `REQUEUE` changes no order but the one that it names, and a refused one changes nothing.
+13. Time that a request spends waiting never counts as hearing from its machine.
 
 ## Other rules
 - A broken machine is repaired even while its service is short of copies, and whatever the line. It gets its orders only when it already counts as down and its own agent then says that it's still broken. An operator's report isn't enough.
 - The server learns of an accident from an operator, from the machine's agent, or from that agent's silence. One that nobody reports is missed until the silence limit has passed.
 - Outside an outage, a `CALL` means that the machine is serving, even a first call or one after a long silence. A `BROKEN` that names no current outage is refused and changes nothing.
+- Silence counts from when the server read the machine's last `CALL` or `HEALTHY`, however long that then waited. Requests that arrive together are read together. One of those two that has waited past the silence limit gets `try_again`.
 - Silence is measured by the date, so it carries over a restart. If the clock is set back, but not past a dead machine's last call, that machine counts as healthy for that much longer.
 - A query first saves which machines have gone silent or become late. So with a full disk, every query gets `try_again` once any machine is due.
 - Racks don't limit releases. They group machines for listings, and for reporting that a whole rack is down.

@@ -11,7 +11,7 @@ A TCP server that releases reboot and repair orders to machines only while every
 
 - `OPERATOR_TOKENS` is a list of `name:token`, with commas between them.
 - The `--agents` file has a line for each machine: its name, a 0, and its token or `sha256:` and the token's hash. To change it while the server runs, rename a new file over it. If the new one has a bad line, the server logs that and keeps all of the old tokens. To withdraw the last token, leave a blank line in the file and send SIGHUP.
-- `--silence-limit` is how long a machine counts as healthy after its agent's last call. The default is `2m`.
+- `--silence-limit` is how long a machine counts as healthy after the server reads its agent's last `CALL` or `HEALTHY`, however long the answer takes. The default is `2m`.
 - `--outage-limit` is how long after its bundle's release a machine in maintenance becomes late. The default is `30m`.
 
 Make each real token from 16 random bytes. Nothing is encrypted, so use a trusted network or a TLS proxy. After the first start, set `DATA_THERE=1`, so that the server refuses to start if its data is missing. Data from before there was a line is upgraded at the first start, and the earlier server can't open it after that, so take a backup.
@@ -69,11 +69,11 @@ With 20,000 machines of 20 replicas in line, a call from each takes about 10 sec
 
 ## What's proved
 
-The numbers are those of the rules in NOTES.md. A machine is *in service* if it isn't in an outage, so it's either healthy or silent. A *command* is an operator's request that changes something, and a *report* is any request from an agent.
+The numbers are those of the rules in NOTES.md. A machine is *in service* if it isn't in an outage, so it's either healthy or silent. A *command* is an operator's request that changes something, and a *report* is any request from an agent. A report is *recent* if the server read it within the silence limit.
 
 **Releases (1, 4, 8, 10)**
 - A release to a machine that's in service leaves each of its services with its required healthy copies, whatever is urgent or late. It would still do so if every machine ahead that holds copies went too.
-- A `CALL` from any machine in the map is accepted. If it's in service and has an order pending, it's released exactly if no service blocks it, and its bundle has every pending order.
+- A recent `CALL` from any machine in the map is accepted. If it's in service and has an order pending, it's released exactly if no service blocks it, and its bundle has every pending order.
 - A machine that's in an outage gets pending orders only by its own agent's `BROKEN` for that outage, once no order is unconfirmed. Such a `BROKEN` gets all of them, whatever the line, and even if a service is short of copies. It changes no healthy count, since the machine already counts as down.
 - The map changes only by a command, and just as that says. A service stays in it while it has a host, and a machine while it has an open order. No machine is loaded with a service's name for its rack.
 
@@ -84,13 +84,13 @@ The numbers are those of the rules in NOTES.md. A machine is *in service* if it 
 - Whenever an agent's report is answered, a machine is late exactly if the outage limit has passed since its release. No request renews that time but one that releases a new bundle.
 - The word that `QUEUE` gives a machine, from `ready` to `away`, is the right one.
 
-**Health (1, 2)**
+**Health (1, 2, 13)**
 - `DOWN` is accepted for any machine in the map, or any rack that holds one. It puts each of those machines in an outage, and no other. That outage has a number that was never used, and no machine ever goes back to an earlier one. An accepted `BROKEN` gives a new number too, so a `HEALTHY` for an earlier outage can't undo either.
-- A machine starts to count as healthy, or has its time renewed, only by its own agent's `CALL` or `HEALTHY`.
-- Whenever an agent's report is answered, no machine counts as healthy that has been quiet for longer than the silence limit. A machine is marked silent only if it has been, or if the clock was set back past its last call.
+- A machine starts to count as healthy, or has its time renewed, only by its own agent's `CALL` or `HEALTHY`, and only from the time that it was read. Taking that time is only tested.
+- Whenever an agent's report is answered, no machine counts as healthy whose time is more than the silence limit ago. A machine is marked silent only if its time is, or if the clock was set back past its last call.
 - No command but `DOWN` changes the health of a machine that stays in the map.
 - A machine with an unconfirmed order counts as down. It stays in an outage until its own agent reports it healthy after that outage. If it's retired before then, it's in an outage when it's loaded again.
-- A `HEALTHY` for the current outage, with no order unconfirmed, is accepted and makes the machine count as healthy. No `HEALTHY` is acknowledged that leaves the machine in an outage.
+- A recent `HEALTHY` for the current outage, with no order unconfirmed, is accepted and makes the machine count as healthy. No `HEALTHY` is acknowledged that leaves the machine in an outage.
 
 **Orders (3)**
 - A `CONFIRM` of an order that's released or already confirmed is accepted, and leaves it confirmed. Nothing else confirms an order. If an order was requeued and released again, a delayed `CONFIRM` from its first release counts for the second.
@@ -111,7 +111,7 @@ The numbers are those of the rules in NOTES.md. A machine is *in service* if it 
 - A report can't change the map or another machine's orders. All that it can do to another machine is to mark it silent when that's due, or correct its mark of lateness.
 
 ### Where the proofs stop
-- They start from a parsed request and the time that it's given, and end at the answer, before that's put into words. For `WHY`, they end at which services get a line. For `WHY` and `QUEUE`, working out who holds copies is proved, and so is judging by that, but passing the one to the other is only tested.
+- They start from a parsed request and the times that it's given, and end at the answer, before that's put into words. For `WHY`, they end at which services get a line. For `WHY` and `QUEUE`, working out who holds copies is proved, and so is judging by that, but passing the one to the other is only tested.
 - They rest on the store working as documented: its tables, running one change at a time, and discarding one that's rejected.
 - "Accepted" means that no rule refuses the request. When memory or disk is short, any request can still get `try_again`, or lose its connection with no reply. That includes `DOWN`, and until that's saved, releases go on as if the machine were healthy.
 - Some proofs rest on facts that are proved of a new server and kept by every change, such as that the saved counts are right. Those aren't checked when data is loaded.
@@ -129,6 +129,7 @@ The numbers are those of the rules in NOTES.md. A machine is *in service* if it 
 ## What's only tested
 - That nothing acknowledged is lost in a crash (6), and that simultaneous requests act one after another.
 - Finding whose a token is, doing so again at each request, and keeping tokens out of replies, logs and saved data.
+- That a report is given the time at which the server read it, whatever it then waits for (13). The server can't tell how long a line lay unread, in the network or behind a request that was still being answered on the same connection, so an agent should wait for each reply.
 - Parsing requests, wording replies, the order of a bundle, the numbers and names in `WHY`, the order of `QUEUE` and which of its machines are urgent, and the other listings.
 - That quiet and late machines are marked before a query is answered.
 - That every order and bundle in data from before the line is given its place or its time, and that no machine is starved by orders that keep arriving.

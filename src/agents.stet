@@ -4,19 +4,23 @@ import ./names { Name }
 import ./orders { Key }
 import ./outages { Answer }
 import ./protocol { Report }
+import ./rejection { Rejection }
 import ./state { State }
 
 // Returns the answer, or none if there were too many machines to mark or to settle in one change.
 // Then save the draft and call this again, so that no report is answered while a quiet machine
-// still counts.
+// still counts. `heard_at` is when the server read the report, however long it has waited since.
 pub fn run(
   edit state: State,
   machine: Name,
   report: Report,
+  heard_at: Moment,
   now: Moment,
   limits: Limits,
 ) -> Answer? {
-  claim if succeeds and result is not none and limits.silence >= 0s {
+  spec is_recent = now - limits.silence <= heard_at <= now
+
+  claim if succeeds and result is not none {
     state.fleet.counts_only_the_recent(now, limits.silence)
   }
 
@@ -43,10 +47,11 @@ pub fn run(
     }
   }
 
-  // A machine starts to count as healthy, or counts for longer, only by its own CALL or HEALTHY.
+  // A machine starts to count as healthy, or counts for longer, only by its own CALL or HEALTHY,
+  // and only from when that was read.
   claim every name: Name {
     if state.fleet.last_heard(name) is some(heard) and (old state).fleet.last_heard(name) != heard {
-      name == machine and heard == now and report is :call | :healthy(_)
+      name == machine and heard == heard_at and report is :call | :healthy(_)
     }
   }
 
@@ -106,27 +111,29 @@ pub fn run(
     state.fleet.leaves_enough_for_those_ahead(machine, (old state).fleet.place(machine))
   }
 
-  // CALL is accepted from any machine in the map. During an outage, it gets that outage again.
-  // Otherwise the machine takes all of its pending orders, or else counts as healthy from now.
-  claim if report is :call and (old state).fleet.machines.has(machine) { succeeds }
+  // A recent CALL is accepted from any machine in the map. During an outage, it gets that outage
+  // again. Otherwise the machine takes all of its pending orders, or else counts as healthy.
+  claim if report is :call and is_recent and (old state).fleet.machines.has(machine) { succeeds }
   claim if report is :call and succeeds and result is some(answer) {
     match ((old state).fleet.outage_of(machine), answer) {
       (some(outage), :outage(number, _)) => number == outage
       (none, :outage(_, _)) =>
         (old state).orders.has_pending(machine) and not state.orders.has_pending(machine)
-      (none, :idle | :wait(_)) => state.fleet.last_heard(machine) == now
+      (none, :idle | :wait(_)) => state.fleet.is_heard_since(machine, heard_at)
       else => false
     }
   }
 
-  // Once an outage has no orders left to confirm, a HEALTHY that names it is accepted and ends it.
-  // A BROKEN that names it is accepted too, and takes all of the machine's pending orders.
+  // Once an outage has no orders left to confirm, a recent HEALTHY that names it is accepted and
+  // ends it. A BROKEN that names it is accepted too, and takes all of the machine's pending orders.
   claim if report is :healthy(outage) | :broken(outage)
+      and (is_recent or report is :broken(_))
       and (old state).fleet.outage_of(machine) == outage
       and not (old state).orders.has_unconfirmed(machine) {
     succeeds and match (report, result) {
       (_, none) => true
-      (:healthy(_), some(answer)) => answer is :noted and state.fleet.last_heard(machine) == now
+      (:healthy(_), some(answer)) =>
+        answer is :noted and state.fleet.is_heard_since(machine, heard_at)
       (_, some(answer)) => answer is :outage(_, _) and not state.orders.has_pending(machine)
     }
   }
@@ -144,15 +151,20 @@ pub fn run(
     state.fleet.has_new_outage((old state).fleet, machine)
   }
 
+  // By now, such a report may be from a machine that has died.
+  if report is :call | :healthy(_) and not (now - limits.silence <= heard_at <= now) {
+    fail Rejection.try_again
+  }
+
   if not state.fleet.age(now, limits) { return none }
   match report {
-    :call => outages.call_in(edit state, machine, now)
+    :call => outages.call_in(edit state, machine, heard_at, now)
     :confirm(id) => {
       state.orders.confirm(machine, id)
       :noted
     }
     :healthy(outage) => {
-      outages.report_healthy(edit state, machine, outage, now)
+      outages.report_healthy(edit state, machine, outage, heard_at)
       :noted
     }
     :broken(outage) => outages.report_broken(edit state, machine, outage, now)

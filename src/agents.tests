@@ -27,6 +27,30 @@ test "a machine counts as healthy only while its agent keeps calling" {
   expect bench.operator("SERVICES") == "OK 1\ndb required=2 healthy=1"
 }
 
+test "a call that waited counts from when it was read, and doesn't undo a later one" {
+  var bench = three_copies()
+  bench.now += 100s
+  expect bench.agent("b", "CALL") == "OK IDLE"
+  for machine in ["a", "b"] {
+    expect bench.agent(machine, "CALL", waited: 90s) == "OK IDLE"
+  }
+
+  bench.now += 30s
+  expect [health_of(edit bench, "a"), health_of(edit bench, "b")] == ["healthy", "healthy"]
+  bench.now += 1ms
+  expect [health_of(edit bench, "a"), health_of(edit bench, "b")] == ["silent", "healthy"]
+}
+
+test "a CALL or a HEALTHY that waited past the silence limit is refused, but an accident isn't" {
+  var bench = three_reboots()
+  expect bench.agent("a", "CALL", waited: 2m + 1ms) == "ERR try_again"
+  expect bench.agent("a", "DOWN", waited: 1h) == "OK"
+  expect bench.agent("a", "HEALTHY 1", waited: 2m + 1ms) == "ERR try_again"
+  expect bench.agent("a", "HEALTHY 1", waited: 2m) == "OK"
+  bench.now += 1ms
+  expect health_of(edit bench, "a") == "silent"
+}
+
 test "a machine has to be in the map" {
   var bench = three_copies()
   expect bench.agent("d", "CALL") == "ERR no_such_machine"

@@ -35,12 +35,13 @@ pub fn Bench.operator(edit self, line: Str) -> Text {
   })
 }
 
-pub fn Bench.agent(edit self, machine: Name, line: Str) -> Text {
+// `waited` is how long ago the server read the line.
+pub fn Bench.agent(edit self, machine: Name, line: Str, waited: Duration = 0s) -> Text {
   (now, limits) = (@now, @limits)
   @change(state => {
     :report(report) = protocol.parse(line) else fail Rejection.not_allowed
     loop {
-      answer = agents.run(edit state, machine, report, now, limits) else continue
+      answer = agents.run(edit state, machine, report, now - waited, now, limits) else continue
       return agents.reply_for(answer)
     }
   })

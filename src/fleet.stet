@@ -163,6 +163,10 @@ pub spec fn Fleet.last_heard(self, name: Name) -> Moment? {
   if @machines.row(name)?.health is some(:healthy(heard)) { heard } else { none }
 }
 
+pub spec fn Fleet.is_heard_since(self, name: Name, since: Moment) -> Bool {
+  @last_heard(name) is some(heard) and heard >= since
+}
+
 pub spec fn Fleet.is_overdue(self, name: Name, now: Moment, silence_limit: Duration) -> Bool {
   @machines.row(name)?.health is some(:healthy(heard))
     and (heard < now - silence_limit or heard > now)

@@ -21,7 +21,7 @@ import ./upgrade
 claim before talk.save_command(_) inside talk.converse { last access.identify returned :operator }
 claim before queries.run(_, _) inside talk.converse { last access.identify returned :operator }
 
-claim before talk.save_report(machine, _, _) inside talk.converse {
+claim before talk.save_report(machine, _, _, _) inside talk.converse {
   last access.identify returned :agent(own) and own == machine
 }
 

@@ -70,7 +70,7 @@ spec fn touches_only(name: Name, before: State, after: State) -> Bool {
 // rebooted since. Orders that came later wait for its next outage.
 //
 // Returns none if there were too many holds to settle in one change.
-pub fn call_in(edit state: State, name: Name, now: Moment) -> Answer? {
+pub fn call_in(edit state: State, name: Name, heard_at: Moment, now: Moment) -> Answer? {
   spec before = old state
   spec was_in_service = before.fleet.outage_of(name) is none
 
@@ -108,11 +108,17 @@ pub fn call_in(edit state: State, name: Name, now: Moment) -> Answer? {
   }
 
   claim if succeeds and result is none {
-    was_in_service and not state.fleet.holds.is_settled() and state.fleet.last_heard(name) == now
+    was_in_service
+      and not state.fleet.holds.is_settled()
+      and state.fleet.is_heard_since(name, heard_at)
   }
 
   claim if succeeds and was_in_service and result is some(:idle | :wait(_)) {
-    state.fleet.last_heard(name) == now
+    state.fleet.is_heard_since(name, heard_at)
+  }
+
+  claim if state.fleet.last_heard(name) is some(heard) {
+    heard == heard_at or heard == before.fleet.last_heard(name)
   }
 
   claim if succeeds { result is not some(:noted) }
@@ -131,7 +137,9 @@ pub fn call_in(edit state: State, name: Name, now: Moment) -> Answer? {
   machine = state.fleet.machine(name)
   if machine.health.outage() is some(outage) { return :outage(outage, state.orders.bundle(name)) }
 
-  state.fleet.set_health(name, :healthy(now))
+  // A later call may have been answered while this one waited.
+  last_heard = if machine.health is :healthy(heard) { max(heard, heard_at) } else { heard_at }
+  state.fleet.set_health(name, :healthy(last_heard))
   if state.orders.pending_count(name) == 0 { return :idle }
 
   if not state.fleet.settle() { return none }
@@ -167,15 +175,17 @@ fn release(edit state: State, name: Name, now: Moment) -> Answer {
 }
 
 // The report names its outage, so that one which was delayed can't end a later outage.
-pub fn report_healthy(edit state: State, name: Name, outage: Outage, now: Moment) {
+pub fn report_healthy(edit state: State, name: Name, outage: Outage, heard_at: Moment) {
   claim state.follows_from(old state)
-  claim touches_only(name, old state, state) and keeps_lateness(name, old state, state, now)
+  claim touches_only(name, old state, state)
+  claim state.fleet.machines.row(name)?.release is none
+    or state.fleet.machines.row(name)?.release == (old state).fleet.machines.row(name)?.release
 
   // With no outage to end, this is a retry of a report whose reply was lost.
   current = state.fleet.machine(name).health.outage() else return
   if current != outage { fail Rejection.stale_outage }
   if state.orders.unconfirmed_count(name) > 0 { fail Rejection.unconfirmed }
-  state.fleet.set_health(name, :healthy(now))
+  state.fleet.set_health(name, :healthy(heard_at))
 }
 
 // The machine already counts as down, and its agent has checked that it really is. So its orders

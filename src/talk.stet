@@ -42,15 +42,16 @@ pub fn handle_connection(edit connection: listener.Connection, settings: Setting
 // Fails with a Rejection if it's one that ends the connection.
 fn converse(edit connection: listener.Connection, settings: Settings) {
   // Every machine is judged by the limits that were set.
-  claim before agents.run(_, _, _, _, limits) { limits == settings.limits }
+  claim before agents.run(_, _, _, _, _, limits) { limits == settings.limits }
   claim before Fleet.age(_, _, limits) { limits == settings.limits }
 
-  first_line = tasks.limit_waits(sign_in_timeout, () => next_line(edit connection))
+  var read_at = Clock.monotonic()
+  first_line = tasks.limit_waits(sign_in_timeout, () => next_line(edit connection, edit read_at))
   credential = protocol.parse_sign_in(first_line)
   match access.identify(connection.socket, credential, settings.operators) {
-    :operator => answer_requests(edit connection, credential, settings)
+    :operator => answer_requests(edit connection, edit read_at, credential, settings)
     :agent(machine) => slots.try_run(agent_connections, machine, () => {
-      answer_requests(edit connection, credential, settings)
+      answer_requests(edit connection, edit read_at, credential, settings)
     }) else fail Rejection.try_again
   }
 }
@@ -58,17 +59,18 @@ fn converse(edit connection: listener.Connection, settings: Settings) {
 // Acknowledges the sign-in, and then answers each request until the connection ends.
 fn answer_requests(
   edit connection: listener.Connection,
+  edit read_at: MonotonicTime,
   credential: Credential,
   settings: Settings,
 ) {
   connection.send("OK\n")
 
   loop {
-    line = next_line(edit connection)
+    line = next_line(edit connection, edit read_at)
 
     // The token may have been withdrawn since the last request.
     caller = access.identify(connection.socket, credential, settings.operators)
-    reply = respond(caller, line, settings.limits) catch e {
+    reply = respond(caller, line, read_at, settings.limits) catch e {
       match e {
         Rejection(reason) => if reason.ends_connection { fail reason } else { "ERR {reason.name}" }
         error.Error(failure) => {
@@ -82,9 +84,14 @@ fn answer_requests(
   }
 }
 
-fn next_line(edit connection: listener.Connection) -> List<u8> {
+// `read_at` is when the server last read from the socket. A line that came along with an earlier
+// one keeps that time, since it has been waiting ever since.
+fn next_line(edit connection: listener.Connection, edit read_at: MonotonicTime) -> List<u8> {
   connection.mark_idle()  // A shutdown doesn't wait for a connection that is between requests.
-  connection.read_line(max_line_size)
+  was_waiting = connection.buffered().has('\n')
+  line = connection.read_line(max_line_size)
+  if not was_waiting { read_at = Clock.monotonic() }
+  line
 }
 
 pub fn send_goodbye(socket: net.Conn, reason: listener.EndReason) {
@@ -95,7 +102,7 @@ pub fn send_goodbye(socket: net.Conn, reason: listener.EndReason) {
   }
 }
 
-fn respond(caller: Caller, line: [u8], limits: Limits) -> Text {
+fn respond(caller: Caller, line: [u8], read_at: MonotonicTime, limits: Limits) -> Text {
   match (caller, protocol.parse(line)) {
     (:operator, :query(query)) => {
       age_machines(limits)
@@ -107,7 +114,7 @@ fn respond(caller: Caller, line: [u8], limits: Limits) -> Text {
       cores.compute(() => queries.run(state, query)) else fail Rejection.try_again
     }
     (:operator, :command(command)) => save_command(command)
-    (:agent(machine), :report(report)) => save_report(machine, report, limits)
+    (:agent(machine), :report(report)) => save_report(machine, report, read_at, limits)
     (:operator, :report(_)) | (:agent(_), :query(_) | :command(_)) => fail Rejection.not_allowed
   }
 }
@@ -122,15 +129,18 @@ fn save_command(command: Command) -> Text {
   })
 }
 
-fn save_report(machine: Name, report: Report, limits: Limits) -> Text {
-  claim before agents.run(_, named, said, _, given) {
+fn save_report(machine: Name, report: Report, read_at: MonotonicTime, limits: Limits) -> Text {
+  claim before agents.run(_, named, said, _, _, given) {
     named == machine and said == report and given == limits
   }
 
   loop {
     answer = database.change(rules.no_caller(), (state, tx) => {
       tx.allow_when_full()  // Outages that have begun have to be able to end.
-      agents.run(edit state, machine, report, tx.now, limits)
+
+      // The wait is measured by a clock that can't be set, so a change of date can't hide it.
+      heard_at = tx.now - (Clock.monotonic() - read_at)
+      agents.run(edit state, machine, report, heard_at, tx.now, limits)
     })
 
     return agents.reply_for(answer else continue)
