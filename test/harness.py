@@ -2,6 +2,7 @@
 import asyncio
 import os
 import subprocess
+import time
 
 PORT = int(os.environ["PORT"])
 
@@ -15,10 +16,10 @@ def write_agent_tokens(machines):
         file.writelines(f"{name} 0 {token_of(name)}\n" for name in machines)
 
 
-def start_server(*flags):
+def start_server(*flags, memory=None):
     server = subprocess.Popen(
         [os.environ["PROGRAM"], "--listen", f"127.0.0.1:{PORT}", "--data", "data", "--agents", "agents", *flags],
-        env={**os.environ, "OPERATOR_TOKENS": f"ann:{token_of('ann')}"},
+        env={**os.environ, "OPERATOR_TOKENS": f"ann:{token_of('ann')}", **({"STET_MEMORY": memory} if memory else {})},
         stdout=subprocess.PIPE,
     )
     assert server.stdout.readline().startswith(b"listening"), "the server didn't start"
@@ -61,3 +62,28 @@ async def run_all(requests, connections=32):
         client.writer.close()
 
     await asyncio.gather(*(work() for _ in range(connections)))
+
+
+async def timed(server, label, limit, work):
+    """The limit is on the server's own CPU time, since the gate runs its scripts side by side."""
+
+    def server_seconds():
+        with open(f"/proc/{server.pid}/stat") as stat:
+            return sum(map(int, stat.read().split()[13:15])) / os.sysconf("SC_CLK_TCK")
+
+    began, used_before = time.monotonic(), server_seconds()
+    result = await work
+    used = server_seconds() - used_before
+    print(f"{label}: {time.monotonic() - began:.2f} s, with {used:.2f} s of the server's CPU", flush=True)
+    assert used < limit, f"{label} took over {limit} s"
+    return result
+
+
+def with_server(work, *flags, memory=None, timeout=240):
+    """Starts the server, runs `work(server)`, and kills it."""
+    server = start_server(*flags, memory=memory)
+    try:
+        asyncio.run(asyncio.wait_for(work(server), timeout))
+    finally:
+        server.kill()
+        server.wait()

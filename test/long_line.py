@@ -1,32 +1,13 @@
 #!/usr/bin/env python3
-"""Puts 20,000 machines of 20 replicas in line, with one service on all of them, and times the calls.
-
-The limits are on the server's own CPU time, since the gate runs other scripts beside this one.
-"""
+"""Puts 20,000 machines of 20 replicas in line, with one service on all of them, and times the calls."""
 import asyncio
-import os
 import sys
-import time
 
 sys.dont_write_bytecode = True
-from harness import Client, run_all, start_server, write_agent_tokens
+from harness import Client, run_all, timed, with_server, write_agent_tokens
 
 machines = [f"m{i}" for i in range(20_000)]
 services = [f"s{i}" for i in range(2_000)]
-
-
-def server_seconds():
-    with open(f"/proc/{server.pid}/stat") as stat:
-        return sum(map(int, stat.read().split()[13:15])) / os.sysconf("SC_CLK_TCK")
-
-
-async def timed(label, limit, work):
-    began, used_before = time.monotonic(), server_seconds()
-    result = await work
-    used = server_seconds() - used_before
-    print(f"{label}: {time.monotonic() - began:.2f} s, with {used:.2f} s of the server's CPU", flush=True)
-    assert used < limit, f"{label} took over {limit} s"
-    return result
 
 
 async def call_from_each(names):
@@ -46,7 +27,7 @@ async def call_from_each(names):
     return released
 
 
-async def main():
+async def main(server):
     await run_all([f"SERVICE all {len(machines)}"] + [f"SERVICE {name} 0" for name in services])
     await run_all(
         f"MACHINE {name} r{i // 40} all {' '.join(services[(i * 19 + k) % len(services)] for k in range(19))}"
@@ -55,27 +36,22 @@ async def main():
     await run_all(f"ORDER {name} k reboot" for name in machines)
     operator = await Client.connect("OPERATOR", "ann")
 
-    assert not await timed("first calls, with none to spare", 30, call_from_each(machines))
-    lines = await timed("QUEUE", 5, operator.listing("QUEUE"))
+    assert not await timed(server, "first calls, with none to spare", 30, call_from_each(machines))
+    lines = await timed(server, "QUEUE", 5, operator.listing("QUEUE"))
     line = [text.split()[0] for text in lines]
     assert lines == [f"{name} routine stuck" for name in line] and sorted(line) == sorted(machines)
 
     # Now every machine holds its copies, and each call depends on at least half of the line.
     half = len(line) // 2
     assert await operator.ask(f"SERVICE all {half}") == "OK"
-    lines = await timed("QUEUE, as all begin to hold", 10, operator.listing("QUEUE"))
+    lines = await timed(server, "QUEUE, as all begin to hold", 10, operator.listing("QUEUE"))
     assert lines == [f"{name} routine {'ready' if i < half else 'waiting'}" for i, name in enumerate(line)]
-    await timed("QUEUE", 5, operator.listing("QUEUE"))
-    assert await timed("WHY", 5, operator.listing(f"WHY {line[-1]}")) == [
+    await timed(server, "QUEUE", 5, operator.listing("QUEUE"))
+    assert await timed(server, "WHY", 5, operator.listing(f"WHY {line[-1]}")) == [
         f"all required={half} elsewhere={len(line) - 1} held={len(line) - 1} ahead={','.join(line[:5])} down="
     ]
-    assert await timed("calls, last in line first", 30, call_from_each(reversed(line))) == set(line[:half])
+    assert await timed(server, "calls, last in line first", 30, call_from_each(reversed(line))) == set(line[:half])
 
 
 write_agent_tokens(machines)
-server = start_server("--silence-limit", "1h")
-try:
-    asyncio.run(asyncio.wait_for(main(), 240))
-finally:
-    server.kill()
-    server.wait()
+with_server(main, "--silence-limit", "1h")
