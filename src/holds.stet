@@ -118,6 +118,8 @@ pub spec fn Holds.are_indexed(self) -> Bool {
 
 pub proof fn new_holds_are_indexed() { claim Holds {}.are_indexed() }
 
+pub spec fn Holds.have_begun(self) -> Bool { @begun.row(0) is not none }
+
 // Whether all that has changed is that more machines may be marked as stale.
 pub spec fn Holds.have_only_marked(self, before: Holds) -> Bool {
   identical(@seats, before.seats)

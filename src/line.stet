@@ -84,6 +84,10 @@ pub spec fn Fleet.differs_only_in_holds(self, before: Fleet) -> Bool {
 
 pub spec fn Fleet.is_sound(self) -> Bool { @has_true_counts() and @has_true_holds() }
 
+pub spec fn Fleet.has_settled_holds(self) -> Bool {
+  @holds.have_begun() and @holds.stale.contents().size() == 0
+}
+
 // Whether the holds can be taken at their word.
 pub spec fn Fleet.is_ready(self) -> Bool { @is_sound() and @holds.is_settled() }
 

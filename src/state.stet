@@ -58,6 +58,10 @@ pub State is saved_state.Stored {
       }
 
       proved require if before.fleet.has_true_holds() { after.fleet.has_true_holds() }
+
+      // Once the holds have been worked out, nothing makes a call wait for that again.
+      proved require if before.fleet.has_settled_holds() { after.fleet.has_settled_holds() }
+
       proved require if before.has_true_line() { after.has_true_line() }
       proved require if before.orders.has_counted_orders() { after.orders.has_counted_orders() }
       proved require if before.has_takers_down() { after.has_takers_down() }
