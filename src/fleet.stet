@@ -6,6 +6,7 @@ import server/store
 import ./holds { Holds, Place, Seat, copies_in, last_place, max_replicas_per_machine }
 import ./names { Name }
 import ./rejection { Rejection }
+import ./sums { sums_agree }
 
 const max_services = 10_000
 const max_machines = 50_000

@@ -410,7 +410,13 @@ proof fn seats_add_up(fleet: Fleet, service: Name, place: Place) {
     a_seat_is_exact(fleet, entry.0, service, place)
   }
 
-  sums_agree(seats, fleet.line.entries(), name => fleet.held_by(name, service, place))
+  sums_agree(
+    seats,
+    entry => entry.0,
+    fleet.line.entries(),
+    entry => entry.0,
+    name => fleet.held_by(name, service, place),
+  )
 }
 
 // A machine that's released on time is still expected back, so those ahead hold what they did.
@@ -438,36 +444,9 @@ pub proof fn a_release_changes_no_hold(before: Fleet, after: Fleet, name: Name, 
 
   sums_agree(
     after.line.entries(),
+    entry => entry.0,
     before.line.entries(),
+    entry => entry.0,
     other => before.held_by(other, service, place),
   )
-}
-
-spec fn has_distinct_names<T: Exact>(rows: [(Name, T)]) -> Bool {
-  every j in 0..rows.size {
-    every i in 0..j { rows[i].0 != rows[j].0 }
-  }
-}
-
-// Two tables have the same total if each name that counts for anything is in both or in neither.
-proof fn sums_agree<A: Exact, B: Exact>(a: [(Name, A)], b: [(Name, B)], amount: fn(Name) -> Int) {
-  require has_distinct_names(a), has_distinct_names(b)
-  require every x in a {
-    amount(x.0) == 0 or any y in b { y.0 == x.0 }
-  }
-
-  require every y in b {
-    amount(y.0) == 0 or any x in a { x.0 == y.0 }
-  }
-
-  claim a.sum(x => amount(x.0)) == b.sum(y => amount(y.0))
-  decreases b.size
-
-  if b.last() is some(last) {
-    if a.find_where(x => x.0 == last.0) is some(at) {
-      sums_agree(a.without(at), b[..b.size - 1], amount)
-    } else {
-      sums_agree(a, b[..b.size - 1], amount)
-    }
-  }
 }
