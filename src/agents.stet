@@ -28,7 +28,7 @@ pub fn run(
   // waiting for Fleet.settle to finish. So its turn comes.
   claim if succeeds and result is none {
     state.fleet.has_marked_one((old state).fleet, now, limits)
-      or (report is :call and not state.fleet.holds.is_settled())
+      or (report is :call and not state.fleet.is_settled())
   }
 
   // Whenever a report is answered, just those machines are late whose time is up. Only a new bundle

@@ -259,6 +259,7 @@ test "no call is answered until every machine ahead has been given its holds" {
     expect bench.operator(request).starts_with("OK")
   }
 
+  if each(true, false) { fleet.restart(edit bench.state.fleet) }
   expect bench.agent("z", "CALL") == "OK WAIT web"
   expect bench.operator("SERVICE db 100") == "OK"
   expect bench.agent("z", "CALL") == "OK OUTAGE 1 kernel:reboot"

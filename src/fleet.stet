@@ -3,7 +3,8 @@
 part line
 
 import server/store
-import ./holds { Holds, Place, Seat, copies_in, last_place, max_replicas_per_machine }
+import ./holds { Holds, Place, copies_in, hosts_add_up, last_place }
+import ./hosts { max_replicas_per_machine }
 import ./names { Name }
 import ./rejection { Rejection }
 import ./sums { sums_agree }
@@ -93,6 +94,11 @@ pub type Fleet {
   pub readonly line: store.Table<Name, Place> = store.Table(),
 
   pub readonly holds: Holds = Holds.new(),
+
+  // After a start, the machines in line are given their seats in batches. `begun` has a row once
+  // they have all been listed here.
+  unseated: store.Table<Name, Bool, store.Unsaved> = store.Table(),
+  begun: store.Table<Int, Bool, store.Unsaved> = store.Table(),
 
   // The machines that were retired during an outage, and haven't been loaded again.
   retired_outages: store.Table<Name, Outage> = store.Table(),
@@ -286,9 +292,8 @@ pub fn Fleet.set_service(edit self, name: Name, required: Size) {
   claim if (old self).has_true_holds() { @has_true_holds() }
 
   if @services.size() >= max_services and not @services.has(name) { fail Rejection.over_quota }
-  was = @spare(name)
   @services.put(name, Service { required })
-  @holds.mark_hosts(name, was, @spare(name))
+  @judge_hosts([name])
 }
 
 pub fn Fleet.drop_service(edit self, name: Name) {
@@ -296,6 +301,7 @@ pub fn Fleet.drop_service(edit self, name: Name) {
 
   if not @hosts_of(name).is_empty() { fail Rejection.in_use }
   @services.remove(name)
+  @judge_hosts([name])
 }
 
 pub fn Fleet.required(self, service: Name) -> Size {
@@ -535,16 +541,18 @@ fn Fleet.put_machine(edit self, name: Name, machine: Machine?) {
   claim if (old self).has_true_counts() { @has_true_counts() }
   claim if (old self).has_true_holds() { @has_true_holds() }
 
-  was = Share.of(@machines.get(name))
-  now = Share.of(machine)
+  before = @machines.get(name)
   if machine is some(given) { @machines.put(name, given) } else { @machines.remove(name) }
 
   // Most calls change only the time that the machine was last heard.
-  if was == now { return }
-  if @line.has(name) { @holds.mark(name) }
-  count_copies(edit @counts, was, -1)
-  count_copies(edit @counts, now, 1)
-  @mark_hosts(was.replicas, now.replicas)
+  (was, now) = (Share.of(before), Share.of(machine))
+  if was != now {
+    count_copies(edit @counts, was, -1)
+    count_copies(edit @counts, now, 1)
+    @judge_hosts(was.replicas + now.replicas)
+  }
+
+  @reseat(name, before?.replicas else [])
 }
 
 // What a machine adds to its services' counts: the replicas that are healthy, or else returning.

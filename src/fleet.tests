@@ -15,6 +15,13 @@ fn two_machines() -> Fleet {
   fleet
 }
 
+// Loses all that isn't saved.
+pub fn restart(edit fleet: Fleet) {
+  fleet.holds = Holds.new()
+  fleet.unseated.clear()
+  fleet.begun.clear()
+}
+
 test "the count of healthy copies follows edits to the map" {
   var fleet = two_machines()
   expect fleet.healthy_count("db") == 3

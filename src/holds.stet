@@ -1,13 +1,15 @@
-// Which machines in line hold their copies, kept so that a call doesn't have to visit the machines
-// ahead of it. None of it is saved, since it all follows from the map and the line.
+// Which machines in line hold their copies. None of it is saved, since it all follows from the map
+// and the line.
 //
-// One accident can stop the whole line from holding, which is too much for one change. So an edit
-// to the fleet only marks the machines that it has made stale, and Fleet.settle catches up in
-// batches. Most of a call's time goes on the rows that it edits, so there are as few as will do.
+// One accident can stop the whole line from holding, so that mustn't take a row for each machine.
+// Each has a seat in one list instead, and each service lists the seats of its hosts. Going through
+// those takes nanoseconds for each, so every change keeps them right, and only a machine that joins
+// the line or gains a replica takes more memory.
 import server/store
+import ./hosts { Host, Hosts, Slot }
 import ./names { Name }
-
-pub const max_replicas_per_machine = 256
+import ./paged { Paged }
+import ./sums { sums_agree }
 
 // A position in the line. The lower one is ahead.
 pub type Place = Int where 0 <= it <= last_place
@@ -15,29 +17,26 @@ pub type Place = Int where 0 <= it <= last_place
 // This is behind every machine that's in line.
 pub const last_place = 1 << 54
 
-// A machine that's healthy and in line. It holds its copies, unless it's stuck on a service that
-// couldn't spare it.
-pub data Seat { place: Place, replicas: List<Name>, stuck_on: Name? }
-  where replicas.size <= max_replicas_per_machine
+// A machine that's in line. `shortfalls` is how many of its services couldn't spare it.
+data Seat { place: Place, is_healthy: Bool, shortfalls: Int = 0 }
 
-type Copies = store.Table<(Name, Int), Name, store.Unsaved>
-type Watchers = store.Table<(Name, Int, Name), Bool, store.Unsaved>
+fn Seat.is_holding(self) -> Bool { @is_healthy and @shortfalls == 0 }
+
+fn Seat.holds_ahead_of(self, place: Place) -> Bool { @place < place and @is_holding() }
+
+type HostTable = store.Table<Name, Hosts, store.Unsaved>
 
 pub type Holds {
-  pub readonly seats: store.Table<Name, Seat, store.Unsaved> = store.Table(),
+  // Each machine's slot, each slot's machine, and the slots that can be used again.
+  slots: store.Table<Name, Slot, store.Unsaved> = store.Table(),
+  owners: store.Table<Slot, Name, store.Unsaved> = store.Table(),
+  free: store.Table<Slot, Bool, store.Unsaved> = store.Table(),
 
-  // The holder of each held copy, by service and slot, so that the store can count those that are
-  // ahead of any place.
-  copies: Copies = store.Table(),
+  // The seats, by slot. This has one row at most, since only a table can be left unsaved.
+  seat_list: store.Table<Int, Paged<Seat>, store.Unsaved> = store.Table(),
 
-  // The machines to look at again when a service begins or ceases to spare some number of copies,
-  // by service, number and machine. Those that hold just one copy are found through `copies`.
-  watchers: Watchers = store.Table(),
-
-  pub readonly stale: store.Table<Name, Bool, store.Unsaved> = store.Table(),
-
-  // This has one row, except after a start, when every machine is stale and has yet to be marked.
-  begun: store.Table<Int, Bool, store.Unsaved> = store.Table(),
+  // A service has a row while it has a host in line.
+  hosts: HostTable = store.Table(),
 }
 
 pub Holds is store.Tables
@@ -48,326 +47,458 @@ pub fn copies_in(replicas: [Name], service: Name) -> Int {
   replicas.count(replica => replica == service)
 }
 
-// The replicas that have a row in `copies`.
-fn Seat.held(self) -> [Name] {
-  if @stuck_on is none { @replicas } else { [] }
-}
-
-// Whether the machine has a row in `watchers` for one of its services.
-fn Seat.watches(self, service: Name) -> Bool {
-  if @stuck_on is some(short) { service == short } else { copies_in(@replicas, service) > 1 }
-}
-
-// Where a machine's replica comes among all of the replicas in line.
-fn slot(place: Place, replica: Int) -> Int { place * max_replicas_per_machine + replica }
-
 // ## The terms of the claims
 
-// The copies of a service that the seat holds, if it's ahead of the place.
-pub spec fn Seat.held_ahead(self, service: Name, place: Place) -> Int {
-  if @stuck_on is none and @place < place { copies_in(@replicas, service) } else { 0 }
-}
-
-// Whether the seat is as it should be, as far as a service that can spare this many copies goes.
-pub spec fn Seat.suits(self, service: Name, spare: Int) -> Bool {
-  match @stuck_on {
-    none => not @replicas.has(service) or copies_in(@replicas, service) <= spare
-    some(short) =>
-      short != service or (@replicas.has(service) and copies_in(@replicas, service) > spare)
+// The machine's place and whether it's healthy, if it has a seat.
+pub spec fn Holds.stance(self, machine: Name) -> (Place, Bool)? {
+  if @slots.row(machine) is some(slot) and @seats().items.get(slot) is some(seat) {
+    (seat.place, seat.is_healthy)
+  } else {
+    none
   }
 }
 
-pub spec fn Holds.suit(self, service: Name, spare: Int) -> Bool {
-  every machine: Name {
-    if @seats.row(machine) is some(seat) { @stale.has(machine) or seat.suits(service, spare) }
-  }
+// The copies of a service that are listed for a machine.
+pub spec fn Holds.copies(self, machine: Name, service: Name) -> Int {
+  claim result == 0 or @spare(service) is not none
+
+  if @slots.row(machine) is some(slot) { copies_at(@hosts, slot, service) } else { 0 }
 }
 
-pub spec fn Holds.seated_ahead(self, service: Name, place: Place) -> Int {
-  @seats.entries().sum(entry => entry.1.held_ahead(service, place))
+// What a service's hosts were last judged by, if it has any in line.
+pub spec fn Holds.spare(self, service: Name) -> Int? { @hosts.row(service)?.spare }
+
+pub spec fn Holds.lists(self, machine: Name, replicas: [Name]) -> Bool {
+  every service: Name { @copies(machine, service) == copies_in(replicas, service) }
 }
 
-spec fn rows_ahead(copies: Copies, service: Name, place: Place) -> Int {
-  copies.count_in(:between(service, (service, slot(place, 0))))
+// Whether the machine has the seat and the copies that it had, or still has none.
+pub spec fn Holds.keep(self, before: Holds, machine: Name) -> Bool {
+  @stance(machine) == before.stance(machine)
+    and every service: Name { @copies(machine, service) == before.copies(machine, service) }
 }
 
-spec fn lists_copies(copies: Copies, machine: Name, seat: Seat) -> Bool {
-  every i, service in seat.held() { copies.row((service, slot(seat.place, i))) == machine }
+pub spec fn Holds.keep_all_but(self, before: Holds, machine: Name) -> Bool {
+  every other: Name { other == machine or @keep(before, other) }
 }
 
-spec fn lists_watcher(watchers: Watchers, machine: Name, seat: Seat) -> Bool {
-  every service in seat.replicas {
-    if seat.watches(service) {
-      watchers.has((service, copies_in(seat.replicas, service), machine))
-    }
-  }
+// Whether the machine is one of those that a list from `ahead_of` picks.
+pub spec fn Holds.is_among(self, machine: Name, ahead: [Bool]) -> Bool {
+  @slots.row(machine) is some(slot) and ahead.get(slot) == true
 }
 
-// Whether `copies` and `watchers` agree with the seats.
-pub spec fn Holds.are_indexed(self) -> Bool {
+pub spec fn Holds.copies_if_among(self, machine: Name?, service: Name, ahead: [Bool]) -> Int {
+  if machine is some(name) and @is_among(name, ahead) { @copies(name, service) } else { 0 }
+}
+
+pub spec fn Holds.copies_among(self, service: Name, ahead: [Bool]) -> Int {
   opaque
-  (every service: Name, place: Place {
-    rows_ahead(@copies, service, place) == @seated_ahead(service, place)
+  if @hosts.row(service) is some(hosts) {
+    hosts.list.items.sum(host => host.copies_if(ahead))
+  } else {
+    0
+  }
+}
+
+// Whether the machine is healthy, and none of its services was last judged unable to spare it.
+pub spec fn Holds.lets_hold(self, machine: Name) -> Bool {
+  @stance(machine) is some((_, true)) and every service: Name {
+    if @spare(service) is some(spare) { @copies(machine, service) <= max(spare, 0) }
+  }
+}
+
+spec fn copies_at(hosts: HostTable, slot: Slot, service: Name) -> Int {
+  if hosts.row(service) is some(row) { row.copies(slot) } else { 0 }
+}
+
+spec fn shortfall(hosts: Hosts?, slot: Slot) -> Int {
+  if hosts is some(given) and given.cannot_spare(slot) { 1 } else { 0 }
+}
+
+spec fn shortfalls_at(hosts: HostTable, slot: Slot) -> Int {
+  hosts.sum(row => shortfall(row, slot))
+}
+
+// Whether the tables agree with each other.
+pub spec fn Holds.are_valid(self) -> Bool {
+  opaque
+  (every machine: Name {
+    if @slots.row(machine) is some(slot) { @owners.row(slot) == machine }
   })
-    and every machine: Name {
-      if @seats.row(machine) is some(seat) {
-        lists_copies(@copies, machine, seat) and lists_watcher(@watchers, machine, seat)
+    and (every slot: Slot {
+      if @owners.row(slot) is some(machine) {
+        @slots.row(machine) == slot
+          and slot < @seats().items.size
+          and @seats().items[slot].shortfalls == shortfalls_at(@hosts, slot)
       }
+    })
+    and (every service: Name {
+      if @hosts.row(service) is some(hosts) { hosts.are_distinct() }
+    })
+    and every service: Name, slot: Slot {
+      copies_at(@hosts, slot, service) == 0 or @owners.has(slot)
     }
 }
 
-pub proof fn new_holds_are_indexed() { claim Holds {}.are_indexed() }
-
-pub spec fn Holds.have_begun(self) -> Bool { @begun.row(0) is not none }
-
-// Whether all that has changed is that more machines may be marked as stale.
-pub spec fn Holds.have_only_marked(self, before: Holds) -> Bool {
-  identical(@seats, before.seats)
-    and @has_begun() == before.has_begun()
-    and (if before.are_indexed() { @are_indexed() })
-    and every machine: Name {
-      if before.stale.has(machine) { @stale.has(machine) }
-    }
-}
+pub proof fn new_holds_are_valid() { claim Holds {}.are_valid() }
 
 // ## Reading
 
-pub fn Holds.has_begun(self) -> Bool { @begun.has(0) }
+fn Holds.seats(self) -> Paged<Seat> { @seat_list.get(0) else Paged.new() }
 
-pub fn Holds.is_settled(self) -> Bool { @has_begun() and @stale.size() == 0 }
+pub fn Holds.has_seat(self, machine: Name) -> Bool {
+  claim if @are_valid() { result == (@stance(machine) is not none) }
+
+  @slots.has(machine)
+}
 
 pub fn Holds.is_holding(self, machine: Name) -> Bool {
-  @seats.get(machine) is some(seat) and seat.stuck_on is none
+  claim if @are_valid() { result == @lets_hold(machine) }
+
+  proof a_seat_is_exact(self, machine)
+  @slots.get(machine) is some(slot) and @seats().get(slot).is_holding()
 }
 
-pub fn Holds.held_ahead(self, service: Name, place: Place) -> Int {
-  claim result >= 0
-  claim if @are_indexed() { result == @seated_ahead(service, place) }
-
-  count = @copies.all().from(service).before((service, slot(place, 0))).count()
-  if count == 1 << 50 { panic("the store's counts stop here, far beyond the quotas") }
-  count
-}
-
-// Returns the first `most` of the machines ahead of a place that hold the service's copies.
-pub fn Holds.holders_ahead(self, service: Name, place: Place, most: Size) -> List<Name> {
-  var names = List<Name>()
-  for row in @copies.all().from(service).before((service, slot(place, 0))) {
-    if names.size == most { break }
-    names.push_unique(row.value())
-  }
-
-  names
-}
-
-// ## Marking what's stale
-
-// Call this once after each start, with all of the machines in line.
-pub fn Holds.begin(edit self, machines: [Name]) {
-  claim @has_begun() and identical(@seats, old @seats)
-  claim if (old self).are_indexed() { @are_indexed() }
-  claim every machine: Name {
-    @stale.has(machine) == ((old @stale).has(machine) or machines.has(machine))
-  }
-
-  mark_all(edit @stale, machines)
-  @begun.put(0, true)
-}
-
-pub fn Holds.mark(edit self, machine: Name) {
-  claim @have_only_marked(old self) and @stale.has(machine)
-
-  @stale.put(machine, true)
-}
-
-// Marks the machines that it may matter to that a service can spare `now` copies, and not `was`.
-pub fn Holds.mark_hosts(edit self, service: Name, was: Int, now: Int) {
-  claim @have_only_marked(old self)
-  claim if (old self).are_indexed() and (old self).suit(service, was) { @suit(service, now) }
-
-  if now < 1 <= was { mark_all(edit @stale, @holders_of(service)) }
-  mark_all(edit @stale, @watchers_of(service, min(was, now), max(was, now)))
-}
-
-fn mark_all(edit stale: store.Table<Name, Bool, store.Unsaved>, machines: [Name]) {
-  claim every machine: Name {
-    stale.has(machine) == ((old stale).has(machine) or machines.has(machine))
-  }
-
-  for machine in machines { stale.put(machine, true) }
-}
-
-fn Holds.holders_of(self, service: Name) -> List<Name> {
-  claim every at: Int {
-    if @copies.row((service, at)) is some(machine) { result.has(machine) }
-  }
-
-  @copies.all().under(service).values()
-}
-
-// Returns the service's watchers that have more than `low` of its copies, and at most `high`.
-fn Holds.watchers_of(self, service: Name, low: Int, high: Int) -> List<Name> {
-  claim every copies in 1..max_replicas_per_machine + 1 {
+// Says of each slot whether its machine is ahead of the place and holds its copies.
+pub fn Holds.ahead_of(self, place: Place) -> List<Bool> {
+  claim if @are_valid() {
     every machine: Name {
-      if low < copies <= high and @watchers.has((service, copies, machine)) { result.has(machine) }
+      @is_among(machine, result)
+        == (@lets_hold(machine) and @stance(machine) is some((own, _)) and own < place)
     }
   }
 
-  var machines = List<Name>()
-  for copies in max(low + 1, 1)..min(high, max_replicas_per_machine) + 1 {
-    invariant every done in max(low + 1, 1)..copies {
-      every machine: Name {
-        if @watchers.has((service, done, machine)) { machines.has(machine) }
-      }
+  seats = @seats()
+  var ahead = List<Bool>()
+  while ahead.size < seats.size {
+    invariant ahead.size <= seats.size
+    invariant every at in 0..ahead.size { ahead[at] == seats.items[at].holds_ahead_of(place) }
+
+    ahead.append(seats.run_from(ahead.size).map(seat => seat.holds_ahead_of(place)))
+  }
+
+  prove every machine: Name {
+    if @are_valid() and @slots.row(machine) is some(slot) {
+      seats.items[slot].is_holding() == @lets_hold(machine)
+    }
+  } by {
+    a_seat_is_exact(self, machine)
+  }
+
+  ahead
+}
+
+// Adds up a service's copies on the machines that are `ahead`, but may stop once they're over
+// `limit`.
+pub fn Holds.count_copies(self, service: Name, ahead: [Bool], limit: Int) -> Int {
+  spec total = @copies_among(service, ahead)
+
+  claim result >= 0 and (result == total or limit < result <= total)
+
+  @hosts.read(service, hosts => hosts.count_copies(ahead, limit)) else 0
+}
+
+// Returns the first `most` of the machines that are `ahead` and host the service.
+pub fn Holds.first_hosts(self, service: Name, ahead: [Bool], most: Size) -> List<Name> {
+  hosts = @hosts.get(service) else return []
+  seats = @seats()
+  var first = List<Slot>()
+  for at in 0..hosts.list.size {
+    slot = hosts.list.get(at).slot
+    if not ahead[slot] { continue }
+    place = seats.get(slot).place
+    if first.size == most and first.last() is some(last) and seats.get(last).place < place {
+      continue
     }
 
-    machines.append(@watchers.all().under((service, copies)).keys().map(key => key.2))
+    first.insert(first.count(other => seats.get(other).place < place), slot)
+    first.truncate(most)
   }
 
-  machines
+  first.map(slot => @owners.get(slot) else panic("a host's slot has an owner"))
 }
 
-// ## Catching up
+// ## Editing
 
-// Brings a machine up to date. `seat` is none unless it's healthy and in line.
-pub fn Holds.set_seat(edit self, machine: Name, seat: Seat?) {
-  claim @seats.row(machine) == seat and not @stale.has(machine)
-  claim every other: Name {
-    if other != machine {
-      @seats.row(other) == (old @seats).row(other) and @stale.has(other) == (old @stale).has(other)
-    }
+// Seats a machine that has no seat. Call `set_spare` for each of its services afterward.
+pub fn Holds.add_seat(edit self, machine: Name, place: Place, is_healthy: Bool, replicas: [Name]) {
+  claim if (old self).are_valid() {
+    @are_valid()
+      and @stance(machine) == (place, is_healthy)
+      and @lists(machine, replicas)
+      and @keep_all_but(old self, machine)
   }
 
-  claim @has_begun() == (old self).has_begun()
-  claim if (old self).are_indexed() { @are_indexed() }
-
-  if @seats.get(machine) != seat {
-    @remove_seat(machine)
-    if seat is some(given) { @add_seat(machine, given) }
+  claim every service: Name {
+    replicas.has(service) or @spare(service) == (old self).spare(service)
   }
 
-  @stale.remove(machine)
-}
-
-fn Holds.add_seat(edit self, machine: Name, seat: Seat) {
-  claim @seats.row(machine) == seat and @seats.differs_only_at(old @seats, machine)
-  claim if (old self).are_indexed() { @are_indexed() }
-
-  add_copies(edit @copies, machine, seat)
-  add_watcher(edit @watchers, machine, seat)
-  @seats.insert(machine, seat)
-}
-
-fn Holds.remove_seat(edit self, machine: Name) {
-  claim @seats.row(machine) is none
-  claim every other: Name {
-    other == machine or @seats.row(other) == (old @seats).row(other)
-  }
-
-  claim if (old self).are_indexed() { @are_indexed() }
-
-  seat = @seats.get(machine) else return
-  remove_copies(edit @copies, machine, seat)
-  remove_watcher(edit @watchers, machine, seat)
-  @seats.remove(machine)
-}
-
-fn add_copies(edit copies: Copies, machine: Name, seat: Seat) {
-  claim lists_copies(copies, machine, seat)
-  claim every key: (Name, Int) {
-    (old copies).row(key) is none or copies.row(key) == (old copies).row(key)
-  }
-
-  claim every service: Name, place: Place {
-    rows_ahead(copies, service, place)
-      == rows_ahead(old copies, service, place) + seat.held_ahead(service, place)
-  }
-
-  held = seat.held()
-  for i, service in held {
-    invariant every name: Name, place: Place {
-      rows_ahead(copies, name, place)
-        == rows_ahead(old copies, name, place)
-          + if seat.place < place { copies_in(held[..i], name) } else { 0 }
+  slot = @take_slot(machine, Seat { place, is_healthy })
+  for done, service in replicas {
+    invariant @slots.row(machine) == slot
+    invariant if (old self).are_valid() {
+      @are_valid()
+        and @stance(machine) == (place, is_healthy)
+        and @keep_all_but(old self, machine)
+        and every other: Name {
+          @copies(machine, other)
+            == if replicas[..done].has(other) { copies_in(replicas, other) } else { 0 }
+        }
     }
 
-    put_copy(edit copies, service, slot(seat.place, i), machine)
+    invariant every other: Name {
+      replicas.has(other) or @spare(other) == (old self).spare(other)
+    }
+
+    if replicas[..done].has(service) { continue }
+    @add_host(service, Host { slot, copies: u16(copies_in(replicas, service)) })
   }
 }
 
-fn remove_copies(edit copies: Copies, machine: Name, seat: Seat) {
-  claim if lists_copies(old copies, machine, seat) {
-    (every key: (Name, Int) {
-      (old copies).row(key) == machine or copies.row(key) == (old copies).row(key)
-    })
-      and every service: Name, place: Place {
-        rows_ahead(copies, service, place)
-          == rows_ahead(old copies, service, place) - seat.held_ahead(service, place)
-      }
+pub fn Holds.update_seat(edit self, machine: Name, place: Place, is_healthy: Bool) {
+  claim if (old self).are_valid() {
+    @are_valid() and @stance(machine) == (place, is_healthy) and @keep_all_but(old self, machine)
   }
 
-  spec was_listed = lists_copies(copies, machine, seat)
-  held = seat.held()
-  for i, service in held {
+  claim every service: Name {
+    @spare(service) == (old self).spare(service)
+      and @copies(machine, service) == (old self).copies(machine, service)
+  }
+
+  slot = @slots.get(machine) else panic("only a machine that has a seat is updated")
+  var seats = @seats()
+  was = seats.get(slot)
+  if was.place == place and was.is_healthy == is_healthy { return }
+  seats.set(slot, Seat { ..was, place, is_healthy })
+  @seat_list.put(0, seats)
+}
+
+// Takes away the machine's seat, if it has one. `replicas` are those that it was seated with.
+pub fn Holds.remove_seat(edit self, machine: Name, replicas: [Name]) {
+  spec was_listed = (old self).are_valid()
+    and ((old self).stance(machine) is none or (old self).lists(machine, replicas))
+
+  claim if was_listed {
+    @are_valid() and @stance(machine) is none and @keep_all_but(old self, machine)
+  }
+
+  claim every service: Name {
+    @spare(service) is none or @spare(service) == (old self).spare(service)
+  }
+
+  slot = @slots.get(machine) else return
+  for done, service in replicas {
+    invariant @slots.row(machine) == slot
     invariant if was_listed {
-      every j in i..held.size { copies.row((held[j], slot(seat.place, j))) == machine }
-    }
-
-    invariant if was_listed {
-      every name: Name, place: Place {
-        rows_ahead(copies, name, place)
-          == rows_ahead(old copies, name, place)
-            - if seat.place < place { copies_in(held[..i], name) } else { 0 }
+      @are_valid() and @keep_all_but(old self, machine) and every other: Name {
+        @copies(machine, other) == 0 or (replicas.has(other) and not replicas[..done].has(other))
       }
     }
 
-    put_copy(edit copies, service, slot(seat.place, i), none)
+    invariant every other: Name {
+      @spare(other) is none or @spare(other) == (old self).spare(other)
+    }
+
+    if not replicas[..done].has(service) { @remove_host(service, slot) }
+  }
+
+  @free_slot(machine, slot)
+}
+
+// Judges a service's hosts again, now that it can spare this many copies.
+pub fn Holds.set_spare(edit self, service: Name, spare: Int) {
+  claim if (old self).are_valid() {
+    @are_valid() and every machine: Name { @keep(old self, machine) }
+  }
+
+  claim @spare(service) is none or @spare(service) == spare
+  claim every other: Name { other == service or @spare(other) == (old self).spare(other) }
+
+  was = @hosts.read(service, hosts => hosts.spare) else return
+  if was == spare { return }
+  hosts = @hosts.get(service) else return
+  changed = hosts.slots_between(min(was, spare), max(was, spare))
+  @put_hosts(service, Hosts { ..hosts, spare }, changed, if spare < was { 1 } else { -1 })
+}
+
+fn Holds.take_slot(edit self, machine: Name, seat: Seat) -> Slot {
+  claim @slots.row(machine) == result and identical(@hosts, old @hosts)
+  claim if (old self).are_valid() and seat.shortfalls == 0 {
+    @are_valid()
+      and @stance(machine) == (seat.place, seat.is_healthy)
+      and @keep_all_but(old self, machine)
+      and every service: Name { @copies(machine, service) == 0 }
+  }
+
+  var seats = @seats()
+  slot = @free.all().limit(1).keys().first() else Slot(seats.size)
+  if slot == seats.size { seats.push(seat) } else { seats.set(slot, seat) }
+  proof no_shortfalls(@hosts, slot)
+  @seat_list.put(0, seats)
+  @free.remove(slot)
+  @owners.insert(slot, machine)
+  @slots.insert(machine, slot)
+  slot
+}
+
+fn Holds.free_slot(edit self, machine: Name, slot: Slot) {
+  claim identical(@hosts, old @hosts)
+    and @stance(machine) is none
+    and @keep_all_but(old self, machine)
+  claim if (old self).are_valid()
+      and (old @slots).row(machine) == slot
+      and every service: Name { (old self).copies(machine, service) == 0 } {
+    @are_valid()
+  }
+
+  @slots.remove(machine)
+  @owners.remove(slot)
+  @free.put(slot, true)
+}
+
+// Whether all that has changed is the copies of one service in one slot, and so its shortfalls.
+spec fn Holds.change_only(self, before: Holds, service: Name, slot: Slot, copies: Int) -> Bool {
+  @are_valid() and every machine: Name {
+    @stance(machine) == before.stance(machine) and every other: Name {
+      @copies(machine, other)
+        == if other == service and @slots.row(machine) == slot {
+          copies
+        } else {
+          before.copies(machine, other)
+        }
+    }
   }
 }
 
-// Adds a copy that's new, or removes one.
-fn put_copy(edit copies: Copies, service: Name, at: Int, holder: Name?) {
-  claim copies.row((service, at)) == holder and copies.differs_only_at(old copies, (service, at))
-  claim holder is none or not (old copies).has((service, at))
-  claim every name: Name, place: Place {
-    rows_ahead(copies, name, place) - rows_ahead(old copies, name, place)
-      == if name != service or at >= slot(place, 0) {
-        0
-      } else if holder is not none {
-        1
-      } else if (old copies).has((service, at)) {
-        -1
-      } else {
-        0
-      }
+fn Holds.add_host(edit self, service: Name, host: Host) {
+  claim identical(@slots, old @slots)
+  claim every other: Name { other == service or @spare(other) == (old self).spare(other) }
+  claim if (old self).are_valid()
+      and any machine: Name { @slots.row(machine) == host.slot }
+      and copies_at(old @hosts, host.slot, service) == 0 {
+    @change_only(old self, service, host.slot, host.copies)
   }
 
-  if holder is some(machine) {
-    copies.insert((service, at), machine)
+  var hosts = @hosts.get(service) else Hosts {}
+  hosts.add(host)
+  changed: List<Slot> = if host.copies > hosts.spare { [host.slot] } else { [] }
+  @put_hosts(service, hosts, changed, 1)
+}
+
+fn Holds.remove_host(edit self, service: Name, slot: Slot) {
+  claim identical(@slots, old @slots)
+  claim every other: Name {
+    @spare(other) is none or @spare(other) == (old self).spare(other)
+  }
+
+  claim if (old self).are_valid() { @change_only(old self, service, slot, 0) }
+
+  var hosts = @hosts.get(service) else return
+  copies = hosts.remove(slot)
+  changed: List<Slot> = if copies > max(hosts.spare, 0) { [slot] } else { [] }
+  @put_hosts(service, hosts, changed, -1)
+}
+
+// Replaces a service's hosts, which adds `step` to the shortfalls of those that have `changed`.
+fn Holds.put_hosts(edit self, service: Name, take hosts: Hosts, changed: [Slot], step: Int) {
+  claim identical(@slots, old @slots) and @hosts.differs_only_at(old @hosts, service)
+  claim @spare(service) is none or @spare(service) == hosts.spare
+  claim every slot: Slot { copies_at(@hosts, slot, service) == hosts.copies(slot) }
+  claim every machine: Name { @stance(machine) == (old self).stance(machine) }
+  claim if (old self).are_valid()
+      and hosts.are_distinct()
+      and (every slot: Slot { hosts.copies(slot) == 0 or @owners.has(slot) })
+      and every slot: Slot {
+        shortfall(hosts, slot) - shortfall((old @hosts).row(service), slot)
+          == step * changed.count(it => it == slot)
+      } {
+    @are_valid()
+  }
+
+  if not changed.is_empty() { @seat_list.put(0, with_shortfalls(@seats(), changed, step)) }
+  if hosts.list.size == 0 { @hosts.remove(service) } else { @hosts.put(service, hosts) }
+}
+
+fn with_shortfalls(before: Paged<Seat>, changed: [Slot], step: Int) -> Paged<Seat> {
+  claim has_gained(result.items, before.items, changed, step)
+
+  var seats = copy before
+  for done, slot in changed {
+    invariant has_gained(seats.items, before.items, changed[..done], step)
+
+    seat = seats.get(slot)
+    seats.set(slot, Seat { ..seat, shortfalls: seat.shortfalls + step })
+  }
+
+  seats
+}
+
+spec fn has_gained(seats: [Seat], before: [Seat], changed: [Slot], step: Int) -> Bool {
+  seats.size == before.size and every slot: Slot {
+    if slot < before.size {
+      seats[slot].place == before[slot].place
+        and seats[slot].is_healthy == before[slot].is_healthy
+        and seats[slot].shortfalls
+          == before[slot].shortfalls + step * changed.count(it => it == slot)
+    }
+  }
+}
+
+// ## Lemmas
+
+proof fn no_shortfalls(hosts: HostTable, slot: Slot) {
+  claim (shortfalls_at(hosts, slot) == 0)
+    == every service: Name { shortfall(hosts.row(service), slot) == 0 }
+
+  rows = hosts.contents().entry_list()
+  prove every row in rows { hosts.row(row.key) == row.value }
+  prove shortfalls_at(hosts, slot) == rows.sum(row => shortfall(row.value, slot))
+}
+
+proof fn a_seat_is_exact(holds: Holds, machine: Name) {
+  claim if holds.are_valid() and holds.slots.row(machine) is some(slot) {
+    slot < holds.seats().items.size
+      and holds.seats().items[slot].is_holding() == holds.lets_hold(machine)
+  }
+
+  if holds.slots.row(machine) is some(slot) { no_shortfalls(holds.hosts, slot) }
+}
+
+// A service's hosts add up to the same as any list of machines that has every one that's seated.
+pub proof fn hosts_add_up(holds: Holds, service: Name, ahead: [Bool], line: [(Name, Place)]) {
+  require holds.are_valid()
+  require sums.has_distinct_keys(line, entry => entry.0)
+  require every machine: Name {
+    holds.stance(machine) is none or any entry in line { entry.0 == machine }
+  }
+
+  claim holds.copies_among(service, ahead)
+    == line.sum(entry => holds.copies_if_among(entry.0, service, ahead))
+
+  if holds.hosts.row(service) is some(hosts) {
+    list = hosts.list.items
+    prove every host in list {
+      holds.owners.row(host.slot) is some(machine)
+        and holds.slots.row(machine) == host.slot
+        and holds.stance(machine) is not none
+        and host.copies_if(ahead) == holds.copies_if_among(machine, service, ahead)
+    } by {
+      prove copies_at(holds.hosts, host.slot, service) == host.copies
+    }
+
+    prove every entry in line {
+      holds.copies_if_among(entry.0, service, ahead) == 0
+        or any host in list { holds.owners.row(host.slot) == entry.0 }
+    }
+
+    sums_agree(
+      list,
+      host => holds.owners.row(host.slot),
+      line,
+      entry => some(entry.0),
+      owner => holds.copies_if_among(owner, service, ahead),
+    )
   } else {
-    copies.remove((service, at))
-  }
-}
-
-fn add_watcher(edit watchers: Watchers, machine: Name, seat: Seat) {
-  claim lists_watcher(watchers, machine, seat)
-  claim every key: (Name, Int, Name) { not (old watchers).has(key) or watchers.has(key) }
-
-  for service in seat.replicas {
-    if seat.watches(service) {
-      watchers.put((service, copies_in(seat.replicas, service), machine), true)
-    }
-  }
-}
-
-fn remove_watcher(edit watchers: Watchers, machine: Name, seat: Seat) {
-  claim every key: (Name, Int, Name) {
-    key.2 == machine or watchers.has(key) == (old watchers).has(key)
-  }
-
-  for service in seat.replicas {
-    if seat.watches(service) {
-      watchers.remove((service, copies_in(seat.replicas, service), machine))
-    }
+    prove every entry in line { holds.copies_if_among(entry.0, service, ahead) == 0 }
   }
 }

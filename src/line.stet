@@ -42,29 +42,46 @@ pub spec fn Fleet.blocks(self, name: Name, service: Name) -> Bool {
       < @required_copies(service)
 }
 
-// Whether the machine has a seat just if it's healthy and in line, with its place and replicas.
-// After a start, the seats have yet to be made.
+// Whether the machine's seat has its place, its health and its replicas. One that's in line lacks a
+// seat only after a start, until its turn comes.
 spec fn Fleet.has_true_seat(self, name: Name) -> Bool {
-  is_due = @line.has(name) and @machines.row(name)?.health is some(:healthy(_))
-  match @holds.seats.row(name) {
-    none => not (is_due and @holds.has_begun())
-    some(seat) =>
-      is_due and @line.row(name) == seat.place and @machines.row(name)?.replicas == seat.replicas
+  match @holds.stance(name) {
+    none => not @line.has(name) or not @begun.has(0) or @unseated.has(name)
+    some((place, is_healthy)) => @line.row(name) == place
+      and is_healthy == (@last_heard(name) is not none)
+      and @holds.lists(name, @replicas_of(name))
   }
 }
 
-// Whether the holds are right for every machine that isn't marked as stale. State.rules proves that
-// every change keeps this true.
+spec fn Fleet.is_judged(self, service: Name) -> Bool {
+  @holds.spare(service) is none or @holds.spare(service) == spare_in(@counts, @services, service)
+}
+
+// Whether the holds are right for every machine that has a seat. State.rules proves that every
+// change keeps this true.
 pub spec fn Fleet.has_true_holds(self) -> Bool {
   opaque
-  @holds.are_indexed()
-    and (every name: Name { @holds.stale.has(name) or @has_true_seat(name) })
-    and every service: Name { @holds.suit(service, spare_in(@counts, @services, service)) }
+  @holds.are_valid()
+    and (every name: Name { @has_true_seat(name) })
+    and every service: Name { @is_judged(service) }
+}
+
+// The same, but for one machine that has been edited. Any seat that it has still lists `replicas`.
+spec fn Fleet.has_true_holds_but_for(self, edited: Name, replicas: [Name]) -> Bool {
+  @holds.are_valid()
+    and (@holds.stance(edited) is none or @holds.lists(edited, replicas))
+    and (every name: Name { name == edited or @has_true_seat(name) })
+    and every service: Name { @is_judged(service) }
 }
 
 // So they're true after a restart, whatever was saved.
 pub proof fn new_holds_are_true(fleet: Fleet) {
-  claim Fleet { ..fleet, holds: Holds.new() }.has_true_holds()
+  claim Fleet {
+    ..fleet,
+    holds: Holds.new(),
+    unseated: store.Table(),
+    begun: store.Table(),
+  }.has_true_holds()
 }
 
 spec fn spare_in(
@@ -79,17 +96,17 @@ spec fn spare_in(
 
 // Whether all that has changed is the holds.
 pub spec fn Fleet.differs_only_in_holds(self, before: Fleet) -> Bool {
-  identical(self, Fleet { ..before, holds: @holds })
+  identical(self, Fleet { ..before, holds: @holds, unseated: @unseated, begun: @begun })
 }
 
 pub spec fn Fleet.is_sound(self) -> Bool { @has_true_counts() and @has_true_holds() }
 
 pub spec fn Fleet.has_settled_holds(self) -> Bool {
-  @holds.have_begun() and @holds.stale.contents().size() == 0
+  @begun.row(0) is not none and @unseated.contents().size() == 0
 }
 
 // Whether the holds can be taken at their word.
-pub spec fn Fleet.is_ready(self) -> Bool { @is_sound() and @holds.is_settled() }
+pub spec fn Fleet.is_ready(self) -> Bool { @is_sound() and @has_settled_holds() }
 
 // Whether each of the machine's services would still have its required copies, if every machine
 // that's ahead of the place and holds copies went down.
@@ -140,7 +157,7 @@ pub fn Fleet.set_place(edit self, name: Name, place: Place?) {
 
   if @line.get(name) == place { return }
   if place is some(given) { @line.put(name, given) } else { @line.remove(name) }
-  @holds.mark(name)
+  @reseat(name, @replicas_of(name))
 }
 
 pub fn Fleet.place(self, name: Name) -> Place { @line.get(name) else last_place }
@@ -149,36 +166,79 @@ pub fn Fleet.machines_in_line(self) -> List<Name> {
   @line.all().to_list().sorted_by(((_, place)) => place).map(((name, _)) => name)
 }
 
-// Brings the holds of up to `most` machines up to date, and returns whether that was all of them.
+// Seats up to `most` of the machines that were in line at the start, and returns whether that was
+// all of them.
 pub fn Fleet.settle(edit self, most: Size = machine_batch) -> Bool {
-  claim @differs_only_in_holds(old self) and result == @holds.is_settled()
+  claim @differs_only_in_holds(old self) and result == @is_settled()
   claim if (old self).has_true_holds() { @has_true_holds() }
 
-  // Each batch settles some machine and unsettles none, so the batches come to an end.
-  claim @holds.has_begun()
-  claim if (old @holds).has_begun() and not result and most > 0 {
-    any name: Name { (old @holds).stale.has(name) and not @holds.stale.has(name) }
+  // Each batch seats some machine and unseats none, so the batches come to an end.
+  claim @begun.has(0)
+  claim if (old @begun).has(0) and not result and most > 0 {
+    any name: Name { (old @unseated).has(name) and not @unseated.has(name) }
   }
 
-  claim if (old @holds).has_begun() {
-    every name: Name { (old @holds).stale.has(name) or not @holds.stale.has(name) }
+  claim if (old @begun).has(0) {
+    every name: Name { (old @unseated).has(name) or not @unseated.has(name) }
   }
 
-  if not @holds.has_begun() { @holds.begin(@line.all().keys()) }
-  names = @holds.stale.all().limit(most).keys()
+  if not @begun.has(0) { @begin() }
+  names = @unseated.all().limit(most).keys()
   for name in names { @settle_machine(name) }
 
-  @holds.is_settled()
+  @is_settled()
+}
+
+fn Fleet.begin(edit self) {
+  claim @begun.has(0)
+  claim if (old self).has_true_holds() { @has_true_holds() }
+
+  mark_all(edit @unseated, @line.all().keys())
+  @begun.put(0, true)
+}
+
+fn mark_all(edit marks: store.Table<Name, Bool, store.Unsaved>, names: [Name]) {
+  claim every name: Name {
+    marks.has(name) == ((old marks).has(name) or names.has(name))
+  }
+
+  for name in names { marks.put(name, true) }
 }
 
 fn Fleet.settle_machine(edit self, name: Name) {
   claim if (old self).has_true_holds() { @has_true_holds() }
-  claim @holds.has_begun() == (old @holds).has_begun()
   claim every other: Name {
-    @holds.stale.has(other) == (other != name and (old @holds).stale.has(other))
+    @unseated.has(other) == (other != name and (old @unseated).has(other))
   }
 
-  @holds.set_seat(name, @seat(name))
+  @reseat(name, @replicas_of(name))
+  @unseated.remove(name)
+}
+
+pub fn Fleet.is_settled(self) -> Bool {
+  claim result == @has_settled_holds()
+
+  @begun.has(0) and @unseated.size() == 0
+}
+
+fn Fleet.replicas_of(self, name: Name) -> List<Name> { @machines.get(name)?.replicas else [] }
+
+// Brings a machine's seat up to date. If it has one, that lists `seated_with`.
+fn Fleet.reseat(edit self, name: Name, seated_with: [Name]) {
+  claim if (old self).has_true_holds_but_for(name, seated_with) {
+    @has_true_holds() and (@holds.stance(name) is not none) == @line.has(name)
+  }
+
+  place = @line.get(name) else return @holds.remove_seat(name, seated_with)
+  replicas = @replicas_of(name)
+  is_healthy = @machines.get(name)?.health is some(:healthy(_))
+  if @holds.has_seat(name) and replicas == seated_with {
+    return @holds.update_seat(name, place, is_healthy)
+  }
+
+  @holds.remove_seat(name, seated_with)
+  @holds.add_seat(name, place, is_healthy, replicas)
+  @judge_hosts(replicas)
 }
 
 // The copies that a service could lose, were every machine in maintenance that isn't late healthy
@@ -190,55 +250,31 @@ fn Fleet.spare(self, service: Name) -> Int {
   counts.healthy + counts.returning - (@services.get(service)?.required else 0)
 }
 
-// Marks the machines that are affected now that the counts have `gained` in place of `lost`.
-fn Fleet.mark_hosts(edit self, lost: [Name], gained: [Name]) {
-  claim @holds.have_only_marked(old @holds)
+// Call this after any edit to what these services can spare.
+fn Fleet.judge_hosts(edit self, services: [Name]) {
+  claim if (old @holds).are_valid() {
+    @holds.are_valid() and every name: Name { @holds.keep(old @holds, name) }
+  }
+
   claim every service: Name {
-    if (old @holds).are_indexed()
-        and (old @holds).suit(service, @spare_before(service, lost, gained)) {
-      @holds.suit(service, spare_in(@counts, @services, service))
-    }
+    if services.has(service) or (old self).is_judged(service) { @is_judged(service) }
   }
 
-  if lost == gained or @holds.seats.size() == 0 { return }
-  services = lost + gained
   for done, service in services {
-    invariant @holds.have_only_marked(old @holds)
-    invariant every other in services[..done] {
-      if (old @holds).are_indexed()
-          and (old @holds).suit(other, @spare_before(other, lost, gained)) {
-        @holds.suit(other, spare_in(@counts, @services, other))
-      }
+    invariant if (old @holds).are_valid() {
+      @holds.are_valid() and every name: Name { @holds.keep(old @holds, name) }
     }
 
-    spare = @spare(service)
-    @holds.mark_hosts(service, spare - copies_in(gained, service) + copies_in(lost, service), spare)
+    invariant every other: Name {
+      if services[..done].has(other) or (old self).is_judged(other) { @is_judged(other) }
+    }
+
+    @holds.set_spare(service, @spare(service))
   }
-}
-
-spec fn Fleet.spare_before(self, service: Name, lost: [Name], gained: [Name]) -> Int {
-  spare_in(@counts, @services, service) - copies_in(gained, service) + copies_in(lost, service)
-}
-
-fn Fleet.seat(self, name: Name) -> Seat? {
-  claim (result is not none)
-    == (@line.has(name) and @machines.row(name)?.health is some(:healthy(_)))
-  claim if result is some(seat) {
-    @line.row(name) == seat.place
-      and @machines.row(name)?.replicas == seat.replicas
-      and every service: Name { seat.suits(service, spare_in(@counts, @services, service)) }
-  }
-
-  place = try @line.get(name)
-  machine = try @machines.get(name)
-  if not machine.is_healthy() { return none }
-  replicas = machine.replicas
-  stuck_on = replicas.first_where(service => copies_in(replicas, service) > @spare(service))
-  Seat { place, replicas, stuck_on }
 }
 
 pub fn Fleet.settled(self) -> Fleet {
-  claim result.differs_only_in_holds(self) and result.holds.is_settled()
+  claim result.differs_only_in_holds(self) and result.is_settled()
   claim if @has_true_holds() { result.has_true_holds() }
 
   var fleet = copy self
@@ -285,18 +321,36 @@ pub fn Fleet.held_count(self, service: Name, place: Place) -> Int {
   claim result >= 0
   claim if @is_ready() { result == @held_ahead(service, place) }
 
-  prove if @is_ready() {
-    @holds.seated_ahead(service, place) == @held_ahead(service, place)
-  } by {
-    seats_add_up(self, service, place)
+  @holds.count_copies(service, @holders_ahead(place), Int.max_value())
+}
+
+// Picks out the machines that are ahead of a place and hold their copies.
+fn Fleet.holders_ahead(self, place: Place) -> List<Bool> {
+  claim if @is_ready() {
+    every service: Name {
+      @holds.copies_among(service, result) == @held_ahead(service, place)
+    }
   }
 
-  @holds.held_ahead(service, place)
+  ahead = @holds.ahead_of(place)
+  prove every service: Name {
+    if @is_ready() {
+      @holds.copies_among(service, ahead) == @held_ahead(service, place)
+    }
+  } by {
+    holders_add_up(self, service, place, ahead)
+  }
+
+  ahead
 }
 
 // Whether a machine holds its copies, in a fleet that's settled.
 pub fn Fleet.is_holding(self, name: Name) -> Bool {
   claim if @is_ready() { result == @holds_copies(name) }
+
+  prove if @is_ready() { @holds.lets_hold(name) == @holds_copies(name) } by {
+    holding_is_exact(self, name)
+  }
 
   @holds.is_holding(name)
 }
@@ -322,7 +376,7 @@ pub fn Fleet.blockers(self, name: Name) -> List<Name> {
   }
 
   machine = @machine(name)
-  place = @place(name)
+  ahead = @holders_ahead(@place(name))
   var blockers = List<Name>()
   if machine.health.outage() is not none { return blockers }
   for done, service in machine.replicas {
@@ -338,8 +392,9 @@ pub fn Fleet.blockers(self, name: Name) -> List<Name> {
       }
     }
 
-    free = @healthy_elsewhere(machine, service) - @held_count(service, place)
-    if free < @required(service) { blockers.push_unique(service) }
+    if machine.replicas[..done].has(service) { continue }
+    room = @healthy_elsewhere(machine, service) - @required(service)
+    if @holds.count_copies(service, ahead, limit: room) > room { blockers.push(service) }
   }
 
   blockers
@@ -375,48 +430,39 @@ proof fn none_are_returning(fleet: Fleet, service: Name) {
   prove rows.sum(row => row.value.returning_copies(service)) == 0
 }
 
-proof fn a_seat_is_exact(fleet: Fleet, name: Name, service: Name, place: Place) {
+proof fn holding_is_exact(fleet: Fleet, name: Name) {
   require fleet.is_ready()
-  claim fleet.holds.is_holding(name) == fleet.holds_copies(name)
-  claim match fleet.holds.seats.row(name) {
-    some(seat) => fleet.line.has(name)
-      and seat.held_ahead(service, place) == fleet.held_by(name, service, place)
-    none => fleet.held_by(name, service, place) == 0
-  }
+  claim fleet.holds.lets_hold(name) == fleet.holds_copies(name)
 
-  if fleet.holds.seats.row(name) is some(seat) {
-    prove every other: Name {
-      seat.suits(other, spare_in(fleet.counts, fleet.services, other))
+  prove fleet.has_true_seat(name)
+  prove every service in fleet.replicas_of(name) {
+    if fleet.line.has(name) {
+      fleet.holds.copies(name, service) == copies_in(fleet.replicas_of(name), service)
+        and fleet.holds.copies(name, service) > 0
+        and fleet.holds.spare(service) == spare_in(fleet.counts, fleet.services, service)
     }
   }
 }
 
-proof fn seats_add_up(fleet: Fleet, service: Name, place: Place) {
+proof fn holders_add_up(fleet: Fleet, service: Name, place: Place, ahead: [Bool]) {
   require fleet.is_ready()
-  claim fleet.holds.seated_ahead(service, place) == fleet.held_ahead(service, place)
-
-  seats = fleet.holds.seats.entries()
-  prove every entry in seats {
-    fleet.line.has(entry.0)
-      and entry.1.held_ahead(service, place) == fleet.held_by(entry.0, service, place)
-  } by {
-    a_seat_is_exact(fleet, entry.0, service, place)
+  require every name: Name {
+    fleet.holds.is_among(name, ahead)
+      == (fleet.holds.lets_hold(name)
+        and fleet.holds.stance(name) is some((own, _))
+        and own < place)
   }
 
-  // The machines in line that have no seat add nothing to the sum.
-  prove every entry in fleet.line.entries() {
-    fleet.holds.seats.has(entry.0) or fleet.held_by(entry.0, service, place) == 0
+  claim fleet.holds.copies_among(service, ahead) == fleet.held_ahead(service, place)
+
+  line = fleet.line.entries()
+  prove every entry in line {
+    fleet.holds.copies_if_among(entry.0, service, ahead) == fleet.held_by(entry.0, service, place)
   } by {
-    a_seat_is_exact(fleet, entry.0, service, place)
+    holding_is_exact(fleet, entry.0)
   }
 
-  sums_agree(
-    seats,
-    entry => entry.0,
-    fleet.line.entries(),
-    entry => entry.0,
-    name => fleet.held_by(name, service, place),
-  )
+  hosts_add_up(fleet.holds, service, ahead, line)
 }
 
 // A machine that's released on time is still expected back, so those ahead hold what they did.

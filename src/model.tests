@@ -2,6 +2,7 @@
 // keeps no counts, and works out from the time whether a machine has gone silent.
 import random
 import ./bench { Bench }
+import ./fleet
 import ./names { Name }
 
 // This is short, so that many machines become late.
@@ -421,6 +422,7 @@ test "a long line agrees with the plain model" (seed: u32) {
         expect bench.agent(name, "HEALTHY {outage}") == model.healthy_report(name, outage)
       }
       11 => {
+        if turn % 2 == 0 { fleet.restart(edit bench.state.fleet) }
         model.seconds += 30
         bench.now += 30s
       }

@@ -108,9 +108,7 @@ pub fn call_in(edit state: State, name: Name, heard_at: Moment, now: Moment) -> 
   }
 
   claim if succeeds and result is none {
-    was_in_service
-      and not state.fleet.holds.is_settled()
-      and state.fleet.is_heard_since(name, heard_at)
+    was_in_service and not state.fleet.is_settled() and state.fleet.is_heard_since(name, heard_at)
   }
 
   claim if succeeds and was_in_service and result is some(:idle | :wait(_)) {

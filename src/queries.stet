@@ -63,7 +63,7 @@ fn blocker_lines(fleet: Fleet, name: Name) -> List<Text> {
 fn blocker_line(fleet: Fleet, name: Name, service: Name, down: Map<Name, List<Name>>) -> Text {
   elsewhere = fleet.healthy_elsewhere(fleet.machine(name), service)
   held = fleet.held_count(service, fleet.place(name))
-  ahead = fleet.holds.holders_ahead(service, fleet.place(name), max_names)
+  ahead = fleet.holds.first_hosts(service, fleet.holds.ahead_of(fleet.place(name)), max_names)
   counts = "required={fleet.required(service)} elsewhere={elsewhere} held={held}"
   "{service} {counts} ahead={ahead.join(",")} down={down[service].join(",")}"
 }

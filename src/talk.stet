@@ -160,7 +160,7 @@ fn age_machines(limits: Limits) {
 
 // This only saves a query from settling a copy, so it can be skipped while the store is read-only.
 fn settle_holds() {
-  var is_done = database.state().fleet.holds.is_settled()
+  var is_done = database.state().fleet.is_settled()
   while not is_done {
     is_done = database.change(rules.no_caller(), (state, tx) => {
       tx.allow_when_full()
