@@ -15,14 +15,18 @@ pub spec fn Fleet.holds_copies(self, name: Name) -> Bool {
     }
 }
 
-// The copies of a service that a machine holds, if it's ahead of the place.
-pub spec fn Fleet.held_by(self, name: Name, service: Name, place: Place) -> Int {
-  opaque
-  if @holds_copies(name) and @place(name) < place and @machines.row(name) is some(machine) {
+pub spec fn Fleet.held_copies(self, name: Name, service: Name) -> Int {
+  if @holds_copies(name) and @machines.row(name) is some(machine) {
     machine.healthy_copies(service)
   } else {
     0
   }
+}
+
+// The copies of a service that a machine holds, if it's ahead of the place.
+pub spec fn Fleet.held_by(self, name: Name, service: Name, place: Place) -> Int {
+  opaque
+  if @place(name) < place { @held_copies(name, service) } else { 0 }
 }
 
 // This adds up the machines in line, and doesn't use the holds that are kept.
@@ -40,6 +44,13 @@ pub spec fn Fleet.blocks(self, name: Name, service: Name) -> Bool {
         - machine.healthy_copies(service)
         - @held_ahead(service, @place(name))
       < @required_copies(service)
+}
+
+// Whether these are the machines in line, each ahead of the next.
+pub spec fn Fleet.is_lined_up_as(self, names: [Name]) -> Bool {
+  (every name: Name { names.has(name) == @line.has(name) }) and every j in 0..names.size {
+    every i in 0..j { @place(names[i]) < @place(names[j]) }
+  }
 }
 
 // Whether the machine's seat has its place, its health and its replicas. One that's in line lacks a
@@ -163,7 +174,26 @@ pub fn Fleet.set_place(edit self, name: Name, place: Place?) {
 pub fn Fleet.place(self, name: Name) -> Place { @line.get(name) else last_place }
 
 pub fn Fleet.machines_in_line(self) -> List<Name> {
-  @line.all().to_list().sorted_by(((_, place)) => place).map(((name, _)) => name)
+  claim @is_lined_up_as(result)
+
+  var entries = @line.all().to_list()
+  entries.sort_by(entry => entry.1)
+  for at in 1..entries.size {
+    invariant every j in 0..min(at, entries.size) {
+      every i in 0..j { entries[i].1 < entries[j].1 }
+    }
+
+    if entries[at - 1].1 == entries[at].1 { panic("no two orders have the same number") }
+  }
+
+  prove every entry in entries { @line.row(entry.0) == entry.1 }
+  prove every name: Name {
+    if @line.has(name) {
+      any entry in entries { entry.0 == name }
+    }
+  }
+
+  entries.map(entry => entry.0)
 }
 
 // Seats up to `most` of the machines that were in line at the start, and returns whether that was
@@ -171,6 +201,8 @@ pub fn Fleet.machines_in_line(self) -> List<Name> {
 pub fn Fleet.settle(edit self, most: Size = machine_batch) -> Bool {
   claim @differs_only_in_holds(old self) and result == @is_settled()
   claim if (old self).has_true_holds() { @has_true_holds() }
+
+  claim if (old self).has_settled_holds() { @has_settled_holds() }
 
   // Each batch seats some machine and unseats none, so the batches come to an end.
   claim @begun.has(0)
@@ -463,6 +495,29 @@ proof fn holders_add_up(fleet: Fleet, service: Name, place: Place, ahead: [Bool]
   }
 
   hosts_add_up(fleet.holds, service, ahead, line)
+}
+
+pub proof fn those_before_are_ahead(fleet: Fleet, names: [Name], at: Int, service: Name) {
+  require fleet.is_lined_up_as(names), 0 <= at < names.size
+  claim fleet.held_ahead(service, fleet.place(names[at]))
+    == names[..at].sum(name => fleet.held_copies(name, service))
+
+  place = fleet.place(names[at])
+  prove every name in names[..at] {
+    fleet.line.has(name) and fleet.held_by(name, service, place) == fleet.held_copies(name, service)
+  }
+
+  prove every entry in fleet.line.entries() {
+    fleet.held_by(entry.0, service, place) == 0 or names[..at].has(entry.0)
+  }
+
+  sums_agree(
+    names[..at],
+    name => name,
+    fleet.line.entries(),
+    entry => entry.0,
+    name => fleet.held_by(name, service, place),
+  )
 }
 
 // A machine that's released on time is still expected back, so those ahead hold what they did.

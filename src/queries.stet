@@ -1,5 +1,5 @@
 // The requests that only read.
-import ./fleet { Fleet, Health, Machine }
+import ./fleet { Fleet, Health, Machine, those_before_are_ahead }
 import ./names { Name }
 import ./orders
 import ./protocol { Query }
@@ -69,28 +69,93 @@ fn blocker_line(fleet: Fleet, name: Name, service: Name, down: Map<Name, List<Na
 }
 
 fn queue_lines(fleet: Fleet) -> List<Text> {
-  fleet.machines_in_line().map(name => {
-    urgency = if orders.is_urgent_place(fleet.place(name)) { "urgent" } else { "routine" }
-    "{name} {urgency} {standing(fleet, name).name}"
-  })
+  names = fleet.machines_in_line()
+  var lines = List<Text>()
+  for at, standing in standings(fleet, names) {
+    urgency = if orders.is_urgent_place(fleet.place(names[at])) { "urgent" } else { "routine" }
+    lines.push("{names[at]} {urgency} {standing.name}")
+  }
+
+  lines
 }
 
 type Standing = ready | waiting | stuck | away
 
-fn standing(fleet: Fleet, name: Name) -> Standing {
+spec fn Standing.is_true_of(self, fleet: Fleet, name: Name) -> Bool {
+  is_blocked = any service: Name { fleet.blocks(name, service) }
+  match self {
+    :ready => fleet.holds_copies(name) and not is_blocked
+    :waiting => fleet.holds_copies(name) and is_blocked
+    :stuck => fleet.last_heard(name) is not none and not fleet.holds_copies(name)
+    :away => fleet.last_heard(name) is none
+  }
+}
+
+// Adds up the held copies on its way down the line, which is quicker than asking for each machine.
+fn standings(fleet: Fleet, names: [Name]) -> List<Standing> {
+  proved require fleet.is_lined_up_as(names)
+  claim if succeeds { result.size == names.size }
   claim if succeeds and fleet.is_ready() {
-    is_blocked = any service: Name { fleet.blocks(name, service) }
-    match result {
-      :ready => fleet.holds_copies(name) and not is_blocked
-      :waiting => fleet.holds_copies(name) and is_blocked
-      :stuck => fleet.last_heard(name) is not none and not fleet.holds_copies(name)
-      :away => fleet.last_heard(name) is none
+    every at, standing in result { standing.is_true_of(fleet, names[at]) }
+  }
+
+  var all = List<Standing>(), held = Map<Name, Int>()
+  for done, name in names {
+    invariant all.size == done
+    invariant if fleet.is_ready() {
+      (every at, standing in all { standing.is_true_of(fleet, names[at]) })
+        and every service: Name {
+          (held.get(service) else 0)
+            == names[..done].sum(ahead => fleet.held_copies(ahead, service))
+        }
+    }
+
+    prove every service: Name {
+      if fleet.is_ready() {
+        (held.get(service) else 0) == fleet.held_ahead(service, fleet.place(name))
+      }
+    } by {
+      those_before_are_ahead(fleet, names, done, service)
+    }
+
+    all.push(standing_behind(fleet, name, edit held))
+  }
+
+  all
+}
+
+// `held` is the copies that are held ahead of the machine, and any that it holds are added.
+fn standing_behind(fleet: Fleet, name: Name, edit held: Map<Name, Int>) -> Standing {
+  claim if succeeds and fleet.is_ready() {
+    every service: Name {
+      (held.get(service) else 0)
+        == ((old held).get(service) else 0) + fleet.held_copies(name, service)
     }
   }
 
-  if not fleet.machine(name).is_healthy() { return :away }
+  claim if succeeds and fleet.is_ready() and every service: Name {
+    ((old held).get(service) else 0) == fleet.held_ahead(service, fleet.place(name))
+  } {
+    result.is_true_of(fleet, name)
+  }
+
+  machine = fleet.machine(name)
+  if not machine.is_healthy() { return :away }
   if not fleet.is_holding(name) { return :stuck }
-  if fleet.blockers(name).is_empty() { :ready } else { :waiting }
+  is_blocked = Set.of(machine.replicas).any(service => {
+    fleet.healthy_elsewhere(machine, service) - (held.get(service) else 0) < fleet.required(service)
+  })
+
+  for done, service in machine.replicas {
+    invariant every other: Name {
+      (held.get(other) else 0)
+        == ((old held).get(other) else 0) + machine.replicas[..done].count(it => it == other)
+    }
+
+    held[service] = (held.get(service) else 0) + 1
+  }
+
+  if is_blocked { :waiting } else { :ready }
 }
 
 fn order_lines(state: State, machine: Name) -> List<Text> {
