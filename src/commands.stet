@@ -200,3 +200,14 @@ pub fn adds_data(command: Command) -> Bool {
     :machine_down(_) | :rack_down(_) => false
   }
 }
+
+// Whether the command would add data to this state, and not just repeat or adjust what's there.
+pub fn needs_memory(state: State, command: Command) -> Bool {
+  match command {
+    :set_service(name, _) => not state.fleet.services.has(name)
+    :set_machine(name, _, replicas) => state.fleet.machines.get(name)?.replicas != replicas
+    :order(machine, id, _) => not state.orders.rows.has((machine, id))
+    :requeue(machine, id) => state.orders.rows.get((machine, id))?.status != :pending
+    else => false
+  }
+}

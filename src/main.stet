@@ -76,7 +76,10 @@ fn serve(address: net.Address, agents_file: Path, settings: talk.Settings) {
     port => Console.line("listening on {address.line_with_port(port)}"),
     connection => talk.handle_connection(edit connection, settings),
     talk.send_goodbye,
-    background: () => config.reload_tokens(agents_file, 1s),
+    background: () => {
+      // The holds take their memory now, before new orders can.
+      _ = tasks.all(talk.settle_holds, () => config.reload_tokens(agents_file, 1s))
+    },
   )
   if not has_listened { tasks.quit(1) }
 }

@@ -21,6 +21,10 @@ import ./state { database }
 const max_line_size = 40_000
 const sign_in_timeout = 10s
 
+// The bytes of memory that are kept free for the work that has already been accepted. That's mostly
+// for QUEUE and MACHINES, since the store stops any large request once its own share is full.
+const reserve_per_machine = 512
+
 // One agent mustn't be able to fill the listener. Even one that abandons a connection after each
 // call has only about ten open, since they time out.
 const agent_connections = slots.Limit { name: "agent connections", max_per_key: 32 }
@@ -123,9 +127,14 @@ fn save_command(command: Command) -> Text {
   claim before commands.run(_, given) { given == command }
   claim if succeeds { commands.run returned _ }
 
+  reserve = database.state().fleet.machines.size() * reserve_per_machine
+  is_short = not config.has_memory_for_growth(reserve)
   database.change(rules.no_caller(), (state, tx) => {
     if not commands.adds_data(command) { tx.allow_when_full() }
-    commands.run(edit state, command)
+    is_refused = is_short and commands.needs_memory(state, command)
+    reply = commands.run(edit state, command)  // Any other reason to refuse it comes first.
+    if is_refused { fail Rejection.try_again }
+    reply
   })
 }
 
@@ -158,8 +167,9 @@ fn age_machines(limits: Limits) {
   }
 }
 
-// This only saves a query from settling a copy, so it can be skipped while the store is read-only.
-fn settle_holds() {
+// A call that needs the holds finishes this itself, and a query can settle a copy. So it can be
+// skipped while the store is read-only.
+pub fn settle_holds() {
   var is_done = database.state().fleet.is_settled()
   while not is_done {
     is_done = database.change(rules.no_caller(), (state, tx) => {
