@@ -8,8 +8,9 @@ import ./rejection { Rejection }
 import ./state { State }
 
 // Returns the answer, or none if there were too many machines to mark or to settle in one change.
-// Then save the draft and call this again, so that no report is answered while a quiet machine
-// still counts. `heard_at` is when the server read the report, however long it has waited since.
+// Then save the draft and call this again, so that no report but DOWN is answered while a quiet
+// machine still counts. `heard_at` is when the server read the report, however long it has waited
+// since.
 pub fn run(
   edit state: State,
   machine: Name,
@@ -20,7 +21,7 @@ pub fn run(
 ) -> Answer? {
   spec is_recent = now - limits.silence <= heard_at <= now
 
-  claim if succeeds and result is not none {
+  claim if succeeds and result is not none and report is not :down {
     state.fleet.counts_only_the_recent(now, limits.silence)
   }
 
@@ -31,9 +32,10 @@ pub fn run(
       or (report is :call and not state.fleet.is_settled())
   }
 
-  // Whenever a report is answered, just those machines are late whose time is up. Only a new bundle
-  // renews that time. The condition leaves out a limit of 0s, and the earliest time that there is.
-  claim if succeeds and result is not none and now - limits.outage < now {
+  // Whenever any other report is answered, just those machines are late whose time is up. Only a
+  // new bundle renews that time. The condition leaves out a limit of 0s, and the earliest time that
+  // there is.
+  claim if succeeds and result is not none and report is not :down and now - limits.outage < now {
     state.fleet.knows_who_is_late(now, limits.outage)
   }
 
@@ -143,8 +145,10 @@ pub fn run(
     state.fleet.outage_of(machine) is none
   }
 
-  // DOWN is accepted from any machine in the map.
-  claim if report is :down and (old state).fleet.machines.has(machine) { succeeds }
+  // DOWN is accepted from any machine in the map, and is never put off.
+  claim if report is :down and (old state).fleet.machines.has(machine) {
+    succeeds and result is not none
+  }
 
   // Once an agent has said that its machine isn't serving, no earlier health check can undo that.
   claim if report is :down | :broken(_) and succeeds and result is not none {
@@ -156,7 +160,8 @@ pub fn run(
     fail Rejection.try_again
   }
 
-  if not state.fleet.age(now, limits) { return none }
+  is_up_to_date = state.fleet.age(now, limits)
+  if not is_up_to_date and report is not :down { return none }
   match report {
     :call => outages.call_in(edit state, machine, heard_at, now)
     :confirm(id) => {

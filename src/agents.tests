@@ -245,6 +245,18 @@ test "no call is answered until all of the quiet machines have been marked" {
   expect bench.agent("m0", "CALL") == "OK WAIT db"
 }
 
+test "an accident is saved at once, however many machines are due to be marked" {
+  var bench = Bench(["SERVICE db 1"])
+  for i in 0..100 {
+    expect bench.operator("MACHINE m{i} r1 db") == "OK"
+    expect bench.agent(Name("m{i}"), "CALL") == "OK IDLE"
+  }
+
+  now = bench.now + 3m
+  expect run(edit bench.state, "m99", :down, now, now, bench.limits) is some(:noted)
+  expect bench.state.fleet.machine("m99").health is :failed(_)
+}
+
 test "no call is answered until every machine ahead has been given its holds" {
   var bench = Bench(["SERVICE db 101", "SERVICE web 100", "MACHINE z r1 web"])
   for i in 0..100 {
