@@ -15,13 +15,10 @@ spec fn reports_down(command: Command, state: State, name: Name) -> Bool {
 
 // Returns the reply.
 pub fn run(edit state: State, command: Command) -> Text {
+  claim if succeeds { state.follows_from(old state) }
+
   // No command starts maintenance, or renews the time of a release.
-  claim every name: Name {
-    if state.fleet.is_in_maintenance(name) {
-      (old state).fleet.is_in_maintenance(name)
-        and state.fleet.machines.row(name)?.release == (old state).fleet.machines.row(name)?.release
-    }
-  }
+  claim outages.starts_no_maintenance(old state, state)
 
   // No command ends a machine's outage, even by taking it out of the map or putting it back.
   claim every name: Name {

@@ -344,6 +344,9 @@ pub fn Fleet.machines_in(self, rack: Name) -> List<Name> {
 
 // Adds a machine, or replaces its rack and its replicas and leaves its health as it is.
 pub fn Fleet.set_machine(edit self, name: Name, rack: Name, take replicas: List<Name>) {
+  claim if (old self).has_true_counts() { @has_true_counts() }
+  claim if (old self).has_true_holds() { @has_true_holds() }
+
   if @services.has(rack) { fail Rejection.rack_is_service }
   if replicas.size > max_replicas_per_machine { fail Rejection.over_quota }
   if not replicas.all(service => @services.has(service)) { fail Rejection.no_such_service }
@@ -362,6 +365,9 @@ fn Fleet.admit(edit self, name: Name) -> Health {
 }
 
 pub fn Fleet.retire_machine(edit self, name: Name) {
+  claim if (old self).has_true_counts() { @has_true_counts() }
+  claim if (old self).has_true_holds() { @has_true_holds() }
+
   machine = @machine(name)
   if machine.health.outage() is some(outage) { @retired_outages.put(name, outage) }
   @put_machine(name, none)

@@ -48,6 +48,16 @@ pub spec fn times_only_new_bundles(name: Name, before: State, after: State, now:
   }
 }
 
+// Whether each machine that's in maintenance was so already, with the same release.
+pub spec fn starts_no_maintenance(before: State, after: State) -> Bool {
+  every name: Name {
+    if after.fleet.is_in_maintenance(name) {
+      before.fleet.is_in_maintenance(name)
+        and after.fleet.machines.row(name)?.release == before.fleet.machines.row(name)?.release
+    }
+  }
+}
+
 // Whether the machine's release, if it has one, is the one that it had or one that's made now.
 spec fn keeps_lateness(name: Name, before: State, after: State, now: Moment) -> Bool {
   if after.fleet.machines.row(name)?.release is some(release) {
@@ -80,7 +90,13 @@ pub fn call_in(edit state: State, name: Name, heard_at: Moment, now: Moment) -> 
   }
 
   claim touches_only(name, before, state)
-  claim if not was_in_service { identical(state, before) }
+  claim if before.fleet.outage_of(name) is some(outage) {
+    identical(state, before)
+      and succeeds
+      and result is some(:outage(number, _))
+      and number == outage
+  }
+
   claim if succeeds and was_in_service and result is some(:outage(_, _)) {
     before.orders.has_pending(name) and not state.orders.has_pending(name)
   }
@@ -174,6 +190,14 @@ fn release(edit state: State, name: Name, now: Moment) -> Answer {
 
 // The report names its outage, so that one which was delayed can't end a later outage.
 pub fn report_healthy(edit state: State, name: Name, outage: Outage, heard_at: Moment) {
+  claim if succeeds { state.fleet.outage_of(name) is none }
+  claim if (old state).fleet.outage_of(name) == outage
+      and not (old state).orders.has_unconfirmed(name) {
+    succeeds and state.fleet.last_heard(name) == heard_at
+  } else {
+    identical(state, old state)
+  }
+
   claim state.follows_from(old state)
   claim touches_only(name, old state, state)
   claim state.fleet.machines.row(name)?.release is none
@@ -196,6 +220,10 @@ pub fn report_broken(edit state: State, name: Name, outage: Outage, now: Moment)
 
   claim succeeds == ((old state).fleet.outage_of(name) == outage)
   claim if fails { identical(state, old state) }
+  claim if succeeds and not (old state).orders.has_unconfirmed(name) {
+    result is :outage(_, _) and not state.orders.has_pending(name)
+  }
+
   claim if (old state).orders.has_unconfirmed(name) { identical(state.orders, (old state).orders) }
   claim touches_only(name, old state, state)
   claim times_only_new_bundles(name, old state, state, now)
@@ -220,6 +248,8 @@ pub fn report_down(edit state: State, name: Name) -> Outage {
   claim state.fleet.machines.differs_only_at((old state).fleet.machines, name)
   claim if succeeds { state.follows_from(old state) }
   claim if succeeds { state.fleet.has_new_outage((old state).fleet, name) }
+  claim starts_no_maintenance(old state, state)
+    and state.fleet.has_same_place((old state).fleet, name)
 
   outage = state.fleet.new_outage()
   has_bundle = state.fleet.is_in_maintenance(name) and state.orders.unconfirmed_count(name) > 0
@@ -230,6 +260,9 @@ pub fn report_down(edit state: State, name: Name) -> Outage {
 pub fn report_rack_down(edit state: State, rack: Name) {
   spec before = old state
 
+  claim if succeeds { state.follows_from(before) }
+  claim starts_no_maintenance(before, state)
+  claim every name: Name { state.fleet.has_same_place(before.fleet, name) }
   claim every name: Name {
     if before.fleet.machines.row(name)?.rack == rack {
       succeeds and state.fleet.has_new_outage(before.fleet, name)
@@ -240,7 +273,8 @@ pub fn report_rack_down(edit state: State, rack: Name) {
 
   names = state.fleet.machines_in(rack)
   for done, name in names {
-    invariant state.fleet.outages_begun >= before.fleet.outages_begun
+    invariant state.follows_from(before) and starts_no_maintenance(before, state)
+    invariant every other: Name { state.fleet.has_same_place(before.fleet, other) }
     invariant every other: Name {
       if names[..done].has(other) {
         state.fleet.has_new_outage(before.fleet, other)

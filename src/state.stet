@@ -87,11 +87,12 @@ pub fn State.update_place(edit self, machine: Name) {
   @fleet.set_place(machine, @orders.best_place(machine))
 }
 
-// The facts of State.rules that it takes longest to prove of an agent's report. Each function that
+// The facts of State.rules that it takes longest to prove of a request. Each function that
 // carries one out claims them, so that the proof is made in small pieces.
 pub spec fn State.follows_from(self, before: State) -> Bool {
   (if before.fleet.has_true_counts() { @fleet.has_true_counts() })
     and (if before.fleet.has_true_holds() { @fleet.has_true_holds() })
+    and (if before.fleet.has_settled_holds() { @fleet.has_settled_holds() })
     and (if before.has_true_line() { @has_true_line() })
     and (if before.orders.has_counted_orders() { @orders.has_counted_orders() })
     and (if before.has_takers_down() { @has_takers_down() })
