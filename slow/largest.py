@@ -68,10 +68,14 @@ async def fill():
 
 
 async def call_after_silence():
+    # Marking them all takes longer than the silence limit, which is a second here.
     agent = await Client.connect("AGENT", "m1")
-    assert await timed("a call after the whole fleet went quiet", agent.ask("CALL")) == "OK IDLE"
+    assert await timed("a call after the whole fleet went quiet", agent.ask("CALL")) == "ERR try_again"
     operator = await Client.connect("OPERATOR", "ann")
-    assert sum("health=silent" in line for line in await operator.listing("MACHINES")) >= 50_000 - 1002
+    lines = await timed("MACHINES, as the rest are marked", operator.listing("MACHINES"))
+    assert sum("health=silent" in line for line in lines) >= 50_000 - 1002
+    agent = await Client.connect("AGENT", "m1")
+    assert await agent.ask("CALL") == "OK IDLE"
 
 
 async def fill_the_line():
