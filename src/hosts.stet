@@ -10,7 +10,7 @@ pub data Host { slot: Slot, copies: u16 } where 1 <= copies <= max_replicas_per_
 
 pub data Hosts {
   list: Paged<Host> = Paged.new(),
-  spare: Int = max_replicas_per_machine,  // what the service could spare when it was last judged
+  spare: Int = max_replicas_per_machine,  // what the service could spare, up to that many
 }
 
 // ## The terms of the claims

@@ -65,7 +65,8 @@ spec fn Fleet.has_true_seat(self, name: Name) -> Bool {
 }
 
 spec fn Fleet.is_judged(self, service: Name) -> Bool {
-  @holds.spare(service) is none or @holds.spare(service) == spare_in(@counts, @services, service)
+  @holds.spare(service) is none
+    or @holds.spare(service) == min(spare_in(@counts, @services, service), max_replicas_per_machine)
 }
 
 // Whether the holds are right for every machine that has a seat. State.rules proves that every
@@ -301,7 +302,8 @@ fn Fleet.judge_hosts(edit self, services: [Name]) {
       if services[..done].has(other) or (old self).is_judged(other) { @is_judged(other) }
     }
 
-    @holds.set_spare(service, @spare(service))
+    // Any more than one machine can host makes no difference, and would only cost an edit.
+    @holds.set_spare(service, min(@spare(service), max_replicas_per_machine))
   }
 }
 
@@ -471,7 +473,9 @@ proof fn holding_is_exact(fleet: Fleet, name: Name) {
     if fleet.line.has(name) {
       fleet.holds.copies(name, service) == copies_in(fleet.replicas_of(name), service)
         and fleet.holds.copies(name, service) > 0
-        and fleet.holds.spare(service) == spare_in(fleet.counts, fleet.services, service)
+        and fleet.holds.copies(name, service) <= max_replicas_per_machine
+        and fleet.holds.spare(service)
+          == min(spare_in(fleet.counts, fleet.services, service), max_replicas_per_machine)
     }
   }
 }
