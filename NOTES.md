@@ -17,6 +17,7 @@ None.
 11. A requeued order waits its turn, and is released only as any other pending order would be.
 12. `REQUEUE` changes no order but the one that it names, and a refused one changes nothing.
 13. Time that a request spends waiting never counts as hearing from its machine.
+14. A machine that's reported down, or quiet past the silence limit, stops counting as healthy, however long the line is.
 
 ## Other rules
 - A broken machine is repaired even while its service is short of copies, and whatever the line. It gets its orders only when it already counts as down and its own agent then says that it's still broken. An operator's report isn't enough.
@@ -27,7 +28,7 @@ None.
 - A query first saves which machines have gone silent or become late. So with a full disk, every query gets `try_again` once any machine is due.
 - Racks don't limit releases. They group machines for listings, and for reporting that a whole rack is down.
 - A new machine counts as down until its agent first calls. A silent machine that calls again counts as healthy at once, and its orders need the usual check.
-- If the clock is set back past a machine's last call, it counts as silent until it calls again.
+- If the clock is set back past a machine's last call, it counts as silent until it calls again. But a running server waits out a step of up to a minute, so machines count as healthy for that much longer.
 - Every machine with a pending order stands in one line. Those with an urgent pending order come first, by when their oldest such order was queued, and not by when it was marked. The rest follow by their oldest pending order.
 - A machine in line holds its copies if it's healthy, and each of its services could spare it, ignoring the line, were every machine in maintenance that isn't late healthy again. Otherwise it keeps its position but holds nothing.
 - An order keeps its urgent mark once it's released, confirmed or canceled, but only a pending one moves its machine up. `URGENT` for a machine that isn't in the map gets `no_such_order`, as `CANCEL` does.
@@ -41,7 +42,8 @@ None.
 - `HEALTHY` is refused while an order is unconfirmed. If a machine can't do an order, an operator cancels or requeues it, which doesn't end the outage.
 - `DOWN` and `BROKEN` give a machine a new outage number, so that an earlier health check can't undo them. A monitor should send `DOWN` once for each accident. Only the machine's agent can end that outage.
 - `WHY` judges a machine without pending orders as if last in line, and a silent one as if it were healthy again, which may let machines ahead of it hold their copies. It lists nothing for a machine that's in an outage.
-- With 20,000 machines of 20 replicas all in line, one call from each fits in 30 seconds, even when one service is on every machine, and `QUEUE` takes a few seconds at most.
+- With 20,000 machines of 20 replicas all in line, one call from each fits in 30 seconds, even when one service is on every machine and a machine keeps failing and recovering. `QUEUE` takes a few seconds at most.
+- One machine's accident is saved within 5 seconds, whether it's reported or found by silence. README.md has the shapes of fleet that come near that.
 - Edits to the map describe the data center, so they're accepted even if they leave a service short. They don't take back a bundle that has gone out.
 - The map is loaded a line at a time, services first. A machine's line has to name all of its replicas.
 - An operator's `MACHINE` gets `rack_is_service` before any refusal but `bad_arguments`. A service may still be given a rack's name. That rack keeps its machines, and can be listed and reported down, but a machine that's loaded again needs another rack.
@@ -49,5 +51,5 @@ None.
 - Retiring a machine doesn't forget its orders. Finished orders are kept for good, in memory.
 - The quotas are 10,000 services, 50,000 machines, 1,000 machines in a rack, and 256 replicas and 1,000 pending orders on a machine. A line may have 40,000 bytes.
 - A machine's agent may have 32 connections open. One more gets `try_again` when it signs in. Operators have no such limit.
-- When memory or disk is short, `SERVICE`, `MACHINE`, `ORDER` and `REQUEUE` are the first to get `try_again`. A `DOWN RACK` for a very large rack may then fail too, and its machines have to be reported one at a time.
+- When memory or disk is short, `SERVICE`, `MACHINE`, `ORDER` and `REQUEUE` are the first to get `try_again`. Short memory refuses only those that would add something, and only if there's no other reason to. Accidents, silence, releases and the ends of outages then go on. A `DOWN RACK` for a very large rack may fail too, and its machines have to be reported one at a time.
 - A client has 10 seconds to sign in, and may then be idle for 5 minutes. An agent's withdrawn token stops working on open connections too.

@@ -65,7 +65,24 @@ The server closes the connection after `bad_token`, `unknown_command`, `line_too
 
 ## A long line
 
-With 20,000 machines of 20 replicas in line, a call from each takes about 10 seconds when 50 call at a time, and about 25 when they connect strictly one after another. `QUEUE` takes about a second. After a restart, or when a service that's on every machine begins or ceases to spare one, the next call waits about 2 seconds for the holds to be worked out. Those last two grow with the replicas in line, to a minute or two at the quotas, and other requests run meanwhile.
+With 20,000 machines of 20 replicas in line, a call from each takes about 10 seconds when 50 call at a time, and about 25 when they connect strictly one after another. That's so even while a machine keeps failing and recovering. An accident takes milliseconds, and `QUEUE` a fraction of a second. After a restart, calls from the line wait about 2 seconds for the holds to be worked out, or a minute or two at the quotas, and other requests run meanwhile.
+
+Some shapes of fleet are slower. What matters is how many hosts in line a machine's services have, added up over its different services:
+
+| Machines in line | Hosts of one machine's services | A call, at worst | An `ORDER` that joins the line | An accident that stops or restarts the whole line |
+|-|-|-|-|-|
+| 20,000, with 256 copies of one service each | 20,000 | 0.5 ms | 0.2 ms | 0.01 s |
+| 20,000, all with the same 20 services | 400,000 | 1.2 ms | 0.2 ms | 0.1 s |
+| 50,000, each with 256 of 10,000 services | 380,000 | 3 ms | 2 ms | 4 s for a rack of 1,000 |
+| 50,000, all with the same 256 services | 12,800,000 | 25 ms | 3 ms | 2.5 s |
+
+Those run one at a time. So for the last two, raise `--silence-limit` until a call from every machine fits in it, or queue orders for part of the fleet at a time. And a machine that keeps failing and recovering takes that last column's time from everyone else, at each failure and each recovery. When many machines go quiet at once, every query and every report but `DOWN` waits until they're marked, which takes half a minute for a whole fleet at the quotas.
+
+## Memory
+
+Set the limit with `STET_MEMORY`, as in `STET_MEMORY=256M`. Allow roughly 8 MB, plus 1.5 KB for each machine, 30 bytes for each replica (80 on a machine that has over 50 or so), 700 bytes for each order that has ever been queued, and 40 KB for each open connection. Names of over 30 bytes or so take more. So 20,000 machines of 20 replicas, with an order each, need about 64 MB, and 50,000 of 256 about 1.2 GB.
+
+The server refuses new services, machines, replicas and orders with `try_again` while it still has the memory to record accidents, list the line, and release and finish the orders that it has. If you lower the limit, or an earlier server filled it, `QUEUE` and `MACHINES` may fail until it's raised.
 
 ## What's proved
 
@@ -81,13 +98,14 @@ The numbers are those of the rules in NOTES.md. A machine is *in service* if it 
 - A machine's place is that of its oldest urgent pending order, or else of its oldest pending one, and every urgent place is ahead of every routine one. A new or requeued order counts as the newest of all.
 - A call is judged by just the copies that the machines ahead of it hold, by the rule for holding in NOTES.md.
 - When every machine in maintenance is late, nothing blocks the first healthy machine in line that its services can spare. So its next call releases it.
-- Whenever an agent's report is answered, a machine is late exactly if the outage limit has passed since its release. No request renews that time but one that releases a new bundle.
-- The word that `QUEUE` gives a machine, from `ready` to `away`, is the right one.
+- Whenever a report other than `DOWN` is answered, a machine is late exactly if the outage limit has passed since its release. No request renews that time but one that releases a new bundle.
+- `QUEUE` has the machines that are in line, in the order of their places, and the word that it gives each, from `ready` to `away`, is the right one.
+- Once the holds have been worked out after a start, every change leaves them right, so nothing makes a call wait for them again.
 
-**Health (1, 2, 13)**
-- `DOWN` is accepted for any machine in the map, or any rack that holds one. It puts each of those machines in an outage, and no other. That outage has a number that was never used, and no machine ever goes back to an earlier one. An accepted `BROKEN` gives a new number too, so a `HEALTHY` for an earlier outage can't undo either.
+**Health (1, 2, 13, 14)**
+- `DOWN` is accepted for any machine in the map, or any rack that holds one, and never waits for the holds or for quiet machines to be marked. It puts each of those machines in an outage, and no other. That outage has a number that was never used, and no machine ever goes back to an earlier one. An accepted `BROKEN` gives a new number too, so a `HEALTHY` for an earlier outage can't undo either.
 - A machine starts to count as healthy, or has its time renewed, only by its own agent's `CALL` or `HEALTHY`, and only from the time that it was read. Taking that time is only tested.
-- Whenever an agent's report is answered, no machine counts as healthy whose time is more than the silence limit ago. A machine is marked silent only if its time is, or if the clock was set back past its last call.
+- Whenever a report other than `DOWN` is answered, no machine counts as healthy whose time is more than the silence limit ago. A machine is marked silent only if its time is, or if the clock was set back past its last call.
 - No command but `DOWN` changes the health of a machine that stays in the map.
 - A machine with an unconfirmed order counts as down. It stays in an outage until its own agent reports it healthy after that outage. If it's retired before then, it's in an outage when it's loaded again.
 - A recent `HEALTHY` for the current outage, with no order unconfirmed, is accepted and makes the machine count as healthy. No `HEALTHY` is acknowledged that leaves the machine in an outage.
@@ -113,10 +131,10 @@ The numbers are those of the rules in NOTES.md. A machine is *in service* if it 
 ### Where the proofs stop
 - They start from a parsed request and the times that it's given, and end at the answer, before that's put into words. For `WHY`, they end at which services get a line. For `WHY` and `QUEUE`, working out who holds copies is proved, and so is judging by that, but passing the one to the other is only tested.
 - They rest on the store working as documented: its tables, running one change at a time, and discarding one that's rejected.
-- "Accepted" means that no rule refuses the request. When memory or disk is short, any request can still get `try_again`, or lose its connection with no reply. That includes `DOWN`, and until that's saved, releases go on as if the machine were healthy.
+- "Accepted" means that no rule refuses the request. They don't cover running out of memory or disk, when any request can still get `try_again`, or lose its connection with no reply. That includes `DOWN`, and until that's saved, releases go on as if the machine were healthy.
 - Some proofs rest on facts that are proved of a new server and kept by every change, such as that the saved counts are right. Those aren't checked when data is loaded.
 - They cover the requests that finish, and don't rule out a panic, which would save nothing and end that connection.
-- They don't say how soon a request is answered. A `CALL` from a machine in line first waits while the server works out who holds copies. In a long line, one machine that keeps failing and recovering can hold up all of those calls for as long as it goes on.
+- They don't say how soon a request is answered, or how much memory it takes.
 - The server has to take the map, the agents and the clock at their word. How long a machine has been quiet or in maintenance is measured by that clock, so setting it back can make a dead machine count as healthy for longer.
 
 ## What's also checked at run time
@@ -130,9 +148,10 @@ The numbers are those of the rules in NOTES.md. A machine is *in service* if it 
 - That nothing acknowledged is lost in a crash (6), and that simultaneous requests act one after another.
 - Finding whose a token is, doing so again at each request, and keeping tokens out of replies, logs and saved data.
 - That a report is given the time at which the server read it, whatever it then waits for (13). The server can't tell how long a line lay unread, in the network or behind a request that was still being answered on the same connection, so an agent should wait for each reply.
-- Parsing requests, wording replies, the order of a bundle, the numbers and names in `WHY`, the order of `QUEUE` and which of its machines are urgent, and the other listings.
+- Parsing requests, wording replies, the order of a bundle, the numbers and names in `WHY`, which of `QUEUE`'s machines are urgent, and the other listings.
+- That accidents are saved in seconds, and that the work already accepted goes on when new orders are refused for lack of memory.
 - That quiet and late machines are marked before a query is answered.
 - That every order and bundle in data from before the line is given its place or its time, and that no machine is starved by orders that keep arriving.
 - That valid commands other than `DOWN`, `URGENT` and `REQUEUE` are accepted, the reason that each refusal gives, which commands are refused first when room is short, the quotas, and the limits on connections.
 
-Every kind of request is compared with a plain model, both directly and through the whole server with power failures between requests. src/harm.tests checks on the same runs, from the replies alone, that only `HEALTHY` brings a machine back, and that no confirmed order is sent again. test/rollout.py takes 2,000 machines through 4,000 orders and kills the server halfway. test/long_line.py times a line of 20,000 machines, and test/old_data.py starts on data from before the line and requeues its orders. slow/largest.py runs the largest fleet, all of it in line, and is the only test of the quotas on services and machines.
+Every kind of request is compared with a plain model, both directly and through the whole server with power failures between requests. src/harm.tests checks on the same runs, from the replies alone, that only `HEALTHY` brings a machine back, and that no confirmed order is sent again. test/rollout.py takes 2,000 machines through 4,000 orders and kills the server halfway. test/long_line.py times a line of 20,000 machines, test/dense_fleet.py and test/flapping.py time accidents in one, and test/short_memory.py fills the server's memory. test/accidents.py does both with smaller fleets of several shapes. test/old_data.py starts on data from before the line and requeues its orders. slow/largest.py runs the largest fleet, all of it in line, and is the only test of the quotas on services and machines. slow/silence.py lets a machine in a long line go silent in real time.
