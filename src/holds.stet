@@ -159,7 +159,8 @@ pub fn Holds.is_holding(self, machine: Name) -> Bool {
   @slots.get(machine) is some(slot) and @seats().get(slot).is_holding()
 }
 
-// Says of each slot whether its machine is ahead of the place and holds its copies.
+// Says of each slot whether its machine is ahead of the place and holds its copies. If none is, as
+// after an accident that stops the line, the list is empty, which saves going through any hosts.
 pub fn Holds.ahead_of(self, place: Place) -> List<Bool> {
   claim if @are_valid() {
     every machine: Name {
@@ -185,6 +186,7 @@ pub fn Holds.ahead_of(self, place: Place) -> List<Bool> {
     a_seat_is_exact(self, machine)
   }
 
+  if not ahead.has(true) { ahead.clear() }
   ahead
 }
 
@@ -205,7 +207,7 @@ pub fn Holds.first_hosts(self, service: Name, ahead: [Bool], most: Size) -> List
   var first = List<Slot>()
   for at in 0..hosts.list.size {
     slot = hosts.list.get(at).slot
-    if not ahead[slot] { continue }
+    if ahead.get(slot) != true { continue }
     place = seats.get(slot).place
     if first.size == most and first.last() is some(last) and seats.get(last).place < place {
       continue

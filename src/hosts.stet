@@ -53,6 +53,7 @@ pub fn Hosts.count_copies(self, is_wanted: [Bool], limit: Int) -> Int {
 
   claim result >= 0 and (result == total or limit < result <= total)
 
+  if is_wanted.is_empty() { return 0 }
   var count = 0, done: Size = 0
   while done < @list.size and count <= limit {
     invariant done <= @list.size
