@@ -172,7 +172,6 @@ pub fn Holds.ahead_of(self, place: Place) -> List<Bool> {
   seats = @seats()
   var ahead = List<Bool>()
   while ahead.size < seats.size {
-    invariant ahead.size <= seats.size
     invariant every at in 0..ahead.size { ahead[at] == seats.items[at].holds_ahead_of(place) }
 
     ahead.append(seats.run_from(ahead.size).map(seat => seat.holds_ahead_of(place)))
@@ -484,13 +483,6 @@ pub proof fn hosts_add_up(holds: Holds, service: Name, ahead: [Bool], line: [(Na
         and holds.slots.row(machine) == host.slot
         and holds.stance(machine) is not none
         and host.copies_if(ahead) == holds.copies_if_among(machine, service, ahead)
-    } by {
-      prove copies_at(holds.hosts, host.slot, service) == host.copies
-    }
-
-    prove every entry in line {
-      holds.copies_if_among(entry.0, service, ahead) == 0
-        or any host in list { holds.owners.row(host.slot) == entry.0 }
     }
 
     sums_agree(
@@ -500,7 +492,5 @@ pub proof fn hosts_add_up(holds: Holds, service: Name, ahead: [Bool], line: [(Na
       entry => some(entry.0),
       owner => holds.copies_if_among(owner, service, ahead),
     )
-  } else {
-    prove every entry in line { holds.copies_if_among(entry.0, service, ahead) == 0 }
   }
 }

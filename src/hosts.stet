@@ -56,7 +56,6 @@ pub fn Hosts.count_copies(self, is_wanted: [Bool], limit: Int) -> Int {
   if is_wanted.is_empty() { return 0 }
   var count = 0, done: Size = 0
   while done < @list.size and count <= limit {
-    invariant done <= @list.size
     invariant count == @list.items[..done].sum(host => host.copies_if(is_wanted))
 
     run = @list.run_from(done)
@@ -119,8 +118,6 @@ pub fn Hosts.remove(edit self, gone: Slot) -> Int {
   }
 
   for at in 0..@list.size {
-    invariant identical(self, old self) and every i in 0..at { @list.items[i].slot != gone }
-
     host = @list.get(at)
     if host.slot == gone {
       @list.swap_remove(at)

@@ -187,7 +187,6 @@ pub fn Fleet.machines_in_line(self) -> List<Name> {
     if entries[at - 1].1 == entries[at].1 { panic("no two orders have the same number") }
   }
 
-  prove every entry in entries { @line.row(entry.0) == entry.1 }
   prove every name: Name {
     if @line.has(name) {
       any entry in entries { entry.0 == name }
@@ -507,13 +506,6 @@ pub proof fn those_before_are_ahead(fleet: Fleet, names: [Name], at: Int, servic
     == names[..at].sum(name => fleet.held_copies(name, service))
 
   place = fleet.place(names[at])
-  prove every name in names[..at] {
-    fleet.line.has(name) and fleet.held_by(name, service, place) == fleet.held_copies(name, service)
-  }
-
-  prove every entry in fleet.line.entries() {
-    fleet.held_by(entry.0, service, place) == 0 or names[..at].has(entry.0)
-  }
 
   sums_agree(
     names[..at],

@@ -101,7 +101,6 @@ fn standings(fleet: Fleet, names: [Name]) -> List<Standing> {
 
   var all = List<Standing>(), held = Map<Name, Int>()
   for done, name in names {
-    invariant all.size == done
     invariant if fleet.is_ready() {
       (every at, standing in all { standing.is_true_of(fleet, names[at]) })
         and every service: Name {
