@@ -88,13 +88,13 @@ The server refuses new services, machines, replicas and orders with `try_again` 
 
 The numbers are those of the rules in NOTES.md. A machine is *in service* if it isn't in an outage, so it's either healthy or silent. A *command* is an operator's request that changes something, and a *report* is any request from an agent. A report is *recent* if the server read it within the silence limit.
 
-**Releases (1, 4, 8, 10)**
+**Releases (1, 4)**
 - A release to a machine that's in service leaves each of its services with its required healthy copies, whatever is urgent or late. It would still do so if every machine ahead that holds copies went too.
 - A recent `CALL` from any machine in the map is accepted. If it's in service and has an order pending, it's released exactly if no service blocks it, and its bundle has every pending order.
 - A machine that's in an outage gets pending orders only by its own agent's `BROKEN` for that outage, once no order is unconfirmed. Such a `BROKEN` gets all of them, whatever the line, and even if a service is short of copies. It changes no healthy count, since the machine already counts as down.
 - The map changes only by a command, and just as that says. A service stays in it while it has a host, and a machine while it has an open order. No machine is loaded with a service's name for its rack.
 
-**The line (4, 9)**
+**The line (4, 8)**
 - A machine's place is that of its oldest urgent pending order, or else of its oldest pending one, and every urgent place is ahead of every routine one. A new or requeued order counts as the newest of all.
 - A call is judged by just the copies that the machines ahead of it hold, by the rule for holding in NOTES.md.
 - When every machine in maintenance is late, nothing blocks the first healthy machine in line that its services can spare. So its next call releases it.
@@ -102,7 +102,7 @@ The numbers are those of the rules in NOTES.md. A machine is *in service* if it 
 - `QUEUE` has the machines that are in line, in the order of their places, and the word that it gives each, from `ready` to `away`, is the right one.
 - Once the holds have been worked out after a start, every change leaves them right, so nothing makes a call wait for them again.
 
-**Health (1, 2, 13, 14)**
+**Health (1, 2, 10)**
 - `DOWN` is accepted for any machine in the map, or any rack that holds one, and never waits for the holds or for quiet machines to be marked. It puts each of those machines in an outage, and no other. That outage has a number that was never used, and no machine ever goes back to an earlier one. An accepted `BROKEN` gives a new number too, so a `HEALTHY` for an earlier outage can't undo either.
 - A machine starts to count as healthy, or has its time renewed, only by its own agent's `CALL` or `HEALTHY`, and only from the time that it was read. Taking that time is only tested.
 - Whenever a report other than `DOWN` is answered, no machine counts as healthy whose time is more than the silence limit ago. A machine is marked silent only if its time is, or if the clock was set back past its last call.
@@ -116,7 +116,7 @@ The numbers are those of the rules in NOTES.md. A machine is *in service* if it 
 - An accepted `ORDER` leaves the machine with that order, and an accepted `CANCEL` leaves it canceled. An order is never lost, and never changes its kind. Only `REQUEUE` takes one back to an earlier status, and never a confirmed one.
 - A bundle has each of its machine's released orders once, and no other, so never a confirmed or canceled one. A `CALL` during an outage gets that outage and that bundle again.
 
-**Requeuing (3, 11, 12)**
+**Requeuing (3, 9)**
 - `REQUEUE` is accepted exactly if the machine is in the map and the order is pending, or is released or canceled and fits the quota. The count of pending orders for that quota is only tested.
 - It leaves the order pending, with its kind, its urgent mark and the record of when it was first given. One that was already pending is left as it was. It changes no other order and no machine's health, and a refused one changes nothing.
 - Every machine that was ahead of the order's machine stays ahead of it, except that an urgent order passes routine ones. What's proved of releases covers requeued orders too.
@@ -147,7 +147,7 @@ The numbers are those of the rules in NOTES.md. A machine is *in service* if it 
 ## What's only tested
 - That nothing acknowledged is lost in a crash (6), and that simultaneous requests act one after another.
 - Finding whose a token is, doing so again at each request, and keeping tokens out of replies, logs and saved data.
-- That a report is given the time at which the server read it, whatever it then waits for (13). The server can't tell how long a line lay unread, in the network or behind a request that was still being answered on the same connection, so an agent should wait for each reply.
+- That a report is given the time at which the server read it, whatever it then waits for (10). The server can't tell how long a line lay unread, in the network or behind a request that was still being answered on the same connection, so an agent should wait for each reply.
 - Parsing requests, wording replies, the order of a bundle, the numbers and names in `WHY`, which of `QUEUE`'s machines are urgent, and the other listings.
 - That accidents are saved in seconds, and that the work already accepted goes on when new orders are refused for lack of memory.
 - That quiet and late machines are marked before a query is answered.
