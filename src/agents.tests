@@ -2,10 +2,9 @@ import ./bench { Bench }
 
 // The service db needs two of its three copies, and all three machines have called in.
 fn three_copies() -> Bench {
-  var bench = Bench(["SERVICE db 2", "MACHINE a r1 db", "MACHINE b r1 db", "MACHINE c r2 db"])
-  for machine in ["a", "b", "c"] { expect bench.agent(machine, "CALL") == "OK IDLE" }
-
-  bench
+  Bench(["SERVICE db 2", "MACHINE a r1 db", "MACHINE b r1 db", "MACHINE c r2 db"], callers: [
+    "a", "b", "c",
+  ])
 }
 
 // The same, with a reboot pending for each machine.
@@ -267,9 +266,7 @@ test "no call is answered until every machine ahead has been given its holds" {
   }
 
   expect bench.agent("z", "CALL") == "OK IDLE"
-  for request in ["SERVICE db 0", "SERVICE web 1", "ORDER z kernel reboot"] {
-    expect bench.operator(request).starts_with("OK")
-  }
+  bench.send_all(["SERVICE db 0", "SERVICE web 1", "ORDER z kernel reboot"])
 
   if each(true, false) { fleet.restart(edit bench.state.fleet) }
   expect bench.agent("z", "CALL") == "OK WAIT web"

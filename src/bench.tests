@@ -15,12 +15,34 @@ pub type Bench {
   pub limits: Limits = Limits { silence: 2m, outage: 30m },
 }
 
-// Makes a bench from an operator's requests, which all have to succeed.
-pub fn Bench.new(requests: [Str]) -> Bench {
+// Sends an operator's requests, and has the `callers` call in. Then each machine in `line` is given
+// a reboot whose id is k.
+pub fn Bench.new(requests: [Str], callers: [Name] = [], line: [Name] = []) -> Bench {
   var bench = Bench {}
-  for request in requests { expect bench.operator(request).starts_with("OK") }
+  bench.send_all(requests)
+  for machine in callers { expect bench.agent(machine, "CALL") == "OK IDLE" }
+  for machine in line {
+    expect bench.operator("ORDER {machine} k reboot") == "OK pending"
+  }
 
   bench
+}
+
+// The service db needs one of its copies on a and b. Both call in, and then the requests are sent.
+pub fn pair(requests: [Str]) -> Bench {
+  var bench = Bench(["SERVICE db 1", "MACHINE a r db", "MACHINE b r db"], callers: ["a", "b"])
+  bench.send_all(requests)
+  bench
+}
+
+// Sends an operator's requests, which all have to succeed.
+pub fn Bench.send_all(edit self, requests: [Str]) {
+  for request in requests { expect @operator(request).starts_with("OK") }
+}
+
+// Returns a listing's lines, without its count.
+pub fn Bench.listing(edit self, query: Str) -> List<Text> {
+  @operator(query).lines()[1..].map(line => "{line}")
 }
 
 pub fn Bench.operator(edit self, line: Str) -> Text {

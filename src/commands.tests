@@ -21,9 +21,8 @@ test "loading a machine again replaces its rack and its replicas" {
 }
 
 test "a MACHINE line that leaves out the rack is refused, before any other reason" {
-  var bench = Bench(["SERVICE db 1", "SERVICE web 0", "MACHINE a r db web"])
-  expect bench.agent("a", "CALL") == "OK IDLE"
-  expect bench.operator("ORDER a k reboot") == "OK pending"
+  var bench =
+    Bench(["SERVICE db 1", "SERVICE web 0", "MACHINE a r db web"], callers: ["a"], line: ["a"])
   for line in ["a db web", "b db", "b db nope", "b db{" web".repeat(257)}"] {
     expect bench.operator("MACHINE {line}") == "ERR rack_is_service"
   }
@@ -113,10 +112,7 @@ test "a machine can have a thousand pending orders, and no more" {
 
 test "only a command that adds something needs memory" {
   var bench = small_map()
-  for request in ["ORDER a x reboot", "ORDER a y reboot", "CANCEL a y"] {
-    expect bench.operator(request).starts_with("OK")
-  }
-
+  bench.send_all(["ORDER a x reboot", "ORDER a y reboot", "CANCEL a y"])
   for (line, is_needed) in [
     ("SERVICE mail 1", true),
     ("SERVICE db 2", false),

@@ -32,11 +32,11 @@ fn with_server(scenario: fn(), more_flags: [Text] = []) {
   )
 }
 
-// The service db needs one of its two copies, and both machines have called in.
-fn with_two_copies(scenario: fn()) {
+// Each of the hosts is in rack r, has one copy of db and has called in. db can spare one of them.
+fn with_db_on(hosts: [Str], scenario: fn()) {
   with_server(() => {
-    expect send("ann", "SERVICE db 1") == "OK"
-    for machine in ["a", "b"] {
+    expect send("ann", "SERVICE db {hosts.size - 1}") == "OK"
+    for machine in hosts {
       expect send("ann", "MACHINE {machine} r db") == "OK"
       sign_in(machine)
       expect send(machine, "CALL") == "OK IDLE"
@@ -46,23 +46,9 @@ fn with_two_copies(scenario: fn()) {
   })
 }
 
-// The service db needs two of its three copies, and all three machines have called in.
-fn with_three_copies(scenario: fn()) {
-  with_server(() => {
-    expect send("ann", "SERVICE db 2") == "OK"
-    for machine in ["a", "b", "c"] {
-      expect send("ann", "MACHINE {machine} r1 db") == "OK"
-      sign_in(machine)
-      expect send(machine, "CALL") == "OK IDLE"
-    }
-
-    scenario()
-  })
-}
-
-// The same, with a reboot pending for each machine.
+// The same for a, b and c, with a reboot pending for each.
 fn with_three_reboots(scenario: fn()) {
-  with_three_copies(() => {
+  with_db_on(["a", "b", "c"], () => {
     for machine in ["a", "b", "c"] {
       expect send("ann", "ORDER {machine} kernel reboot") == "OK pending"
     }
@@ -99,18 +85,18 @@ test "a service survives a power failure" {
 }
 
 test "a retired machine's outage survives a power failure" {
-  with_three_copies(() => {
+  with_db_on(["a", "b", "c"], () => {
     for request in ["DOWN MACHINE a", "RETIRE a"] { expect send("ann", request) == "OK" }
     power_loss()
     start([])
     for name in ["ann", "a"] { reconnect(name) }
-    expect send("ann", "MACHINE a r1 db") == "OK"
+    expect send("ann", "MACHINE a r db") == "OK"
     expect send("a", "CALL") == "OK OUTAGE 2"
   })
 }
 
 test "a rack keeps working when a service takes its name, but no machine is loaded into it" {
-  with_two_copies(() => {
+  with_db_on(["a", "b"], () => {
     expect send("ann", "SERVICE r 0") == "OK"
     power_loss()
     start([])
@@ -134,7 +120,7 @@ test "nothing runs without a good token" {
 }
 
 test "neither role can use the other's commands" {
-  with_three_copies(() => {
+  with_db_on(["a", "b", "c"], () => {
     expect send("ann", "CALL") == "ERR not_allowed"
     for request in ["SERVICE db 0", "SERVICES", "URGENT a k", "QUEUE", "REQUEUE a k"] {
       expect send("a", request) == "ERR not_allowed"
@@ -143,7 +129,7 @@ test "neither role can use the other's commands" {
 }
 
 test "agents' tokens can be added and withdrawn while the server runs" {
-  with_three_copies(() => {
+  with_db_on(["a", "b", "c"], () => {
     write_file("agents", agent_tokens(["b", "e"]))
     wait(3s)
     expect send("a", "CALL") == "ERR bad_token"
@@ -175,7 +161,7 @@ test "no token is echoed, logged or saved, whether it's right, wrong or in the w
     since = checkpoint()
     prefix = token_of("")
     writes_at_start = count_writes_containing(prefix)
-    expect send("ann", "MACHINE a r1") == "OK"
+    expect send("ann", "MACHINE a r") == "OK"
     sign_in("a")
     expect send("a", "CALL") == "OK IDLE"
     expect send("a", "AUTH AGENT {token_of("a")}") == "ERR unknown_command"
@@ -197,7 +183,7 @@ test "a line that isn't UTF-8 is refused" {
 }
 
 test "operators see machines go silent even when no agent is calling" {
-  with_three_copies(() => {
+  with_db_on(["a", "b", "c"], () => {
     wait(110s)
     expect send("ann", "SERVICES") == "OK 1\ndb required=2 healthy=3"
     wait(20s)
@@ -220,7 +206,7 @@ fn add_overdue_machines(batches: Size) {
 }
 
 test "a machine that dies while its call waits is silent two minutes after the call" {
-  with_two_copies(() => {
+  with_db_on(["a", "b"], () => {
     expect send("ann", "ORDER a k reboot") == "OK pending"
     add_overdue_machines(3)
     set_disk_fault(:slow(10s))
@@ -247,7 +233,7 @@ test "however a report waits, its machine is silent two minutes after it was rea
   earlier_requests: u8,
 ) {
   set_time_limit(120s)
-  with_two_copies(() => {
+  with_db_on(["a", "b"], () => {
     if is_recovering { expect send("b", "DOWN") == "OK" }
     if has_overdue_machines { add_overdue_machines(2) }
     report = if is_recovering { "HEALTHY 1\n" } else { "CALL\n" }
@@ -299,7 +285,7 @@ test "a machine may have 32 connections, and gets one back however it ends" {
 }
 
 test "an agent that abandons a connection after each call is never refused" {
-  with_three_copies(() => {
+  with_db_on(["a", "b", "c"], () => {
     for i in 0..40 {
       expect send("a{i}", "AUTH AGENT {token_of("a")}\nCALL") == "OK\nOK IDLE"
       wait(30s)
@@ -408,8 +394,8 @@ test "whatever fails, a machine that was sent an order counts as down" {
 
     reconnect("ann")
     shown = send("ann", "SHOW a")
-    was_saved = shown == "OK 1\na rack=r1 health=maintenance pending=0 unconfirmed=1"
-    was_dropped = shown == "OK 1\na rack=r1 health=healthy pending=1 unconfirmed=0"
+    was_saved = shown == "OK 1\na rack=r health=maintenance pending=0 unconfirmed=1"
+    was_dropped = shown == "OK 1\na rack=r health=healthy pending=1 unconfirmed=0"
     expect was_saved or (was_dropped and reply is "" | "ERR try_again")
   })
 }
@@ -441,8 +427,8 @@ test "whatever fails, an order whose requeuing was acknowledged is at the end of
 }
 
 test "whatever fails, a rack is marked down in full or not at all, and in full if that was acknowledged" {
-  with_three_copies(() => {
-    reply = simulate(() => send("ann", "DOWN RACK r1"))
+  with_db_on(["a", "b", "c"], () => {
+    reply = simulate(() => send("ann", "DOWN RACK r"))
 
     reconnect("ann")
     counts = send("ann", "SERVICES")
@@ -486,7 +472,7 @@ test "after the server has been off, or its clock set back, machines count once 
 }
 
 test "urgent work goes first, also after the server is killed" {
-  with_two_copies(() => {
+  with_db_on(["a", "b"], () => {
     for order in ["a k reboot", "b k reboot", "b disk repair"] {
       expect send("ann", "ORDER {order}") == "OK pending"
     }
@@ -523,7 +509,7 @@ test "when an order is marked urgent during two calls, just one machine is relea
 }
 
 test "a canceled order comes back at the end of the line, also after the server is killed" {
-  with_two_copies(() => {
+  with_db_on(["a", "b"], () => {
     for machine in ["a", "b"] {
       expect send("ann", "ORDER {machine} k reboot") == "OK pending"
     }
@@ -552,9 +538,9 @@ test "a machine is late half an hour after its release, even if the power fails 
     power_loss()
     start([])
     reconnect("ann")
-    expect send("ann", "SHOW a") == "OK 1\na rack=r1 health=maintenance pending=0 unconfirmed=1"
+    expect send("ann", "SHOW a") == "OK 1\na rack=r health=maintenance pending=0 unconfirmed=1"
     move_clock(1m)
-    expect send("ann", "SHOW a") == "OK 1\na rack=r1 health=late pending=0 unconfirmed=1"
+    expect send("ann", "SHOW a") == "OK 1\na rack=r health=late pending=0 unconfirmed=1"
   })
 }
 

@@ -1,16 +1,17 @@
 import ./bench { Bench }
 
 test "WHY names each service that can't spare the machine, and no other" {
-  var bench = Bench([
-    "SERVICE db 2",
-    "SERVICE web 1",
-    "SERVICE batch 0",
-    "MACHINE a r1 db db web batch",
-    "MACHINE b r2 db",
-    "MACHINE c r2 web",
-  ])
-  for machine in ["a", "b"] { expect bench.agent(machine, "CALL") == "OK IDLE" }
-
+  var bench = Bench(
+    [
+      "SERVICE db 2",
+      "SERVICE web 1",
+      "SERVICE batch 0",
+      "MACHINE a r1 db db web batch",
+      "MACHINE b r2 db",
+      "MACHINE c r2 web",
+    ],
+    callers: ["a", "b"],
+  )
   expect bench.operator("WHY a")
     == "OK 2\ndb required=2 elsewhere=1 held=0 ahead= down=\nweb required=1 elsewhere=0 held=0 ahead= down=c"
   expect bench.operator("WHY b") == "OK 0"

@@ -1,22 +1,13 @@
 // Worked examples of REQUEUE. The one for a canceled order has a restart, and is in main.tests.
-import ./bench { Bench }
+import ./bench { pair }
 import ./commands
 import ./protocol
 
 const queue_a = "ORDER a k reboot"
 const queue_b = "ORDER b k reboot"
 
-// The service db needs one of its copies on a and b. Both call in, and then the requests are sent.
-fn two_hosts(requests: [Str]) -> Bench {
-  var bench = Bench(["SERVICE db 1", "MACHINE a r db", "MACHINE b r db"])
-  for machine in ["a", "b"] { expect bench.agent(machine, "CALL") == "OK IDLE" }
-  for request in requests { expect bench.operator(request).starts_with("OK") }
-
-  bench
-}
-
 test "a released order leaves its bundle, and waits its turn" {
-  var bench = two_hosts(["ORDER a disk repair", queue_a, queue_b])
+  var bench = pair(["ORDER a disk repair", queue_a, queue_b])
   expect bench.agent("a", "CALL") == "OK OUTAGE 1 disk:repair k:reboot"
   expect bench.operator("REQUEUE a disk") == "OK"
   expect bench.operator("ORDERS a") == "OK 2\ndisk repair pending\nk reboot released"
@@ -33,7 +24,7 @@ test "a released order leaves its bundle, and waits its turn" {
 }
 
 test "requeuing a bundle's last order neither ends the outage nor renews its time" {
-  var bench = two_hosts([queue_a, queue_b])
+  var bench = pair([queue_a, queue_b])
   expect bench.agent("a", "CALL") == "OK OUTAGE 1 k:reboot"
   bench.now += 29m
   expect bench.operator("REQUEUE a k") == "OK"
@@ -48,13 +39,13 @@ test "requeuing a bundle's last order neither ends the outage nor renews its tim
 }
 
 test "an order that's already pending keeps its place" {
-  var bench = two_hosts([queue_a, queue_b])
+  var bench = pair([queue_a, queue_b])
   expect bench.operator("REQUEUE a k") == "OK"
   expect bench.operator("QUEUE") == "OK 2\na routine ready\nb routine waiting"
 }
 
 test "a requeued order keeps its mark, and its position among its machine's orders" {
-  var bench = two_hosts([queue_b, "ORDER a disk repair", queue_a, "URGENT a disk", "CANCEL a disk"])
+  var bench = pair([queue_b, "ORDER a disk repair", queue_a, "URGENT a disk", "CANCEL a disk"])
   expect bench.operator("QUEUE") == "OK 2\nb routine ready\na routine waiting"
   expect bench.operator("REQUEUE a disk") == "OK"
   expect bench.operator("QUEUE") == "OK 2\na urgent ready\nb routine waiting"
@@ -63,13 +54,13 @@ test "a requeued order keeps its mark, and its position among its machine's orde
 }
 
 test "an urgent order that's requeued goes behind the other urgent ones" {
-  var bench = two_hosts([queue_a, queue_b, "URGENT a k", "URGENT b k", "CANCEL a k"])
+  var bench = pair([queue_a, queue_b, "URGENT a k", "URGENT b k", "CANCEL a k"])
   expect bench.operator("REQUEUE a k") == "OK"
   expect bench.operator("QUEUE") == "OK 2\nb urgent ready\na urgent waiting"
 }
 
 test "a confirmed order can't be requeued" {
-  var bench = two_hosts([queue_a])
+  var bench = pair([queue_a])
   expect bench.agent("a", "CALL") == "OK OUTAGE 1 k:reboot"
   for request in ["CONFIRM k", "HEALTHY 1"] {
     expect bench.agent("a", request) == "OK"
@@ -81,7 +72,7 @@ test "a confirmed order can't be requeued" {
 }
 
 test "REQUEUE needs an operator, a machine that's in the map, and one of its orders" {
-  var bench = two_hosts([queue_a, queue_b])
+  var bench = pair([queue_a, queue_b])
   expect bench.operator("REQUEUE a nope") == "ERR no_such_order"
   expect bench.operator("REQUEUE nobody k") == "ERR no_such_machine"
   expect bench.operator("REQUEUE a") == "ERR bad_arguments"
@@ -95,7 +86,7 @@ test "REQUEUE needs an operator, a machine that's in the map, and one of its ord
 
 test "a machine with a thousand pending orders has no room for a requeued one" {
   was_released = each(false, true)
-  var bench = two_hosts([queue_a])
+  var bench = pair([queue_a])
   if was_released {
     expect bench.agent("a", "CALL") == "OK OUTAGE 1 k:reboot"
   } else {
