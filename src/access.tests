@@ -1,6 +1,8 @@
 // Who can sign in, and what each token allows. These run the real main, as main.tests does.
+import codec
+import sha256
 import server/scenarios {
-  checkpoint, count_writes_containing, send_sigterm, wait, write_bytes, write_file,
+  checkpoint, close, count_writes_containing, send_sigterm, wait, write_bytes, write_file,
 }
 import ./main { agent_tokens, send, sign_in, token_of, with_db_on, with_server, with_three_reboots }
 
@@ -25,6 +27,17 @@ test "neither role can use the other's commands" {
     for request in ["SERVICE db 0", "SERVICES", "URGENT a k", "QUEUE", "REQUEUE a k"] {
       expect send("a", request) == "ERR not_allowed"
     }
+  })
+}
+
+test "a request's arguments are judged first, then its sender's role, and then the map" {
+  with_db_on(["a", "b"], () => {
+    expect send("a", "MACHINE a") == "ERR bad_arguments"
+    for request in ["MACHINE a db", "DOWN MACHINE b"] {
+      expect send("a", request) == "ERR not_allowed"
+    }
+
+    expect send("ann", "MACHINE a db") == "ERR rack_is_service"
   })
 }
 
@@ -74,5 +87,18 @@ test "a token that's listed under something other than a name is refused" {
     write_file("agents", agent_tokens(["a:b"]))
     wait(3s)
     expect send("a:b", "AUTH AGENT {token_of("a:b")}") == "ERR bad_token"
+  })
+}
+
+test "a token can be listed by its hash, and a file with a bad line changes no token" {
+  with_server(() => {
+    hashed = "a 0 sha256:{codec.hex(sha256.sha256(token_of("a")))}\n"
+    for file in [hashed, agent_tokens(["b"]) + "c {token_of("c")}\n"] {
+      write_file("agents", file)
+      wait(3s)
+      sign_in("a")
+      expect send("b", "AUTH AGENT {token_of("b")}") == "ERR bad_token"
+      for name in ["a", "b"] { close(name) }
+    }
   })
 }

@@ -1,4 +1,4 @@
-import ./bench { Bench }
+import ./bench { Bench, pair }
 
 fn small_map() -> Bench {
   Bench(["SERVICE db 1", "SERVICE web 0", "MACHINE a r1 db web", "MACHINE b r2 db"])
@@ -101,6 +101,26 @@ test "a machine can't be retired while an order is waiting for it" {
   expect bench.operator("RETIRE a") == "ERR in_use"
   expect bench.operator("CANCEL a x") == "OK"
   expect bench.operator("RETIRE a") == "OK"
+}
+
+test "a retired machine's orders are kept, and new hardware under its name inherits them" {
+  var bench = pair(["ORDER a k reboot"])
+  expect bench.agent("a", "CALL") == "OK OUTAGE 1 k:reboot"
+  for request in ["CONFIRM k", "HEALTHY 1"] { expect bench.agent("a", request) == "OK" }
+  bench.send_all(["ORDER a j repair", "CANCEL a j", "RETIRE a"])
+  for (request, reply) in [
+    ("URGENT a j", "ERR not_pending"),
+    ("CANCEL a j", "OK"),
+    ("CANCEL a k", "ERR confirmed"),
+    ("CANCEL a nope", "ERR no_such_order"),
+    ("ORDERS a", "ERR no_such_machine"),
+    ("MACHINE a r db", "OK"),
+    ("ORDER a k reboot", "OK confirmed"),
+  ] {
+    expect (request, bench.operator(request)) == (request, reply)
+  }
+
+  expect bench.agent("a", "CALL") == "OK IDLE"
 }
 
 test "a machine can have a thousand pending orders, and no more" {

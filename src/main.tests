@@ -2,7 +2,7 @@
 // talk.tests, races.tests and crashes.tests, which use the helpers here.
 import random
 import server/scenarios {
-  checkpoint, close, kill, move_clock, power_loss, send_sigterm, start, write_bytes,
+  checkpoint, close, kill, move_clock, power_loss, run_command, send_sigterm, start, write_bytes,
 }
 import ./model
 
@@ -76,6 +76,23 @@ pub fn reconnect(name: Str) {
 
 // ## Starting and stopping
 
+const other_server = "--listen 127.0.0.1:8091 --agents agents"
+
+test "a limit of no time is refused" {
+  with_server(() => {
+    flag = each("--silence-limit", "--outage-limit")
+    ended = run_command("{other_server} --data other {flag} 0s")
+    expect ended.exit_code == 2 and ended.stderr.contains("{flag} has to be positive")
+  })
+}
+
+test "a server doesn't start if its data should be there and isn't, or is in use" {
+  with_server(() => {
+    expect run_command("DATA_THERE=1 {other_server} --data other").exit_code == 2
+    expect run_command("{other_server} --data data").exit_code == 3
+  })
+}
+
 test "a shutdown doesn't wait for an idle client" {
   with_server(() => {
     since = checkpoint()
@@ -97,6 +114,27 @@ test "a rack keeps working when a service takes its name, but no machine is load
     expect send("ann", "DOWN RACK r") == "OK"
     expect send("ann", "MACHINE a r db") == "ERR rack_is_service"
     expect send("ann", "MACHINE a r2 db") == "OK"
+  })
+}
+
+test "a machine in line holds the replicas that it has now, also after the server is killed" {
+  with_db_on(["a", "b"], () => {
+    for request in ["SERVICE web 0", "ORDER a k reboot", "ORDER b k reboot", "MACHINE a r web"] {
+      expect send("ann", request).starts_with("OK")
+    }
+
+    expect send("ann", "QUEUE") == "OK 2\na routine ready\nb routine stuck"
+    expect send("ann", "WHY b") == "OK 1\ndb required=1 elsewhere=0 held=0 ahead= down="
+
+    expect send("ann", "MACHINE a r db db") == "OK"
+    if each(false, true) {
+      kill()
+      start([])
+      reconnect("ann")
+    }
+
+    expect send("ann", "QUEUE") == "OK 2\na routine ready\nb routine waiting"
+    expect send("ann", "WHY b") == "OK 1\ndb required=1 elsewhere=2 held=2 ahead=a down="
   })
 }
 

@@ -71,6 +71,18 @@ test "a confirmed order can't be requeued" {
   expect bench.agent("a", "CALL") == "OK IDLE"
 }
 
+test "a CONFIRM that was meant for an order's first release counts for its second" {
+  var bench = pair([queue_a])
+  expect bench.agent("a", "CALL") == "OK OUTAGE 1 k:reboot"
+  expect bench.operator("REQUEUE a k") == "OK"
+  expect bench.agent("a", "HEALTHY 1") == "OK"
+  expect bench.agent("a", "CALL") == "OK OUTAGE 2 k:reboot"
+
+  expect bench.agent("a", "CONFIRM k") == "OK"
+  expect bench.listing("ORDERS a") == ["k reboot confirmed"]
+  expect bench.agent("a", "CALL") == "OK OUTAGE 2"
+}
+
 test "REQUEUE needs an operator, a machine that's in the map, and one of its orders" {
   var bench = pair([queue_a, queue_b])
   expect bench.operator("REQUEUE a nope") == "ERR no_such_order"

@@ -7,6 +7,13 @@ with scenarios
 
 // ## Odd lines
 
+test "words may be split by tabs or several spaces, and a line may end in CR LF" {
+  with_db_on(["a", "b"], () => {
+    expect send("ann", "SERVICE\tweb  0\r") == "OK"
+    expect send("ann", "SERVICES") == "OK 2\ndb required=1 healthy=2\nweb required=0 healthy=0"
+  })
+}
+
 test "a line that isn't UTF-8 is refused" {
   with_server(() => {
     expect write_bytes("stranger", [0xff, '\n'], 1s).bytes() == "ERR bad_token\n"

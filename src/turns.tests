@@ -1,4 +1,4 @@
-// Worked examples of the line. The one for urgent work has a restart, and is in main.tests.
+// Worked examples of the line. Those that have a restart are in main.tests.
 import ./bench { Bench }
 import ./names { Name }
 
@@ -59,6 +59,23 @@ test "a machine that waits for a late one holds nothing" {
 
   finish_outage_1(edit bench, "a")
   expect bench.listing("QUEUE") == ["b routine waiting"]
+}
+
+test "a routine machine can pass an urgent one that waits for a late one" {
+  var bench = Bench(
+    ["SERVICE db 3", "MACHINE a r db db", "MACHINE b r db", "MACHINE c r db", "MACHINE d r db"],
+    callers: ["a", "b", "c", "d"],
+    line: ["b"],
+  )
+  bench.limits.outage = 2s
+  expect bench.agent("b", "CALL") == reboot_1
+  bench.send_all(["ORDER a disk repair", "URGENT a disk", "ORDER c k reboot"])
+  expect bench.listing("QUEUE") == ["a urgent waiting", "c routine waiting"]
+  expect bench.agent("c", "CALL") == "OK WAIT db"
+
+  bench.now += 3s
+  expect bench.listing("QUEUE") == ["a urgent stuck", "c routine ready"]
+  expect bench.agent("c", "CALL") == reboot_2
 }
 
 test "a machine can go early if there's enough for those ahead of it too" {
