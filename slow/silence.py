@@ -11,8 +11,8 @@ import time
 
 sys.dont_write_bytecode = True
 sys.path.insert(0, os.path.join(os.path.dirname(os.path.abspath(__file__)), "..", "test"))
-from fleets import call_from_each, flapping, load_dense_map, load_large_map, machines, queue_reboots, report
-from harness import Client, run_all, timed, with_server, write_agent_tokens
+from fleets import flapping, load_dense_map, load_large_map, machines, queue_reboots
+from harness import Client, call_from_each, report, run_all, timed, with_server, write_agent_tokens
 
 
 async def keep_calling(names, reply, until):
@@ -32,9 +32,9 @@ async def dense_fleet(server):
     assert await report("m0", "CALL") == "OK OUTAGE 1 k:reboot"
     assert await report("m5", "CALL") == "OK WAIT db"
     await keep_calling(machines[1:5] + machines[6:], "OK WAIT db", until=time.monotonic() + 125)
-    assert await timed(server, "SHOW", 5, health_of("m5")) == "health=silent"
+    assert await timed(server, "SHOW", health_of("m5"), limit=5) == "health=silent"
     for request in ["CONFIRM k", "HEALTHY 1"]:
-        assert await timed(server, request, 5, report("m0", request)) == "OK"
+        assert await timed(server, request, report("m0", request), limit=5) == "OK"
 
 
 async def call_during_flapping(server):

@@ -3,32 +3,16 @@
 with their orders. Whatever then stops the line or starts it again has to be saved quickly, and so
 does the call after it.
 """
-import asyncio
 import collections
-import itertools
 import os
 import random
 import shutil
 import sys
 
 sys.dont_write_bytecode = True
-from fleets import call_from_each, report
-from harness import Client, run_all, timed, with_server, write_agent_tokens
+from harness import Client, call_from_each, fill_memory, report, run_all, timed, with_server, write_agent_tokens
 
 machines = [f"m{i}" for i in range(3_000)]
-
-
-async def fill():
-    orders = (f"ORDER {name} {turn:0100} reboot" for turn in itertools.count() for name in machines)
-
-    async def work(requests):
-        operator = await Client.connect("OPERATOR", "ann")
-        for request in requests:
-            if await operator.ask(request) != "OK pending":
-                return
-
-    await work(itertools.islice(orders, 1))
-    await asyncio.gather(*(work(orders) for _ in range(16)))
 
 
 async def try_fleet(server, rng, size):
@@ -40,7 +24,7 @@ async def try_fleet(server, rng, size):
     await run_all(f"SERVICE {name} {count}" for name, count in required.items())
     await run_all(f"MACHINE {name} r{i // 10} {' '.join(replicas[name])}" for i, name in enumerate(machines))
     await call_from_each(machines, "OK IDLE")
-    await fill()
+    await fill_memory(machines)
     operator = await Client.connect("OPERATOR", "ann")
 
     async def recover(*names):
@@ -60,8 +44,8 @@ async def try_fleet(server, rng, size):
         ("DOWN RACK", lambda: operator.ask("DOWN RACK r1"), lambda: recover(*machines[10:20])),
         ("SERVICE", lambda: operator.ask("SERVICE all 3000"), lambda: operator.ask("SERVICE all 2999")),
     ]:
-        await timed(server, label, 2, check(stop, "stuck"))
-        await timed(server, "and back", 2, check(start, "ready"))
+        await timed(server, label, check(stop, "stuck"), limit=2)
+        await timed(server, "and back", check(start, "ready"), limit=2)
     assert (await report("m0", "CALL")).startswith("OK OUTAGE")
 
 

@@ -5,12 +5,12 @@ import resource
 import sys
 
 sys.dont_write_bytecode = True
-from harness import PORT, Client, run_all, start_server, token_of, write_agent_tokens
+from harness import PORT, report, run_all, token_of, with_server, write_agent_tokens
 
 MAX_FILES = 1024
 
 
-async def main():
+async def main(server):
     held = []
     while True:
         reader, writer = await asyncio.open_connection("127.0.0.1", PORT)
@@ -21,15 +21,9 @@ async def main():
     assert reply == b"ERR try_again\n", reply
 
     await run_all(["MACHINE other r1"], connections=1)
-    other = await Client.connect("AGENT", "other")
-    assert await other.ask("DOWN") == "OK"
+    assert await report("other", "DOWN") == "OK"
 
 
 resource.setrlimit(resource.RLIMIT_NOFILE, (MAX_FILES, MAX_FILES))  # The server inherits this.
 write_agent_tokens(["greedy", "other"])
-server = start_server()
-try:
-    asyncio.run(asyncio.wait_for(main(), 60))
-finally:
-    server.kill()
-    server.wait()
+with_server(main, timeout=60)

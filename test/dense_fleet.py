@@ -3,23 +3,23 @@
 import sys
 
 sys.dont_write_bytecode = True
-from fleets import load_dense_map, machines, queue_reboots, report
-from harness import Client, timed, with_server, write_agent_tokens
+from fleets import load_dense_map, machines, queue_reboots
+from harness import Client, report, timed, with_server, write_agent_tokens
 
 
 async def main(server):
     await load_dense_map()
     await queue_reboots(machines)
-    assert await timed(server, "a first call from the line", 30, report("m9", "CALL")) == "OK WAIT db"
+    assert await timed(server, "a first call from the line", report("m9", "CALL"), limit=30) == "OK WAIT db"
 
     operator = await Client.connect("OPERATOR", "ann")
-    assert await timed(server, "DOWN MACHINE", 5, operator.ask("DOWN MACHINE m5")) == "OK"
-    assert await timed(server, "a call from outside the line", 5, report("x", "CALL")) == "OK IDLE"
+    assert await timed(server, "DOWN MACHINE", operator.ask("DOWN MACHINE m5"), limit=5) == "OK"
+    assert await timed(server, "a call from outside the line", report("x", "CALL"), limit=5) == "OK IDLE"
     assert await operator.listing("SHOW m5") == ["m5 rack=r0 health=failed pending=1 unconfirmed=0"]
-    assert await timed(server, "a call from the front", 5, report("m0", "CALL")) == "OK WAIT db"
+    assert await timed(server, "a call from the front", report("m0", "CALL"), limit=5) == "OK WAIT db"
 
-    assert await timed(server, "HEALTHY", 5, report("m5", "HEALTHY 1")) == "OK"
-    assert await timed(server, "a release", 5, report("m0", "CALL")) == "OK OUTAGE 2 k:reboot"
+    assert await timed(server, "HEALTHY", report("m5", "HEALTHY 1"), limit=5) == "OK"
+    assert await timed(server, "a release", report("m0", "CALL"), limit=5) == "OK OUTAGE 2 k:reboot"
 
 
 write_agent_tokens(machines + ["x"])

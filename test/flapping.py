@@ -4,8 +4,8 @@ import asyncio
 import sys
 
 sys.dont_write_bytecode = True
-from fleets import call_from_each, flapping, load_large_map, machines, queue_reboots, report
-from harness import Client, run_all, timed, with_server, write_agent_tokens
+from fleets import flapping, load_large_map, machines, queue_reboots
+from harness import Client, call_from_each, report, run_all, timed, with_server, write_agent_tokens
 
 
 async def main(server):
@@ -18,7 +18,7 @@ async def main(server):
         await run_all(f"SERVICE s{i} {required}" for i in range(2_000))
         async with flapping("m19999", pause):
             callers = machines[100:-1] if required == 0 else machines[1:10_000]
-            await timed(server, f"calls, with pauses of {pause} s", 30, call_from_each(callers, "OK WAIT all"))
+            await timed(server, f"calls, with pauses of {pause} s", call_from_each(callers, "OK WAIT all"), limit=30)
 
     await run_all(["SERVICE own 0", "MACHINE x spare own"], connections=1)
     assert await report("x", "CALL") == "OK IDLE"
@@ -26,8 +26,8 @@ async def main(server):
     operator = await Client.connect("OPERATOR", "ann")
     async with flapping("m19999", 0.1):
         await asyncio.sleep(1)
-        assert (await timed(server, "QUEUE", 5, operator.listing("QUEUE")))[0] == "x urgent ready"
-        reply = await timed(server, "an urgent repair", 5, report("x", "CALL"))
+        assert (await timed(server, "QUEUE", operator.listing("QUEUE"), limit=5))[0] == "x urgent ready"
+        reply = await timed(server, "an urgent repair", report("x", "CALL"), limit=5)
         assert reply.startswith("OK OUTAGE") and reply.endswith(" disk:repair")
 
 

@@ -3,27 +3,9 @@ import asyncio
 import contextlib
 import random
 
-from harness import Client, run_all
+from harness import Client, call_from_each, run_all
 
 machines = [f"m{i}" for i in range(20_000)]
-
-
-async def report(name, request):
-    agent = await Client.connect("AGENT", name)
-    try:
-        return await agent.ask(request)
-    finally:
-        agent.writer.close()
-
-
-async def call_from_each(names, reply):
-    names = iter(names)
-
-    async def work():
-        for name in names:
-            assert (answer := await report(name, "CALL")) == reply, f"{name} got {answer}"
-
-    await asyncio.gather(*(work() for _ in range(50)))
 
 
 async def load_dense_map():

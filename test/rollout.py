@@ -10,7 +10,7 @@ import sys
 import time
 
 sys.dont_write_bytecode = True
-from harness import Client, run_all, start_server, write_agent_tokens
+from harness import Client, report, run_all, start_server, write_agent_tokens
 
 rng = random.Random(1)
 machines = [f"m{i}" for i in range(2000)]
@@ -27,11 +27,7 @@ async def ask(name, request, slots):
     while True:
         try:
             async with slots:
-                client = await Client.connect("AGENT", name)
-                try:
-                    return await client.ask(request)
-                finally:
-                    client.writer.close()
+                return await report(name, request)
         except OSError:
             await asyncio.sleep(0.2)
 

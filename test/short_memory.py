@@ -4,32 +4,11 @@
 The memory limit is the first argument, or else 64M.
 """
 import asyncio
-import itertools
 import sys
 
 sys.dont_write_bytecode = True
-from fleets import load_large_map, machines, report
-from harness import Client, with_server, write_agent_tokens
-
-
-async def fill():
-    """Gives each machine an order in turn, until one is refused."""
-    orders = (f"ORDER {name} {turn:0100} reboot" for turn in itertools.count() for name in machines)
-    accepted = 0
-
-    async def work(requests):
-        nonlocal accepted
-        operator = await Client.connect("OPERATOR", "ann")
-        for request in requests:
-            if (reply := await operator.ask(request)) != "OK pending":
-                assert reply == "ERR try_again", reply
-                return
-            accepted += 1
-
-    await work(itertools.islice(orders, 100))
-    await asyncio.gather(*(work(orders) for _ in range(32)))
-    await work(orders)
-    print(f"{accepted} orders were accepted", flush=True)
+from fleets import load_large_map, machines
+from harness import Client, fill_memory, report, with_server, write_agent_tokens
 
 
 async def check_the_line(server):
@@ -51,7 +30,7 @@ async def finish_outage(name, number):
 
 async def first_start(server):
     await load_large_map()
-    await fill()
+    await fill_memory(machines)
     await check_the_line(server)
 
     operator = await Client.connect("OPERATOR", "ann")
@@ -62,7 +41,7 @@ async def first_start(server):
 
 
 async def second_start(server):
-    await fill()
+    await fill_memory(machines)
     await check_the_line(server)
     for outage, name in enumerate(machines[:5], 3):
         assert await finish_outage(name, outage)
