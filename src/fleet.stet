@@ -1,6 +1,6 @@
 // The map of the data center: its services, the machines that host their replicas, and which of
 // those machines are healthy.
-part line
+part line, line_lemmas, seats, startup
 
 import server/store
 import ./holds { Holds, Place, copies_in, hosts_add_up, last_place }
@@ -384,6 +384,31 @@ pub fn Fleet.set_health(edit self, name: Name, health: Health) {
   machine = @machine(name)
   release = if health is :maintenance(_) { machine.release } else { none }
   @put_machine(name, Machine { ..machine, health, release })
+}
+
+// Returns a copy of the fleet that's settled, and in which the machine is healthy if it was silent.
+pub fn Fleet.as_if_heard_from(self, name: Name) -> Fleet {
+  claim succeeds == @machines.has(name)
+  claim if succeeds and @is_sound() { result.is_ready() }
+  claim if succeeds {
+    identical(result.services, @services)
+      and identical(result.line, @line)
+      and result.has_same_place(self, name)
+      and result.outage_of(name) == @outage_of(name)
+      and result.machines.row(name)?.health is not some(:silent)
+  }
+
+  claim if succeeds {
+    every other: Name {
+      if other != name or @outage_of(name) is not none {
+        identical(result.machines.row(other), @machines.row(other))
+      }
+    }
+  }
+
+  var fleet = copy self
+  if @machine(name).health is :silent { fleet.set_health(name, :healthy(Moment.epoch())) }
+  fleet.settled()
 }
 
 // Puts a machine in a new outage, for a bundle that goes out now.

@@ -41,7 +41,7 @@ fn blocker_lines(fleet: Fleet, name: Name) -> List<Text> {
   claim succeeds == fleet.machines.has(name)
   claim if succeeds and fleet.is_ready() {
     if fleet.outage_of(name) is none {
-      hosts = fleet.down_hosts(fleet.blockers(name), max_names)
+      hosts = down_hosts(fleet, fleet.blockers(name))
       (every service: Name {
         if fleet.blocks(name, service) { result.has(blocker_line(fleet, name, service, hosts)) }
       })
@@ -56,7 +56,7 @@ fn blocker_lines(fleet: Fleet, name: Name) -> List<Text> {
   }
 
   blockers = fleet.blockers(name)
-  down = fleet.down_hosts(blockers, max_names)
+  down = down_hosts(fleet, blockers)
   blockers.map(service => blocker_line(fleet, name, service, down))
 }
 
@@ -66,6 +66,21 @@ fn blocker_line(fleet: Fleet, name: Name, service: Name, down: Map<Name, List<Na
   ahead = fleet.holds.first_hosts(service, fleet.holds.ahead_of(fleet.place(name)), max_names)
   counts = "required={fleet.required(service)} elsewhere={elsewhere} held={held}"
   "{service} {counts} ahead={ahead.join(",")} down={down[service].join(",")}"
+}
+
+// Returns the first few of each service's hosts that aren't healthy, by name.
+fn down_hosts(fleet: Fleet, services: [Name]) -> Map<Name, List<Name>> {
+  var hosts = Map.of(services, service => (service, List<Name>()))
+  for row in fleet.machines.all_by(it => it.down) {
+    if hosts.all((_, names) => names.size == max_names) { break }
+    for service in row.value().replicas {
+      if edit hosts.get(service) is some(names) and names.size < max_names {
+        names.push_unique(row.key())
+      }
+    }
+  }
+
+  hosts
 }
 
 fn queue_lines(fleet: Fleet) -> List<Text> {
