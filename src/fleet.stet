@@ -93,12 +93,8 @@ pub type Fleet {
   // The place of each machine that has a pending order.
   pub readonly line: store.Table<Name, Place> = store.Table(),
 
+  // All that isn't saved.
   pub readonly holds: Holds = Holds.new(),
-
-  // After a start, the machines in line are given their seats in batches. `begun` has a row once
-  // they have all been listed here.
-  unseated: store.Table<Name, Bool, store.Unsaved> = store.Table(),
-  begun: store.Table<Int, Bool, store.Unsaved> = store.Table(),
 
   // The machines that were retired during an outage, and haven't been loaded again.
   retired_outages: store.Table<Name, Outage> = store.Table(),

@@ -16,11 +16,7 @@ fn two_machines() -> Fleet {
 }
 
 // Loses all that isn't saved.
-pub fn restart(edit fleet: Fleet) {
-  fleet.holds = Holds.new()
-  fleet.unseated.clear()
-  fleet.begun.clear()
-}
+pub fn restart(edit fleet: Fleet) { fleet.holds = Holds.new() }
 
 test "the count of healthy copies follows edits to the map" {
   var fleet = two_machines()

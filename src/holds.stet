@@ -37,6 +37,13 @@ pub type Holds {
 
   // A service has a row while it has a host in line.
   hosts: HostTable = store.Table(),
+
+  // The machines that were in line at the start, and have yet to be seated.
+  pub readonly unseated: store.Table<Name, Bool, store.Unsaved> = store.Table(),
+
+  // This has a row once `unseated` has been filled, since that's also empty before then. A plain
+  // Bool would be saved, and so would still be set after the next start.
+  line_was_listed: store.Table<Int, Bool, store.Unsaved> = store.Table(),
 }
 
 pub Holds is store.Tables
@@ -67,6 +74,8 @@ pub spec fn Holds.copies(self, machine: Name, service: Name) -> Int {
 
 // What a service's hosts were last judged by, if it has any in line.
 pub spec fn Holds.spare(self, service: Name) -> Int? { @hosts.row(service)?.spare }
+
+pub spec fn Holds.has_listed_line(self) -> Bool { @line_was_listed.row(0) is not none }
 
 pub spec fn Holds.lists(self, machine: Name, replicas: [Name]) -> Bool {
   every service: Name { @copies(machine, service) == copies_in(replicas, service) }
@@ -444,6 +453,28 @@ spec fn has_gained(seats: [Seat], before: [Seat], changed: [Slot], step: Int) ->
     }
   }
 }
+
+// ## After a start
+
+pub fn Holds.needs_line_listed(self) -> Bool {
+  claim result == not @has_listed_line()
+
+  not @line_was_listed.has(0)
+}
+
+// Notes that each of the machines in line needs a seat.
+pub fn Holds.list_line(edit self, line: [Name]) {
+  claim @has_listed_line()
+  claim every machine: Name {
+    @unseated.has(machine) == ((old @unseated).has(machine) or line.has(machine))
+  }
+
+  for machine in line { @unseated.put(machine, true) }
+  @line_was_listed.put(0, true)
+}
+
+// Notes that a machine has been seated, or has left the line and needs no seat.
+pub fn Holds.cross_off(edit self, machine: Name) { @unseated.remove(machine) }
 
 // ## Lemmas
 

@@ -7,7 +7,7 @@ part of fleet
 // seat only after a start, until its turn comes.
 spec fn Fleet.has_true_seat(self, name: Name) -> Bool {
   match @holds.stance(name) {
-    none => not @line.has(name) or not @begun.has(0) or @unseated.has(name)
+    none => not @line.has(name) or not @holds.has_listed_line() or @holds.unseated.has(name)
     some((place, is_healthy)) => @line.row(name) == place
       and is_healthy == (@last_heard(name) is not none)
       and @holds.lists(name, @replicas_of(name))

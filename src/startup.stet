@@ -4,23 +4,18 @@ part of fleet
 
 // ## The terms of the claims
 
-// Whether all that has changed is the holds.
 pub spec fn Fleet.differs_only_in_holds(self, before: Fleet) -> Bool {
-  identical(self, Fleet { ..before, holds: @holds, unseated: @unseated, begun: @begun })
+  identical(self, Fleet { ..before, holds: @holds })
 }
 
+// Whether every machine that was in line at the start has had its turn to be seated.
 pub spec fn Fleet.has_settled_holds(self) -> Bool {
-  @begun.row(0) is not none and @unseated.contents().size() == 0
+  @holds.has_listed_line() and @holds.unseated.contents().size() == 0
 }
 
-// So they're true after a restart, whatever was saved.
+// The holds are true after a start, whatever was saved.
 pub proof fn new_holds_are_true(fleet: Fleet) {
-  claim Fleet {
-    ..fleet,
-    holds: Holds.new(),
-    unseated: store.Table(),
-    begun: store.Table(),
-  }.has_true_holds()
+  claim Fleet { ..fleet, holds: Holds.new() }.has_true_holds()
 }
 
 // ## Seating the line
@@ -28,7 +23,7 @@ pub proof fn new_holds_are_true(fleet: Fleet) {
 pub fn Fleet.is_settled(self) -> Bool {
   claim result == @has_settled_holds()
 
-  @begun.has(0) and @unseated.size() == 0
+  not @holds.needs_line_listed() and @holds.unseated.size() == 0
 }
 
 // Seats up to `most` of the machines that were in line at the start, and returns whether that was
@@ -40,46 +35,41 @@ pub fn Fleet.settle(edit self, most: Size = machine_batch) -> Bool {
   claim if (old self).has_settled_holds() { @has_settled_holds() }
 
   // Each batch seats some machine and unseats none, so the batches come to an end.
-  claim @begun.has(0)
-  claim if (old @begun).has(0) and not result and most > 0 {
-    any name: Name { (old @unseated).has(name) and not @unseated.has(name) }
+  claim @holds.has_listed_line()
+  claim if (old @holds).has_listed_line() and not result and most > 0 {
+    any name: Name {
+      (old @holds).unseated.has(name) and not @holds.unseated.has(name)
+    }
   }
 
-  claim if (old @begun).has(0) {
-    every name: Name { (old @unseated).has(name) or not @unseated.has(name) }
+  claim if (old @holds).has_listed_line() {
+    every name: Name {
+      (old @holds).unseated.has(name) or not @holds.unseated.has(name)
+    }
   }
 
-  if not @begun.has(0) { @begin() }
-  names = @unseated.all().limit(most).keys()
+  if @holds.needs_line_listed() { @list_line() }
+  names = @holds.unseated.all().limit(most).keys()
   for name in names { @settle_machine(name) }
 
   @is_settled()
 }
 
-fn Fleet.begin(edit self) {
-  claim @begun.has(0)
+fn Fleet.list_line(edit self) {
+  claim @holds.has_listed_line()
   claim if (old self).has_true_holds() { @has_true_holds() }
 
-  mark_all(edit @unseated, @line.all().keys())
-  @begun.put(0, true)
-}
-
-fn mark_all(edit marks: store.Table<Name, Bool, store.Unsaved>, names: [Name]) {
-  claim every name: Name {
-    marks.has(name) == ((old marks).has(name) or names.has(name))
-  }
-
-  for name in names { marks.put(name, true) }
+  @holds.list_line(@line.all().keys())
 }
 
 fn Fleet.settle_machine(edit self, name: Name) {
   claim if (old self).has_true_holds() { @has_true_holds() }
   claim every other: Name {
-    @unseated.has(other) == (other != name and (old @unseated).has(other))
+    @holds.unseated.has(other) == (other != name and (old @holds).unseated.has(other))
   }
 
   @reseat(name, @replicas_of(name))
-  @unseated.remove(name)
+  @holds.cross_off(name)
 }
 
 pub fn Fleet.settled(self) -> Fleet {
