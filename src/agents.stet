@@ -7,7 +7,7 @@ import ./protocol { Report }
 import ./rejection { Rejection }
 import ./state { State }
 
-// Returns the answer, or none if there were too many machines to mark or to settle in one change.
+// Returns the answer, or none if there were too many machines to mark or to seat in one change.
 // Then save the draft and call this again, so that no report but DOWN is answered while a quiet
 // machine still counts. `heard_at` is when the server read the report, however long it has waited
 // since.
@@ -26,10 +26,10 @@ pub fn run(
   }
 
   // A report is put off only if one more machine has been marked, or it's a CALL that's
-  // waiting for Fleet.settle to finish. So its turn comes.
+  // waiting for the line to be seated after a start. So its turn comes.
   claim if succeeds and result is none {
     state.fleet.has_marked_one((old state).fleet, now, limits)
-      or (report is :call and not state.fleet.is_settled())
+      or (report is :call and not state.fleet.is_fully_seated())
   }
 
   // Whenever any other report is answered, just those machines are late whose time is up. Only a
@@ -100,7 +100,7 @@ pub fn run(
 
   // WAIT names just the services that block the machine, and OUTAGE has all of its
   // unconfirmed orders.
-  claim if succeeds and result is some(answer) and (old state).fleet.is_sound() {
+  claim if succeeds and result is some(answer) and (old state).fleet.has_true_counts_and_holds() {
     answer.is_true_of(state, machine)
   }
 
@@ -109,7 +109,7 @@ pub fn run(
       and succeeds
       and result is some(:outage(_, _))
       and (old state).fleet.outage_of(machine) is none
-      and (old state).fleet.is_sound() {
+      and (old state).fleet.has_true_counts_and_holds() {
     state.fleet.leaves_enough_for_those_ahead(machine, (old state).fleet.place(machine))
   }
 

@@ -382,10 +382,11 @@ pub fn Fleet.set_health(edit self, name: Name, health: Health) {
   @put_machine(name, Machine { ..machine, health, release })
 }
 
-// Returns a copy of the fleet that's settled, and in which the machine is healthy if it was silent.
+// Returns a copy of the fleet that's fully seated, and in which the machine is healthy if it was
+// silent.
 pub fn Fleet.as_if_heard_from(self, name: Name) -> Fleet {
   claim succeeds == @machines.has(name)
-  claim if succeeds and @is_sound() { result.is_ready() }
+  claim if succeeds and @has_true_counts_and_holds() { result.can_trust_holds() }
   claim if succeeds {
     identical(result.services, @services)
       and identical(result.line, @line)
@@ -404,7 +405,7 @@ pub fn Fleet.as_if_heard_from(self, name: Name) -> Fleet {
 
   var fleet = copy self
   if @machine(name).health is :silent { fleet.set_health(name, :healthy(Moment.epoch())) }
-  fleet.settled()
+  fleet.fully_seated()
 }
 
 // Puts a machine in a new outage, for a bundle that goes out now.

@@ -106,11 +106,11 @@ pub fn Fleet.machines_in_line(self) -> List<Name> {
 
 // ## Who is blocked
 
-// Returns the services that block a machine, in a fleet that's settled. Nothing blocks one that's
-// already in an outage.
+// Returns the services that block a machine, in a fleet that's fully seated. Nothing blocks one
+// that's already in an outage.
 pub fn Fleet.blockers(self, name: Name) -> List<Name> {
   claim succeeds == @machines.has(name)
-  claim if succeeds and @is_ready() {
+  claim if succeeds and @can_trust_holds() {
     every service: Name {
       result.has(service) == (@outage_of(name) is none and @blocks(name, service))
     }
@@ -131,7 +131,7 @@ pub fn Fleet.blockers(self, name: Name) -> List<Name> {
   var blockers = List<Name>()
   if machine.health.outage() is not none { return blockers }
   for done, service in machine.replicas {
-    invariant if @is_ready() {
+    invariant if @can_trust_holds() {
       every other: Name {
         blockers.has(other) == (machine.replicas[..done].has(other) and @blocks(name, other))
       }
@@ -157,17 +157,17 @@ pub fn Fleet.healthy_elsewhere(self, machine: Machine, service: Name) -> Int {
     - if machine.is_healthy() { copies_in(machine.replicas, service) } else { 0 }
 }
 
-// The copies of a service that are held ahead of a place, in a fleet that's settled.
+// The copies of a service that are held ahead of a place, in a fleet that's fully seated.
 pub fn Fleet.held_count(self, service: Name, place: Place) -> Int {
   claim result >= 0
-  claim if @is_ready() { result == @held_ahead(service, place) }
+  claim if @can_trust_holds() { result == @held_ahead(service, place) }
 
   @holds.count_copies(service, @holders_ahead(place), Int.max_value())
 }
 
 // Picks out the machines that are ahead of a place and hold their copies.
 fn Fleet.holders_ahead(self, place: Place) -> List<Bool> {
-  claim if @is_ready() {
+  claim if @can_trust_holds() {
     every service: Name {
       @holds.copies_among(service, result) == @held_ahead(service, place)
     }
@@ -175,7 +175,7 @@ fn Fleet.holders_ahead(self, place: Place) -> List<Bool> {
 
   ahead = @holds.ahead_of(place)
   prove every service: Name {
-    if @is_ready() {
+    if @can_trust_holds() {
       @holds.copies_among(service, ahead) == @held_ahead(service, place)
     }
   } by {
@@ -185,11 +185,11 @@ fn Fleet.holders_ahead(self, place: Place) -> List<Bool> {
   ahead
 }
 
-// Whether a machine holds its copies, in a fleet that's settled.
+// Whether a machine holds its copies, in a fleet that's fully seated.
 pub fn Fleet.is_holding(self, name: Name) -> Bool {
-  claim if @is_ready() { result == @holds_copies(name) }
+  claim if @can_trust_holds() { result == @holds_copies(name) }
 
-  prove if @is_ready() { @holds.lets_hold(name) == @holds_copies(name) } by {
+  prove if @can_trust_holds() { @holds.lets_hold(name) == @holds_copies(name) } by {
     holding_is_exact(self, name)
   }
 

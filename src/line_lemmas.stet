@@ -44,7 +44,7 @@ proof fn none_are_returning(fleet: Fleet, service: Name) {
 // ## That the holds agree with the rule for holding
 
 proof fn holding_is_exact(fleet: Fleet, name: Name) {
-  require fleet.is_ready()
+  require fleet.can_trust_holds()
   claim fleet.holds.lets_hold(name) == fleet.holds_copies(name)
 
   prove fleet.has_true_seat(name)
@@ -60,7 +60,7 @@ proof fn holding_is_exact(fleet: Fleet, name: Name) {
 }
 
 proof fn holders_add_up(fleet: Fleet, service: Name, place: Place, ahead: [Bool]) {
-  require fleet.is_ready()
+  require fleet.can_trust_holds()
   require every name: Name {
     fleet.holds.is_among(name, ahead)
       == (fleet.holds.lets_hold(name)

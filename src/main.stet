@@ -25,14 +25,14 @@ claim before talk.save_report(machine, _, _, _) inside talk.converse {
   last access.identify returned :agent(own) and own == machine
 }
 
-// There's no way around the claims on agents.run, commands.run, Fleet.age, Fleet.settle and the
+// There's no way around the claims on agents.run, commands.run, Fleet.age, Fleet.seat_batch and the
 // upgrade's steps. Each of the functions that may save calls one of those, and nothing else edits
 // the map, a health or an order. Fleet.as_if_heard_from only edits a copy.
 claim never uses saved_state.Database.change except [
   talk.save_command,
   talk.save_report,
   talk.age_machines,
-  talk.settle_holds,
+  talk.seat_line,
   upgrade.run,
 ]
 
@@ -78,7 +78,7 @@ fn serve(address: net.Address, agents_file: Path, settings: talk.Settings) {
     talk.send_goodbye,
     background: () => {
       // The holds take their memory now, before new orders can.
-      _ = tasks.all(talk.settle_holds, () => config.reload_tokens(agents_file, 1s))
+      _ = tasks.all(talk.seat_line, () => config.reload_tokens(agents_file, 1s))
     },
   )
   if not has_listened { tasks.quit(1) }

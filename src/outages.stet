@@ -79,13 +79,13 @@ spec fn touches_only(name: Name, before: State, after: State) -> Bool {
 // A machine that's in an outage is told about that one again, in case it missed the reply or has
 // rebooted since. Orders that came later wait for its next outage.
 //
-// Returns none if there were too many holds to settle in one change.
+// Returns none if there were too many machines to seat in one change.
 pub fn call_in(edit state: State, name: Name, heard_at: Moment, now: Moment) -> Answer? {
   spec before = old state
   spec was_in_service = before.fleet.outage_of(name) is none
 
   claim succeeds == before.fleet.machines.has(name)
-  claim if succeeds and result is some(answer) and before.fleet.is_sound() {
+  claim if succeeds and result is some(answer) and before.fleet.has_true_counts_and_holds() {
     answer.is_true_of(state, name)
   }
 
@@ -119,12 +119,14 @@ pub fn call_in(edit state: State, name: Name, heard_at: Moment, now: Moment) -> 
   claim if succeeds
       and was_in_service
       and result is some(:outage(_, _))
-      and before.fleet.is_sound() {
+      and before.fleet.has_true_counts_and_holds() {
     state.fleet.leaves_enough_for_those_ahead(name, before.fleet.place(name))
   }
 
   claim if succeeds and result is none {
-    was_in_service and not state.fleet.is_settled() and state.fleet.is_heard_since(name, heard_at)
+    was_in_service
+      and not state.fleet.is_fully_seated()
+      and state.fleet.is_heard_since(name, heard_at)
   }
 
   claim if succeeds and was_in_service and result is some(:idle | :wait(_)) {
@@ -156,7 +158,7 @@ pub fn call_in(edit state: State, name: Name, heard_at: Moment, now: Moment) -> 
   state.fleet.set_health(name, :healthy(last_heard))
   if state.orders.pending_count(name) == 0 { return :idle }
 
-  if not state.fleet.settle() { return none }
+  if not state.fleet.seat_batch() { return none }
   blockers = state.fleet.blockers(name)
   if blockers.is_empty() { release(edit state, name, now) } else { :wait(blockers) }
 }

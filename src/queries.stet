@@ -18,7 +18,7 @@ pub fn run(state: State, query: Query) -> Text {
     :hosts(service) => machine_lines(state, state.fleet.hosts_of(service))
     :orders(machine) => order_lines(state, machine)
     :why(machine) => blocker_lines(state.fleet.as_if_heard_from(machine), machine)
-    :queue => queue_lines(state.fleet.settled())
+    :queue => queue_lines(state.fleet.fully_seated())
   }
 
   var reply = "OK {lines.size}"
@@ -27,7 +27,7 @@ pub fn run(state: State, query: Query) -> Text {
   reply
 }
 
-// Such a query is right even if the fleet isn't settled, but then it has to settle a copy.
+// Such a query is right even if the fleet isn't fully seated, but then it has to seat a copy.
 pub fn reads_holds(query: Query) -> Bool { query is :why(_) | :queue }
 
 fn service_lines(state: State) -> List<Text> {
@@ -39,7 +39,7 @@ fn service_lines(state: State) -> List<Text> {
 fn blocker_lines(fleet: Fleet, name: Name) -> List<Text> {
   // WHY is answered for any machine in the map. It has a line for each blocker, and no other.
   claim succeeds == fleet.machines.has(name)
-  claim if succeeds and fleet.is_ready() {
+  claim if succeeds and fleet.can_trust_holds() {
     if fleet.outage_of(name) is none {
       hosts = down_hosts(fleet, fleet.blockers(name))
       (every service: Name {
@@ -110,13 +110,13 @@ spec fn Standing.is_true_of(self, fleet: Fleet, name: Name) -> Bool {
 fn standings(fleet: Fleet, names: [Name]) -> List<Standing> {
   proved require fleet.is_lined_up_as(names)
   claim if succeeds { result.size == names.size }
-  claim if succeeds and fleet.is_ready() {
+  claim if succeeds and fleet.can_trust_holds() {
     every at, standing in result { standing.is_true_of(fleet, names[at]) }
   }
 
   var all = List<Standing>(), held = Map<Name, Int>()
   for done, name in names {
-    invariant if fleet.is_ready() {
+    invariant if fleet.can_trust_holds() {
       (every at, standing in all { standing.is_true_of(fleet, names[at]) })
         and every service: Name {
           (held.get(service) else 0)
@@ -125,7 +125,7 @@ fn standings(fleet: Fleet, names: [Name]) -> List<Standing> {
     }
 
     prove every service: Name {
-      if fleet.is_ready() {
+      if fleet.can_trust_holds() {
         (held.get(service) else 0) == fleet.held_ahead(service, fleet.place(name))
       }
     } by {
@@ -140,14 +140,14 @@ fn standings(fleet: Fleet, names: [Name]) -> List<Standing> {
 
 // `held` is the copies that are held ahead of the machine, and any that it holds are added.
 fn standing_behind(fleet: Fleet, name: Name, edit held: Map<Name, Int>) -> Standing {
-  claim if succeeds and fleet.is_ready() {
+  claim if succeeds and fleet.can_trust_holds() {
     every service: Name {
       (held.get(service) else 0)
         == ((old held).get(service) else 0) + fleet.held_copies(name, service)
     }
   }
 
-  claim if succeeds and fleet.is_ready() and every service: Name {
+  claim if succeeds and fleet.can_trust_holds() and every service: Name {
     ((old held).get(service) else 0) == fleet.held_ahead(service, fleet.place(name))
   } {
     result.is_true_of(fleet, name)

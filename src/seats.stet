@@ -46,10 +46,15 @@ spec fn Fleet.has_true_holds_but_for(self, edited: Name, replicas: [Name]) -> Bo
     and every service: Name { @is_judged(service) }
 }
 
-pub spec fn Fleet.is_sound(self) -> Bool { @has_true_counts() and @has_true_holds() }
+// This is so between any two changes, even just after a start.
+pub spec fn Fleet.has_true_counts_and_holds(self) -> Bool {
+  @has_true_counts() and @has_true_holds()
+}
 
-// Whether the holds can be taken at their word.
-pub spec fn Fleet.is_ready(self) -> Bool { @is_sound() and @has_settled_holds() }
+// Whether the holds are right, and leave out no machine in line. Only then can they judge a call.
+pub spec fn Fleet.can_trust_holds(self) -> Bool {
+  @has_true_counts_and_holds() and @has_nobody_to_seat()
+}
 
 // ## After an edit
 

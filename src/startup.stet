@@ -9,7 +9,7 @@ pub spec fn Fleet.differs_only_in_holds(self, before: Fleet) -> Bool {
 }
 
 // Whether every machine that was in line at the start has had its turn to be seated.
-pub spec fn Fleet.has_settled_holds(self) -> Bool {
+pub spec fn Fleet.has_nobody_to_seat(self) -> Bool {
   @holds.has_listed_line() and @holds.unseated.contents().size() == 0
 }
 
@@ -20,19 +20,19 @@ pub proof fn new_holds_are_true(fleet: Fleet) {
 
 // ## Seating the line
 
-pub fn Fleet.is_settled(self) -> Bool {
-  claim result == @has_settled_holds()
+pub fn Fleet.is_fully_seated(self) -> Bool {
+  claim result == @has_nobody_to_seat()
 
   not @holds.needs_line_listed() and @holds.unseated.size() == 0
 }
 
 // Seats up to `most` of the machines that were in line at the start, and returns whether that was
 // all of them.
-pub fn Fleet.settle(edit self, most: Size = machine_batch) -> Bool {
-  claim @differs_only_in_holds(old self) and result == @is_settled()
+pub fn Fleet.seat_batch(edit self, most: Size = machine_batch) -> Bool {
+  claim @differs_only_in_holds(old self) and result == @is_fully_seated()
   claim if (old self).has_true_holds() { @has_true_holds() }
 
-  claim if (old self).has_settled_holds() { @has_settled_holds() }
+  claim if (old self).has_nobody_to_seat() { @has_nobody_to_seat() }
 
   // Each batch seats some machine and unseats none, so the batches come to an end.
   claim @holds.has_listed_line()
@@ -50,9 +50,9 @@ pub fn Fleet.settle(edit self, most: Size = machine_batch) -> Bool {
 
   if @holds.needs_line_listed() { @list_line() }
   names = @holds.unseated.all().limit(most).keys()
-  for name in names { @settle_machine(name) }
+  for name in names { @seat_and_cross_off(name) }
 
-  @is_settled()
+  @is_fully_seated()
 }
 
 fn Fleet.list_line(edit self) {
@@ -62,7 +62,7 @@ fn Fleet.list_line(edit self) {
   @holds.list_line(@line.all().keys())
 }
 
-fn Fleet.settle_machine(edit self, name: Name) {
+fn Fleet.seat_and_cross_off(edit self, name: Name) {
   claim if (old self).has_true_holds() { @has_true_holds() }
   claim every other: Name {
     @holds.unseated.has(other) == (other != name and (old @holds).unseated.has(other))
@@ -72,12 +72,12 @@ fn Fleet.settle_machine(edit self, name: Name) {
   @holds.cross_off(name)
 }
 
-pub fn Fleet.settled(self) -> Fleet {
-  claim result.differs_only_in_holds(self) and result.is_settled()
+pub fn Fleet.fully_seated(self) -> Fleet {
+  claim result.differs_only_in_holds(self) and result.is_fully_seated()
   claim if @has_true_holds() { result.has_true_holds() }
 
   var fleet = copy self
-  while not fleet.settle() {}
+  while not fleet.seat_batch() {}
 
   fleet
 }

@@ -60,7 +60,7 @@ pub State is saved_state.Stored {
       proved require if before.fleet.has_true_holds() { after.fleet.has_true_holds() }
 
       // Once the holds have been worked out, nothing makes a call wait for that again.
-      proved require if before.fleet.has_settled_holds() { after.fleet.has_settled_holds() }
+      proved require if before.fleet.has_nobody_to_seat() { after.fleet.has_nobody_to_seat() }
 
       proved require if before.has_true_line() { after.has_true_line() }
       proved require if before.orders.has_counted_orders() { after.orders.has_counted_orders() }
@@ -92,7 +92,7 @@ pub fn State.update_place(edit self, machine: Name) {
 pub spec fn State.follows_from(self, before: State) -> Bool {
   (if before.fleet.has_true_counts() { @fleet.has_true_counts() })
     and (if before.fleet.has_true_holds() { @fleet.has_true_holds() })
-    and (if before.fleet.has_settled_holds() { @fleet.has_settled_holds() })
+    and (if before.fleet.has_nobody_to_seat() { @fleet.has_nobody_to_seat() })
     and (if before.has_true_line() { @has_true_line() })
     and (if before.orders.has_counted_orders() { @orders.has_counted_orders() })
     and (if before.has_takers_down() { @has_takers_down() })

@@ -113,7 +113,7 @@ fn respond(caller: Caller, line: [u8], read_at: MonotonicTime, limits: Limits) -
       if not queries.reads_holds(query) { return queries.run(database.state(), query) }
 
       // These may go through every replica in line, so they let other requests run meanwhile.
-      settle_holds()
+      seat_line()
       state = database.state()
       cores.compute(() => queries.run(state, query)) else fail Rejection.try_again
     }
@@ -167,14 +167,14 @@ fn age_machines(limits: Limits) {
   }
 }
 
-// A call that needs the holds finishes this itself, and a query can settle a copy. So it can be
+// A call that needs the holds finishes this itself, and a query can seat a copy. So it can be
 // skipped while the store is read-only.
-pub fn settle_holds() {
-  var is_done = database.state().fleet.is_settled()
+pub fn seat_line() {
+  var is_done = database.state().fleet.is_fully_seated()
   while not is_done {
     is_done = database.change(rules.no_caller(), (state, tx) => {
       tx.allow_when_full()
-      state.fleet.settle()
+      state.fleet.seat_batch()
     }) catch _ {
       return
     }
