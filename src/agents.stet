@@ -59,7 +59,7 @@ pub fn run(
 
   // A report can't change the map, and does nothing to another machine that time alone wouldn't.
   claim identical(state.fleet.services, (old state).fleet.services)
-  claim state.fleet.has_same_place((old state).fleet, machine)
+  claim state.fleet.has_same_rack_and_replicas((old state).fleet, machine)
   claim every name: Name {
     if name != machine {
       state.fleet.has_only_aged((old state).fleet, name, now, limits.silence)

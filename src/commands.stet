@@ -64,7 +64,7 @@ pub fn run(edit state: State, command: Command) -> Text {
         :set_machine(named, rack, replicas) if named == name =>
           loaded?.rack == rack and loaded?.replicas == replicas
         :retire_machine(named) if named == name => loaded is none
-        else => state.fleet.has_same_place((old state).fleet, name)
+        else => state.fleet.has_same_rack_and_replicas((old state).fleet, name)
       }
     }
   }
@@ -72,7 +72,7 @@ pub fn run(edit state: State, command: Command) -> Text {
   // No service's name is ever taken for a rack, which would lose the replica that it stood for.
   claim every name: Name {
     if state.fleet.machines.row(name)?.rack is some(rack) and state.fleet.services.has(rack) {
-      state.fleet.has_same_place((old state).fleet, name)
+      state.fleet.has_same_rack_and_replicas((old state).fleet, name)
     }
   }
 

@@ -4,7 +4,7 @@ part line, line_lemmas, seats, startup
 
 import server/store
 import ./holds { Holds, Place, copies_in, hosts_add_up, last_place }
-import ./hosts { max_replicas_per_machine }
+import ./hosts { SlotSet, max_replicas_per_machine }
 import ./names { Name }
 import ./rejection { Rejection }
 import ./sums { sums_agree }
@@ -186,7 +186,7 @@ pub spec fn Fleet.knows_who_is_late(self, now: Moment, outage_limit: Duration) -
 }
 
 // Whether the machine is still in the map or still out of it, with the same rack and replicas.
-pub spec fn Fleet.has_same_place(self, before: Fleet, name: Name) -> Bool {
+pub spec fn Fleet.has_same_rack_and_replicas(self, before: Fleet, name: Name) -> Bool {
   @machines.row(name)?.rack == before.machines.row(name)?.rack
     and @machines.row(name)?.replicas == before.machines.row(name)?.replicas
 }
@@ -197,7 +197,7 @@ pub spec fn Fleet.released_at(self, name: Name) -> Moment? {
 }
 
 spec fn Fleet.differs_only_in_lateness(self, before: Fleet, name: Name) -> Bool {
-  @has_same_place(before, name)
+  @has_same_rack_and_replicas(before, name)
     and @machines.row(name)?.health == before.machines.row(name)?.health
     and @machines.row(name)?.release?.at == before.machines.row(name)?.release?.at
 }
@@ -211,7 +211,7 @@ pub spec fn Fleet.has_only_aged(
   now: Moment,
   silence_limit: Duration,
 ) -> Bool {
-  @has_same_place(before, name)
+  @has_same_rack_and_replicas(before, name)
     and @released_at(name) == before.released_at(name)
     and (@machines.row(name)?.health == before.machines.row(name)?.health
       or (before.is_overdue(name, now, silence_limit)
@@ -390,7 +390,7 @@ pub fn Fleet.as_if_heard_from(self, name: Name) -> Fleet {
   claim if succeeds {
     identical(result.services, @services)
       and identical(result.line, @line)
-      and result.has_same_place(self, name)
+      and result.has_same_rack_and_replicas(self, name)
       and result.outage_of(name) == @outage_of(name)
       and result.machines.row(name)?.health is not some(:silent)
   }
@@ -431,7 +431,7 @@ pub fn Fleet.undated(self) -> List<Name> {
 pub fn Fleet.date_release(edit self, name: Name, now: Moment) {
   // It changes nothing but the time of a release that had none.
   claim every other: Name {
-    @has_same_place(old self, other)
+    @has_same_rack_and_replicas(old self, other)
       and @machines.row(other)?.health == (old @machines).row(other)?.health
       and @released_at(other)
         == if other == name and @is_in_maintenance(name) {
@@ -573,11 +573,11 @@ fn Fleet.put_machine(edit self, name: Name, machine: Machine?) {
   if machine is some(given) { @machines.put(name, given) } else { @machines.remove(name) }
 
   // Most calls change only the time that the machine was last heard.
-  (was, now) = (Share.of(before), Share.of(machine))
-  if was != now {
-    count_copies(edit @counts, was, -1)
-    count_copies(edit @counts, now, 1)
-    @judge_hosts(was.replicas + now.replicas)
+  (old_share, new_share) = (Share.of(before), Share.of(machine))
+  if old_share != new_share {
+    add_to_counts(edit @counts, old_share, -1)
+    add_to_counts(edit @counts, new_share, 1)
+    @judge_hosts(old_share.replicas + new_share.replicas)
   }
 
   @reseat(name, before?.replicas else [])
@@ -600,9 +600,9 @@ fn Share.of(machine: Machine?) -> Share {
 }
 
 // Adds `step` to a service's count for each of its copies in the share.
-fn count_copies(edit counts: store.Table<Name, Counts>, share: Share, step: Int) {
+fn add_to_counts(edit counts: store.Table<Name, Counts>, share: Share, step: Int) {
   claim every service: Name {
-    has_gained(
+    has_gained_copies(
       counts,
       old counts,
       service,
@@ -613,7 +613,7 @@ fn count_copies(edit counts: store.Table<Name, Counts>, share: Share, step: Int)
 
   for done, service in share.replicas {
     invariant every name: Name {
-      has_gained(
+      has_gained_copies(
         counts,
         old counts,
         name,
@@ -628,7 +628,7 @@ fn count_copies(edit counts: store.Table<Name, Counts>, share: Share, step: Int)
   }
 }
 
-spec fn has_gained(
+spec fn has_gained_copies(
   counts: store.Table<Name, Counts>,
   before: store.Table<Name, Counts>,
   service: Name,

@@ -6,7 +6,7 @@
 // those takes nanoseconds for each, so every change keeps them right, and only a machine that joins
 // the line or gains a replica takes more memory.
 import server/store
-import ./hosts { Host, Hosts, Slot }
+import ./hosts { Host, Hosts, Slot, SlotSet, max_replicas_per_machine }
 import ./names { Name }
 import ./paged { Paged }
 import ./sums { sums_agree }
@@ -67,13 +67,13 @@ pub spec fn Holds.stance(self, machine: Name) -> (Place, Bool)? {
 
 // The copies of a service that are listed for a machine.
 pub spec fn Holds.copies(self, machine: Name, service: Name) -> Int {
-  claim result == 0 or @spare(service) is not none
+  claim result == 0 or @capped_spare(service) is not none
 
   if @slots.row(machine) is some(slot) { copies_at(@hosts, slot, service) } else { 0 }
 }
 
-// What a service's hosts were last judged by, if it has any in line.
-pub spec fn Holds.spare(self, service: Name) -> Int? { @hosts.row(service)?.spare }
+// What a service's hosts were last judged by, if it has any in line. See `Hosts.capped_spare`.
+pub spec fn Holds.capped_spare(self, service: Name) -> Int? { @hosts.row(service)?.capped_spare }
 
 pub spec fn Holds.has_listed_line(self) -> Bool { @line_was_listed.row(0) is not none }
 
@@ -91,16 +91,15 @@ pub spec fn Holds.keep_all_but(self, before: Holds, machine: Name) -> Bool {
   every other: Name { other == machine or @keep(before, other) }
 }
 
-// Whether the machine is one of those that a list from `ahead_of` picks.
-pub spec fn Holds.is_among(self, machine: Name, ahead: [Bool]) -> Bool {
+pub spec fn Holds.is_among(self, machine: Name, ahead: SlotSet) -> Bool {
   @slots.row(machine) is some(slot) and ahead.get(slot) == true
 }
 
-pub spec fn Holds.copies_if_among(self, machine: Name?, service: Name, ahead: [Bool]) -> Int {
+pub spec fn Holds.copies_if_among(self, machine: Name?, service: Name, ahead: SlotSet) -> Int {
   if machine is some(name) and @is_among(name, ahead) { @copies(name, service) } else { 0 }
 }
 
-pub spec fn Holds.copies_among(self, service: Name, ahead: [Bool]) -> Int {
+pub spec fn Holds.copies_among(self, service: Name, ahead: SlotSet) -> Int {
   opaque
   if @hosts.row(service) is some(hosts) {
     hosts.list.items.sum(host => host.copies_if(ahead))
@@ -112,7 +111,7 @@ pub spec fn Holds.copies_among(self, service: Name, ahead: [Bool]) -> Int {
 // Whether the machine is healthy, and none of its services was last judged unable to spare it.
 pub spec fn Holds.lets_hold(self, machine: Name) -> Bool {
   @stance(machine) is some((_, true)) and every service: Name {
-    if @spare(service) is some(spare) { @copies(machine, service) <= max(spare, 0) }
+    if @capped_spare(service) is some(capped) { @copies(machine, service) <= max(capped, 0) }
   }
 }
 
@@ -168,9 +167,8 @@ pub fn Holds.is_holding(self, machine: Name) -> Bool {
   @slots.get(machine) is some(slot) and @seats().get(slot).is_holding()
 }
 
-// Says of each slot whether its machine is ahead of the place and holds its copies. If none is, as
-// after an accident that stops the line, the list is empty, which saves going through any hosts.
-pub fn Holds.ahead_of(self, place: Place) -> List<Bool> {
+// Returns the slots of the machines that are ahead of the place and hold their copies.
+pub fn Holds.ahead_of(self, place: Place) -> SlotSet {
   claim if @are_valid() {
     every machine: Name {
       @is_among(machine, result)
@@ -179,7 +177,7 @@ pub fn Holds.ahead_of(self, place: Place) -> List<Bool> {
   }
 
   seats = @seats()
-  var ahead = List<Bool>()
+  var ahead: SlotSet = []
   while ahead.size < seats.size {
     invariant every at in 0..ahead.size { ahead[at] == seats.items[at].holds_ahead_of(place) }
 
@@ -200,7 +198,7 @@ pub fn Holds.ahead_of(self, place: Place) -> List<Bool> {
 
 // Adds up a service's copies on the machines that are `ahead`, but may stop once they're over
 // `limit`.
-pub fn Holds.count_copies(self, service: Name, ahead: [Bool], limit: Int) -> Int {
+pub fn Holds.count_copies(self, service: Name, ahead: SlotSet, limit: Int) -> Int {
   spec total = @copies_among(service, ahead)
 
   claim result >= 0 and (result == total or limit < result <= total)
@@ -209,7 +207,7 @@ pub fn Holds.count_copies(self, service: Name, ahead: [Bool], limit: Int) -> Int
 }
 
 // Returns the first `most` of the machines that are `ahead` and host the service.
-pub fn Holds.first_hosts(self, service: Name, ahead: [Bool], most: Size) -> List<Name> {
+pub fn Holds.first_hosts(self, service: Name, ahead: SlotSet, most: Size) -> List<Name> {
   hosts = @hosts.get(service) else return []
   seats = @seats()
   var first = List<Slot>()
@@ -240,7 +238,7 @@ pub fn Holds.add_seat(edit self, machine: Name, place: Place, is_healthy: Bool, 
   }
 
   claim every service: Name {
-    replicas.has(service) or @spare(service) == (old self).spare(service)
+    replicas.has(service) or @capped_spare(service) == (old self).capped_spare(service)
   }
 
   slot = @take_slot(machine, Seat { place, is_healthy })
@@ -257,7 +255,7 @@ pub fn Holds.add_seat(edit self, machine: Name, place: Place, is_healthy: Bool, 
     }
 
     invariant every other: Name {
-      replicas.has(other) or @spare(other) == (old self).spare(other)
+      replicas.has(other) or @capped_spare(other) == (old self).capped_spare(other)
     }
 
     if replicas[..done].has(service) { continue }
@@ -271,7 +269,7 @@ pub fn Holds.update_seat(edit self, machine: Name, place: Place, is_healthy: Boo
   }
 
   claim every service: Name {
-    @spare(service) == (old self).spare(service)
+    @capped_spare(service) == (old self).capped_spare(service)
       and @copies(machine, service) == (old self).copies(machine, service)
   }
 
@@ -293,7 +291,7 @@ pub fn Holds.remove_seat(edit self, machine: Name, replicas: [Name]) {
   }
 
   claim every service: Name {
-    @spare(service) is none or @spare(service) == (old self).spare(service)
+    @capped_spare(service) is none or @capped_spare(service) == (old self).capped_spare(service)
   }
 
   slot = @slots.get(machine) else return
@@ -306,7 +304,7 @@ pub fn Holds.remove_seat(edit self, machine: Name, replicas: [Name]) {
     }
 
     invariant every other: Name {
-      @spare(other) is none or @spare(other) == (old self).spare(other)
+      @capped_spare(other) is none or @capped_spare(other) == (old self).capped_spare(other)
     }
 
     if not replicas[..done].has(service) { @remove_host(service, slot) }
@@ -321,14 +319,19 @@ pub fn Holds.set_spare(edit self, service: Name, spare: Int) {
     @are_valid() and every machine: Name { @keep(old self, machine) }
   }
 
-  claim @spare(service) is none or @spare(service) == spare
-  claim every other: Name { other == service or @spare(other) == (old self).spare(other) }
+  claim @capped_spare(service) is none
+    or @capped_spare(service) == min(spare, max_replicas_per_machine)
+  claim every other: Name {
+    other == service or @capped_spare(other) == (old self).capped_spare(other)
+  }
 
-  was = @hosts.read(service, hosts => hosts.spare) else return
-  if was == spare { return }
+  capped_spare = min(spare, max_replicas_per_machine)
+  was = @hosts.read(service, hosts => hosts.capped_spare) else return
+  if was == capped_spare { return }
   hosts = @hosts.get(service) else return
-  changed = hosts.slots_between(min(was, spare), max(was, spare))
-  @put_hosts(service, Hosts { ..hosts, spare }, changed, if spare < was { 1 } else { -1 })
+  changed = hosts.slots_between(min(was, capped_spare), max(was, capped_spare))
+  step = if capped_spare < was { 1 } else { -1 }
+  @put_hosts(service, Hosts { ..hosts, capped_spare }, changed, step)
 }
 
 fn Holds.take_slot(edit self, machine: Name, seat: Seat) -> Slot {
@@ -382,7 +385,10 @@ spec fn Holds.change_only(self, before: Holds, service: Name, slot: Slot, copies
 
 fn Holds.add_host(edit self, service: Name, host: Host) {
   claim identical(@slots, old @slots)
-  claim every other: Name { other == service or @spare(other) == (old self).spare(other) }
+  claim every other: Name {
+    other == service or @capped_spare(other) == (old self).capped_spare(other)
+  }
+
   claim if (old self).are_valid()
       and any machine: Name { @slots.row(machine) == host.slot }
       and copies_at(old @hosts, host.slot, service) == 0 {
@@ -391,28 +397,28 @@ fn Holds.add_host(edit self, service: Name, host: Host) {
 
   var hosts = @hosts.get(service) else Hosts {}
   hosts.add(host)
-  changed: List<Slot> = if host.copies > hosts.spare { [host.slot] } else { [] }
+  changed: List<Slot> = if host.copies > hosts.capped_spare { [host.slot] } else { [] }
   @put_hosts(service, hosts, changed, 1)
 }
 
 fn Holds.remove_host(edit self, service: Name, slot: Slot) {
   claim identical(@slots, old @slots)
   claim every other: Name {
-    @spare(other) is none or @spare(other) == (old self).spare(other)
+    @capped_spare(other) is none or @capped_spare(other) == (old self).capped_spare(other)
   }
 
   claim if (old self).are_valid() { @change_only(old self, service, slot, 0) }
 
   var hosts = @hosts.get(service) else return
   copies = hosts.remove(slot)
-  changed: List<Slot> = if copies > max(hosts.spare, 0) { [slot] } else { [] }
+  changed: List<Slot> = if copies > max(hosts.capped_spare, 0) { [slot] } else { [] }
   @put_hosts(service, hosts, changed, -1)
 }
 
 // Replaces a service's hosts, which adds `step` to the shortfalls of those that have `changed`.
 fn Holds.put_hosts(edit self, service: Name, take hosts: Hosts, changed: [Slot], step: Int) {
   claim identical(@slots, old @slots) and @hosts.differs_only_at(old @hosts, service)
-  claim @spare(service) is none or @spare(service) == hosts.spare
+  claim @capped_spare(service) is none or @capped_spare(service) == hosts.capped_spare
   claim every slot: Slot { copies_at(@hosts, slot, service) == hosts.copies(slot) }
   claim every machine: Name { @stance(machine) == (old self).stance(machine) }
   claim if (old self).are_valid()
@@ -430,11 +436,11 @@ fn Holds.put_hosts(edit self, service: Name, take hosts: Hosts, changed: [Slot],
 }
 
 fn with_shortfalls(before: Paged<Seat>, changed: [Slot], step: Int) -> Paged<Seat> {
-  claim has_gained(result.items, before.items, changed, step)
+  claim has_gained_shortfalls(result.items, before.items, changed, step)
 
   var seats = copy before
   for done, slot in changed {
-    invariant has_gained(seats.items, before.items, changed[..done], step)
+    invariant has_gained_shortfalls(seats.items, before.items, changed[..done], step)
 
     seat = seats.get(slot)
     seats.set(slot, Seat { ..seat, shortfalls: seat.shortfalls + step })
@@ -443,7 +449,7 @@ fn with_shortfalls(before: Paged<Seat>, changed: [Slot], step: Int) -> Paged<Sea
   seats
 }
 
-spec fn has_gained(seats: [Seat], before: [Seat], changed: [Slot], step: Int) -> Bool {
+spec fn has_gained_shortfalls(seats: [Seat], before: [Seat], changed: [Slot], step: Int) -> Bool {
   seats.size == before.size and every slot: Slot {
     if slot < before.size {
       seats[slot].place == before[slot].place
@@ -497,7 +503,7 @@ proof fn a_seat_is_exact(holds: Holds, machine: Name) {
 }
 
 // A service's hosts add up to the same as any list of machines that has every one that's seated.
-pub proof fn hosts_add_up(holds: Holds, service: Name, ahead: [Bool], line: [(Name, Place)]) {
+pub proof fn hosts_add_up(holds: Holds, service: Name, ahead: SlotSet, line: [(Name, Place)]) {
   require holds.are_valid()
   require sums.has_distinct_keys(line, entry => entry.0)
   require every machine: Name {

@@ -6,11 +6,18 @@ pub const max_replicas_per_machine = 256
 // The number of a machine's seat. There are enough for every machine that the quota allows.
 pub type Slot = u16
 
+// Some of the slots, as a list that says of every slot whether it's one of them. An empty list
+// stands for none, as after an accident that stops the line, and saves going through any hosts.
+pub type SlotSet = List<Bool>
+
 pub data Host { slot: Slot, copies: u16 } where 1 <= copies <= max_replicas_per_machine
 
 pub data Hosts {
   list: Paged<Host> = Paged.new(),
-  spare: Int = max_replicas_per_machine,  // what the service could spare, up to that many
+
+  // What the service can spare, but no more than one machine can host. Any more makes no difference
+  // to who holds, and would only cost an edit.
+  capped_spare: Int = max_replicas_per_machine,
 }
 
 // ## The terms of the claims
@@ -39,27 +46,27 @@ pub spec fn Hosts.copies(self, slot: Slot) -> Int {
 }
 
 // Whether the slot's machine is a host that the service couldn't spare.
-pub spec fn Hosts.cannot_spare(self, slot: Slot) -> Bool { @copies(slot) > max(@spare, 0) }
+pub spec fn Hosts.cannot_spare(self, slot: Slot) -> Bool { @copies(slot) > max(@capped_spare, 0) }
 
-pub spec fn Host.copies_if(self, is_wanted: [Bool]) -> Int {
-  if is_wanted.get(@slot) == true { Int(@copies) } else { 0 }
+pub spec fn Host.copies_if(self, ahead: SlotSet) -> Int {
+  if ahead.get(@slot) == true { Int(@copies) } else { 0 }
 }
 
 // ## Reading
 
-// Adds up the copies of the hosts whose slots are wanted, but may stop once they're over `limit`.
-pub fn Hosts.count_copies(self, is_wanted: [Bool], limit: Int) -> Int {
-  spec total = @list.items.sum(host => host.copies_if(is_wanted))
+// Adds up the copies of the hosts that are `ahead`, but may stop once they're over `limit`.
+pub fn Hosts.count_copies(self, ahead: SlotSet, limit: Int) -> Int {
+  spec total = @list.items.sum(host => host.copies_if(ahead))
 
   claim result >= 0 and (result == total or limit < result <= total)
 
-  if is_wanted.is_empty() { return 0 }
+  if ahead.is_empty() { return 0 }
   var count = 0, done: Size = 0
   while done < @list.size and count <= limit {
-    invariant count == @list.items[..done].sum(host => host.copies_if(is_wanted))
+    invariant count == @list.items[..done].sum(host => host.copies_if(ahead))
 
     run = @list.run_from(done)
-    count += run.sum(host => if is_wanted[host.slot] { Int(host.copies) } else { 0 })
+    count += run.sum(host => if ahead[host.slot] { Int(host.copies) } else { 0 })
     done += run.size
   }
 
@@ -98,7 +105,7 @@ pub fn Hosts.slots_between(self, low: Int, high: Int) -> List<Slot> {
 // ## Editing
 
 pub fn Hosts.add(edit self, host: Host) {
-  claim @spare == old @spare
+  claim @capped_spare == old @capped_spare
   claim if (old self).are_distinct() and (old self).copies(host.slot) == 0 {
     @are_distinct() and every slot: Slot {
       @copies(slot) == if slot == host.slot { Int(host.copies) } else { (old self).copies(slot) }
@@ -110,7 +117,7 @@ pub fn Hosts.add(edit self, host: Host) {
 
 // Returns the copies that the host had.
 pub fn Hosts.remove(edit self, gone: Slot) -> Int {
-  claim @spare == old @spare
+  claim @capped_spare == old @capped_spare
   claim if (old self).are_distinct() {
     @are_distinct() and result == (old self).copies(gone) and every slot: Slot {
       @copies(slot) == if slot == gone { 0 } else { (old self).copies(slot) }

@@ -7,7 +7,7 @@ fn three_hosts() -> Hosts {
   hosts
 }
 
-test "only the copies of the wanted hosts are counted" {
+test "only the copies of the hosts ahead are counted" {
   var hosts = three_hosts()
   expect hosts.count_copies([true, false, true], limit: 999) == 3
   expect [hosts.remove(0), hosts.remove(0)] == [1, 0]

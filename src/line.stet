@@ -166,7 +166,7 @@ pub fn Fleet.held_count(self, service: Name, place: Place) -> Int {
 }
 
 // Picks out the machines that are ahead of a place and hold their copies.
-fn Fleet.holders_ahead(self, place: Place) -> List<Bool> {
+fn Fleet.holders_ahead(self, place: Place) -> SlotSet {
   claim if @can_trust_holds() {
     every service: Name {
       @holds.copies_among(service, result) == @held_ahead(service, place)

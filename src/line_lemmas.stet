@@ -53,13 +53,13 @@ proof fn holding_is_exact(fleet: Fleet, name: Name) {
       fleet.holds.copies(name, service) == copies_in(fleet.replicas_of(name), service)
         and fleet.holds.copies(name, service) > 0
         and fleet.holds.copies(name, service) <= max_replicas_per_machine
-        and fleet.holds.spare(service)
+        and fleet.holds.capped_spare(service)
           == min(spare_in(fleet.counts, fleet.services, service), max_replicas_per_machine)
     }
   }
 }
 
-proof fn holders_add_up(fleet: Fleet, service: Name, place: Place, ahead: [Bool]) {
+proof fn holders_add_up(fleet: Fleet, service: Name, place: Place, ahead: SlotSet) {
   require fleet.can_trust_holds()
   require every name: Name {
     fleet.holds.is_among(name, ahead)

@@ -86,17 +86,17 @@ spec fn Order.has_number_of(self, was: Order) -> Bool {
 pub spec fn Orders.has_kept_course(self, before: Orders, key: Key) -> Bool {
   match (before.rows.row(key), @rows.row(key)) {
     (none, none) => true
-    (none, some(now)) =>
-      now.status is :pending and not now.is_urgent and now.number == before.next_number
+    (none, some(order)) =>
+      order.status is :pending and not order.is_urgent and order.number == before.next_number
     (some(_), none) => false
-    (some(was), some(now)) => now.kind == was.kind
-      and now.position == was.position
-      and (now.is_urgent or not was.is_urgent)
-      and match (was.status, now.status) {
-        (:released | :canceled, :pending) => now.number == before.next_number
+    (some(was), some(order)) => order.kind == was.kind
+      and order.position == was.position
+      and (order.is_urgent or not was.is_urgent)
+      and match (was.status, order.status) {
+        (:released | :canceled, :pending) => order.number == before.next_number
         (:pending, :released | :canceled) | (:released, :confirmed | :canceled) =>
-          now.has_number_of(was)
-        else => now.status == was.status and now.has_number_of(was)
+          order.has_number_of(was)
+        else => order.status == was.status and order.has_number_of(was)
       }
   }
 }

@@ -69,7 +69,7 @@ spec fn keeps_lateness(name: Name, before: State, after: State, now: Moment) -> 
 // orders of its own that are now released.
 spec fn touches_only(name: Name, before: State, after: State) -> Bool {
   after.fleet.machines.differs_only_at(before.fleet.machines, name)
-    and after.fleet.has_same_place(before.fleet, name)
+    and after.fleet.has_same_rack_and_replicas(before.fleet, name)
     and every key: Key {
       after.orders.is_unchanged(before.orders, key)
         or (key.0 == name and after.orders.status(key) == :released)
@@ -251,7 +251,7 @@ pub fn report_down(edit state: State, name: Name) -> Outage {
   claim if succeeds { state.follows_from(old state) }
   claim if succeeds { state.fleet.has_new_outage((old state).fleet, name) }
   claim starts_no_maintenance(old state, state)
-    and state.fleet.has_same_place((old state).fleet, name)
+    and state.fleet.has_same_rack_and_replicas((old state).fleet, name)
 
   outage = state.fleet.new_outage()
   has_bundle = state.fleet.is_in_maintenance(name) and state.orders.unconfirmed_count(name) > 0
@@ -264,7 +264,7 @@ pub fn report_rack_down(edit state: State, rack: Name) {
 
   claim if succeeds { state.follows_from(before) }
   claim starts_no_maintenance(before, state)
-  claim every name: Name { state.fleet.has_same_place(before.fleet, name) }
+  claim every name: Name { state.fleet.has_same_rack_and_replicas(before.fleet, name) }
   claim every name: Name {
     if before.fleet.machines.row(name)?.rack == rack {
       succeeds and state.fleet.has_new_outage(before.fleet, name)
@@ -276,7 +276,7 @@ pub fn report_rack_down(edit state: State, rack: Name) {
   names = state.fleet.machines_in(rack)
   for done, name in names {
     invariant state.follows_from(before) and starts_no_maintenance(before, state)
-    invariant every other: Name { state.fleet.has_same_place(before.fleet, other) }
+    invariant every other: Name { state.fleet.has_same_rack_and_replicas(before.fleet, other) }
     invariant every other: Name {
       if names[..done].has(other) {
         state.fleet.has_new_outage(before.fleet, other)

@@ -63,9 +63,9 @@ fn blocker_lines(fleet: Fleet, name: Name) -> List<Text> {
 fn blocker_line(fleet: Fleet, name: Name, service: Name, down: Map<Name, List<Name>>) -> Text {
   elsewhere = fleet.healthy_elsewhere(fleet.machine(name), service)
   held = fleet.held_count(service, fleet.place(name))
-  ahead = fleet.holds.first_hosts(service, fleet.holds.ahead_of(fleet.place(name)), max_names)
+  first = fleet.holds.first_hosts(service, fleet.holds.ahead_of(fleet.place(name)), max_names)
   counts = "required={fleet.required(service)} elsewhere={elsewhere} held={held}"
-  "{service} {counts} ahead={ahead.join(",")} down={down[service].join(",")}"
+  "{service} {counts} ahead={first.join(",")} down={down[service].join(",")}"
 }
 
 // Returns the first few of each service's hosts that aren't healthy, by name.
@@ -120,7 +120,7 @@ fn standings(fleet: Fleet, names: [Name]) -> List<Standing> {
       (every at, standing in all { standing.is_true_of(fleet, names[at]) })
         and every service: Name {
           (held.get(service) else 0)
-            == names[..done].sum(ahead => fleet.held_copies(ahead, service))
+            == names[..done].sum(other => fleet.held_copies(other, service))
         }
     }
 

@@ -15,8 +15,9 @@ spec fn Fleet.has_true_seat(self, name: Name) -> Bool {
 }
 
 spec fn Fleet.is_judged(self, service: Name) -> Bool {
-  @holds.spare(service) is none
-    or @holds.spare(service) == min(spare_in(@counts, @services, service), max_replicas_per_machine)
+  @holds.capped_spare(service) is none
+    or @holds.capped_spare(service)
+      == min(spare_in(@counts, @services, service), max_replicas_per_machine)
 }
 
 spec fn spare_in(
@@ -97,8 +98,7 @@ fn Fleet.judge_hosts(edit self, services: [Name]) {
       if services[..done].has(other) or (old self).is_judged(other) { @is_judged(other) }
     }
 
-    // Any more than one machine can host makes no difference, and would only cost an edit.
-    @holds.set_spare(service, min(@spare(service), max_replicas_per_machine))
+    @holds.set_spare(service, @spare(service))
   }
 }
 

@@ -14,8 +14,8 @@ pub const database = saved_state.Database<State>.new()
 pub State is saved_state.Stored {
   // This runs after every change, and nothing is saved if a rule is broken.
   fn rules(before: State, after: State, edit tx: saved_state.Tx) {
-    releases_are_spared = after.fleet.machines.all_changes(before.fleet.machines, (_, was, now) => {
-      machine = now else return true
+    releases_are_spared = after.fleet.machines.all_changes(before.fleet.machines, (_, was, row) => {
+      machine = row else return true
       if machine.health is not :maintenance(_)
           or was?.health is some(:maintenance(_) | :failed(_)) {
         return true
@@ -27,8 +27,8 @@ pub State is saved_state.Stored {
     tx.guard_rule("a release leaves each service its required copies", releases_are_spared)
 
     // This takes two tests, since either the order or the machine may be the one that changes.
-    takers_are_down = after.orders.rows.all_changes(before.orders.rows, (key, _, now) => {
-      now?.status != :released or after.fleet.is_in_maintenance(key.0)
+    takers_are_down = after.orders.rows.all_changes(before.orders.rows, (key, _, order) => {
+      order?.status != :released or after.fleet.is_in_maintenance(key.0)
     })
 
     takers_stay_down = after.fleet.machines.all_changes(before.fleet.machines, (name, _, _) => {

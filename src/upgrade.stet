@@ -29,9 +29,9 @@ pub fn run() {
 spec fn is_only_numbered(before: State, after: State, key: Key) -> Bool {
   after.orders.is_unchanged(before.orders, key)
     or (before.orders.rows.row(key) is some(was)
-      and after.orders.rows.row(key) is some(now)
+      and after.orders.rows.row(key) is some(order)
       and was.status is :pending
-      and was == Order { ..now, number: none })
+      and was == Order { ..order, number: none })
 }
 
 fn join_line(edit state: State, keys: [Key]) {
