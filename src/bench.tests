@@ -1,18 +1,19 @@
 // Runs requests as talk.stet does, but with no network or disk, and checks State.rules after each.
 import server/saved_state
 import ./agents
-import ./commands
 import ./fleet { Limits }
 import ./names { Name }
 import ./protocol
 import ./queries
 import ./rejection { Rejection }
+import ./room
 import ./state { State }
 
 pub type Bench {
   pub state: State = State {},
   pub now: Moment = Moment.epoch(),
   pub limits: Limits = Limits { silence: 2m, outage: 30m },
+  pub is_memory_short: Bool = false,
 }
 
 // Sends an operator's requests, and has the `callers` call in. Then each machine in `line` is given
@@ -46,13 +47,13 @@ pub fn Bench.listing(edit self, query: Str) -> List<Text> {
 }
 
 pub fn Bench.operator(edit self, line: Str) -> Text {
-  (now, limits) = (@now, @limits)
+  (now, limits, is_memory_short) = (@now, @limits, @is_memory_short)
   @change(state => match protocol.parse(line) {
     :query(query) => {
       while not state.fleet.age(now, limits) {}
       queries.run(state, query)
     }
-    :command(command) => commands.run(edit state, command)
+    :command(command) => room.run_command(edit state, command, is_memory_short)
     :report(_) => fail Rejection.not_allowed
   })
 }

@@ -187,24 +187,3 @@ pub fn run(edit state: State, command: Command) -> Text {
 
   "OK"
 }
-
-// When the server runs short of room, it refuses these first, so that it can still hear of
-// accidents.
-pub fn adds_data(command: Command) -> Bool {
-  match command {
-    :set_service(_, _) | :set_machine(_, _, _) | :order(_, _, _) | :requeue(_, _) => true
-    :drop_service(_) | :retire_machine(_) | :cancel(_, _) | :urgent(_, _) => false
-    :machine_down(_) | :rack_down(_) => false
-  }
-}
-
-// Whether the command would add data to this state, and not just repeat or adjust what's there.
-pub fn needs_memory(state: State, command: Command) -> Bool {
-  match command {
-    :set_service(name, _) => not state.fleet.services.has(name)
-    :set_machine(name, _, replicas) => state.fleet.machines.get(name)?.replicas != replicas
-    :order(machine, id, _) => not state.orders.rows.has((machine, id))
-    :requeue(machine, id) => state.orders.rows.get((machine, id))?.status != :pending
-    else => false
-  }
-}

@@ -130,26 +130,6 @@ test "a machine can have a thousand pending orders, and no more" {
   expect bench.operator("ORDER a 0 reboot") == "OK pending"
 }
 
-test "only a command that adds something needs memory" {
-  var bench = small_map()
-  bench.send_all(["ORDER a x reboot", "ORDER a y reboot", "CANCEL a y"])
-  for (line, is_needed) in [
-    ("SERVICE mail 1", true),
-    ("SERVICE db 2", false),
-    ("MACHINE c r1", true),
-    ("MACHINE b r2 db web", true),
-    ("MACHINE b r1 db", false),
-    ("ORDER b x reboot", true),
-    ("ORDER a x reboot", false),
-    ("REQUEUE a y", true),
-    ("REQUEUE a x", false),
-    ("DOWN RACK r1", false),
-  ] {
-    :command(command) = protocol.parse(line) else panic("each line is a command")
-    expect (line, needs_memory(bench.state, command)) == (line, is_needed)
-  }
-}
-
 test "a rejected request is told why" {
   var bench = small_map()
   for (line, reason) in [

@@ -1,7 +1,5 @@
 // Worked examples of REQUEUE. The one for a canceled order has a restart, and is in main.tests.
 import ./bench { pair }
-import ./commands
-import ./protocol
 
 const queue_a = "ORDER a k reboot"
 const queue_b = "ORDER b k reboot"
@@ -113,9 +111,4 @@ test "a machine with a thousand pending orders has no room for a requeued one" {
 
   health = if was_released { "maintenance" } else { "healthy" }
   expect bench.operator("SHOW a") == "OK 1\na rack=r health={health} pending=1000 unconfirmed=0"
-}
-
-test "REQUEUE is refused along with ORDER when room is short" {
-  :command(command) = protocol.parse(each(queue_a, "REQUEUE a k")) else panic("not a command")
-  expect commands.adds_data(command)
 }

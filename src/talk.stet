@@ -16,14 +16,11 @@ import ./names { Name }
 import ./protocol { Command, Report }
 import ./queries
 import ./rejection { Rejection }
+import ./room
 import ./state { database }
 
 const max_line_size = 40_000
 const sign_in_timeout = 10s
-
-// The bytes of memory that are kept free for the work that has already been accepted. That's mostly
-// for QUEUE and MACHINES, since the store stops any large request once its own share is full.
-const reserve_per_machine = 512
 
 // One agent mustn't be able to fill the listener. Even one that abandons a connection after each
 // call has only about ten open, since they time out.
@@ -127,14 +124,10 @@ fn save_command(command: Command) -> Text {
   claim before commands.run(_, given) { given == command }
   claim if succeeds { commands.run returned _ }
 
-  reserve = database.state().fleet.machines.size() * reserve_per_machine
-  is_short = not config.has_memory_for_growth(reserve)
+  is_memory_short = room.is_down_to_reserve(database.state())
   database.change(rules.no_caller(), (state, tx) => {
-    if not commands.adds_data(command) { tx.allow_when_full() }
-    is_refused = is_short and commands.needs_memory(state, command)
-    reply = commands.run(edit state, command)  // Any other reason to refuse it comes first.
-    if is_refused { fail Rejection.try_again }
-    reply
+    if not room.can_add_data(command) { tx.allow_when_full() }
+    room.run_command(edit state, command, is_memory_short)
   })
 }
 
