@@ -160,6 +160,9 @@ pub fn run(
     fail Rejection.try_again
   }
 
+  // Other reports wait until every quiet or late machine is marked, which can take half a minute.
+  // DOWN doesn't, since its answer depends on none of those marks, and its machine counts as
+  // healthy until it's saved.
   is_up_to_date = state.fleet.age(now, limits)
   if not is_up_to_date and report is not :down { return none }
   match report {

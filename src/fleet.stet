@@ -403,6 +403,7 @@ pub fn Fleet.as_if_heard_from(self, name: Name) -> Fleet {
     }
   }
 
+  // The copy is never aged or saved, so nothing reads when it was heard from, and any time will do.
   var fleet = copy self
   if @machine(name).health is :silent { fleet.set_health(name, :healthy(Moment.epoch())) }
   fleet.fully_seated()

@@ -34,6 +34,9 @@ pub const options: listener.Options = listener.Options {
 
 pub data Settings { operators: config.Tokens, limits: Limits }
 
+// What a connection's first line said, and when the server read it.
+data SignIn { credential: Credential, read_at: MonotonicTime }
+
 pub fn handle_connection(edit connection: listener.Connection, settings: Settings) {
   converse(edit connection, settings) catch Rejection(reason) {
     connection.send("ERR {reason.name}\n")
@@ -46,31 +49,29 @@ fn converse(edit connection: listener.Connection, settings: Settings) {
   claim before agents.run(_, _, _, _, _, limits) { limits == settings.limits }
   claim before Fleet.age(_, _, limits) { limits == settings.limits }
 
-  var read_at = Clock.monotonic()
-  first_line = tasks.limit_waits(sign_in_timeout, () => next_line(edit connection, edit read_at))
-  credential = protocol.parse_sign_in(first_line)
-  match access.identify(connection.socket, credential, settings.operators) {
-    :operator => answer_requests(edit connection, edit read_at, credential, settings)
+  first_line = tasks.limit_waits(sign_in_timeout, () => next_line(edit connection))
+  sign_in = SignIn { read_at: Clock.monotonic(), credential: protocol.parse_sign_in(first_line) }
+  match access.identify(connection.socket, sign_in.credential, settings.operators) {
+    :operator => answer_requests(edit connection, sign_in, settings)
     :agent(machine) => slots.try_run(agent_connections, machine, () => {
-      answer_requests(edit connection, edit read_at, credential, settings)
+      answer_requests(edit connection, sign_in, settings)
     }) else fail Rejection.try_again
   }
 }
 
 // Acknowledges the sign-in, and then answers each request until the connection ends.
-fn answer_requests(
-  edit connection: listener.Connection,
-  edit read_at: MonotonicTime,
-  credential: Credential,
-  settings: Settings,
-) {
+fn answer_requests(edit connection: listener.Connection, sign_in: SignIn, settings: Settings) {
   connection.send("OK\n")
 
+  var read_at = sign_in.read_at
   loop {
-    line = next_line(edit connection, edit read_at)
+    // A line that came along with an earlier one was read with it, and has been waiting ever since.
+    was_waiting = connection.buffered().has('\n')
+    line = next_line(edit connection)
+    if not was_waiting { read_at = Clock.monotonic() }
 
     // The token may have been withdrawn since the last request.
-    caller = access.identify(connection.socket, credential, settings.operators)
+    caller = access.identify(connection.socket, sign_in.credential, settings.operators)
     reply = respond(caller, line, read_at, settings.limits) catch e {
       match e {
         Rejection(reason) => if reason.ends_connection { fail reason } else { "ERR {reason.name}" }
@@ -85,14 +86,9 @@ fn answer_requests(
   }
 }
 
-// `read_at` is when the server last read from the socket. A line that came along with an earlier
-// one keeps that time, since it has been waiting ever since.
-fn next_line(edit connection: listener.Connection, edit read_at: MonotonicTime) -> List<u8> {
+fn next_line(edit connection: listener.Connection) -> List<u8> {
   connection.mark_idle()  // A shutdown doesn't wait for a connection that is between requests.
-  was_waiting = connection.buffered().has('\n')
-  line = connection.read_line(max_line_size)
-  if not was_waiting { read_at = Clock.monotonic() }
-  line
+  connection.read_line(max_line_size)
 }
 
 pub fn send_goodbye(socket: net.Conn, reason: listener.EndReason) {
