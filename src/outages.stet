@@ -1,4 +1,7 @@
 // How a machine goes into an outage, and how it comes back.
+//
+// Each function's claims come in two groups. Those under "Rules" say what a user can rely on. Those
+// under "For callers' proofs" only pass on facts that agents.run, commands.run or State.rules need.
 import ./fleet { Outage, Release }
 import ./names { Name }
 import ./orders { Key, Order }
@@ -11,6 +14,8 @@ pub type Answer =
   | idle
   | wait(blockers: List<Name>)
   | outage(number: Outage, bundle: List<(Key, Order)>)
+
+// ## The terms of the claims
 
 // Whether each order in the answer is this machine's, hadn't ended, and is now saved as released.
 spec fn Answer.sends_only_open_orders(self, name: Name, before: State, after: State) -> Bool {
@@ -76,6 +81,8 @@ spec fn touches_only(name: Name, before: State, after: State) -> Bool {
     }
 }
 
+// ## Calls
+
 // A machine that's in an outage is told about that one again, in case it missed the reply or has
 // rebooted since. Orders that came later wait for its next outage.
 //
@@ -83,29 +90,23 @@ spec fn touches_only(name: Name, before: State, after: State) -> Bool {
 pub fn call_in(edit state: State, name: Name, heard_at: Moment, now: Moment) -> Answer? {
   spec before = old state
   spec was_in_service = before.fleet.outage_of(name) is none
+  spec is_released = succeeds and was_in_service and result is some(:outage(_, _))
 
+  // ## Rules
+
+  // Any machine in the map may call, and what it's told is true.
   claim succeeds == before.fleet.machines.has(name)
   claim if succeeds and result is some(answer) and before.fleet.has_true_counts_and_holds() {
     answer.is_true_of(state, name)
   }
 
-  claim touches_only(name, before, state)
+  // During an outage, a call gets that outage again and changes nothing.
   claim if before.fleet.outage_of(name) is some(outage) {
     identical(state, before)
       and succeeds
       and result is some(:outage(number, _))
       and number == outage
   }
-
-  claim if succeeds and was_in_service and result is some(:outage(_, _)) {
-    before.orders.has_pending(name) and not state.orders.has_pending(name)
-  }
-
-  claim if succeeds and result is some(answer) {
-    answer.sends_only_open_orders(name, before, state)
-  }
-
-  claim if before.fleet.has_true_counts() { state.fleet.released_only_spares(before.fleet) }
 
   // A call never costs a service a copy that it needs, whether or not this machine hosts it.
   claim if before.fleet.has_true_counts() {
@@ -115,21 +116,29 @@ pub fn call_in(edit state: State, name: Name, heard_at: Moment, now: Moment) -> 
     }
   }
 
-  // With the claim on WAIT, this says that a machine is released exactly when nothing blocks it.
-  claim if succeeds
-      and was_in_service
-      and result is some(:outage(_, _))
-      and before.fleet.has_true_counts_and_holds() {
+  // A release leaves enough for those ahead too. Since a WAIT is true as well, a machine is
+  // released exactly when nothing blocks it.
+  claim if is_released and before.fleet.has_true_counts_and_holds() {
     state.fleet.leaves_enough_for_those_ahead(name, before.fleet.place(name))
   }
 
-  claim if succeeds and result is none {
-    was_in_service
-      and not state.fleet.is_fully_seated()
-      and state.fleet.is_heard_since(name, heard_at)
+  // A new bundle has every pending order, of which there was at least one. No bundle has an order
+  // that has ended, and only a new one renews the time before the machine is late.
+  claim if succeeds and was_in_service and result is some(:outage(_, bundle)) {
+    before.orders.has_pending(name) and not state.orders.has_pending(name) and every id: Name {
+      if before.orders.status((name, id)) == :pending { bundle.any(item => item.0 == (name, id)) }
+    }
   }
 
-  claim if succeeds and was_in_service and result is some(:idle | :wait(_)) {
+  claim if succeeds and result is some(answer) {
+    answer.sends_only_open_orders(name, before, state)
+  }
+
+  claim times_only_new_bundles(name, before, state, now)
+
+  // A machine that stays in service counts as heard from when its call was read, and no later
+  // unless it already did.
+  claim if succeeds and was_in_service and not is_released {
     state.fleet.is_heard_since(name, heard_at)
   }
 
@@ -137,18 +146,17 @@ pub fn call_in(edit state: State, name: Name, heard_at: Moment, now: Moment) -> 
     heard == heard_at or heard == before.fleet.last_heard(name)
   }
 
-  claim if succeeds { result is not some(:noted) }
-  claim if fails { identical(state, before) }
-  claim state.follows_from(before)
-  claim keeps_lateness(name, before, state, now)
-  claim times_only_new_bundles(name, before, state, now)
+  // ## For callers' proofs
 
-  // Its bundle has every pending order.
-  claim if succeeds and was_in_service and result is some(:outage(_, bundle)) {
-    every id: Name {
-      if before.orders.status((name, id)) == :pending { bundle.any(item => item.0 == (name, id)) }
-    }
-  }
+  // The answer is never a bare OK, and is put off only while the line is being seated.
+  claim if succeeds { result is not some(:noted) }
+  claim if succeeds and result is none { was_in_service and not state.fleet.is_fully_seated() }
+
+  // What a call leaves alone, and the facts that State.rules asks for.
+  claim if fails { identical(state, before) }
+  claim touches_only(name, before, state) and keeps_lateness(name, before, state, now)
+  claim state.follows_from(before)
+  claim if before.fleet.has_true_counts() { state.fleet.released_only_spares(before.fleet) }
 
   machine = state.fleet.machine(name)
   if machine.health.outage() is some(outage) { return :outage(outage, state.orders.bundle(name)) }
@@ -163,9 +171,13 @@ pub fn call_in(edit state: State, name: Name, heard_at: Moment, now: Moment) -> 
   if blockers.is_empty() { release(edit state, name, now) } else { :wait(blockers) }
 }
 
+// Sends out all of the machine's pending orders. Its callers decide whether they may go.
 fn release(edit state: State, name: Name, now: Moment) -> Answer {
   spec before = old state
 
+  // ## For callers' proofs
+
+  // The line and the holds stay right, and those ahead hold what they did.
   claim if before.has_true_line() { state.has_true_line() }
   claim if before.fleet.has_true_holds() { state.fleet.has_true_holds() }
   claim if succeeds and before.fleet.last_heard(name) is not none {
@@ -190,15 +202,24 @@ fn release(edit state: State, name: Name, now: Moment) -> Answer {
   :outage(outage, state.orders.bundle(name))
 }
 
+// ## The end of an outage
+
 // The report names its outage, so that one which was delayed can't end a later outage.
 pub fn report_healthy(edit state: State, name: Name, outage: Outage, heard_at: Moment) {
+  // ## Rules
+
+  // An accepted report never leaves the machine in an outage.
   claim if succeeds { state.fleet.outage_of(name) is none }
+
+  // One for the current outage ends it, once no order is unconfirmed. Any other changes nothing.
   claim if (old state).fleet.outage_of(name) == outage
       and not (old state).orders.has_unconfirmed(name) {
     succeeds and state.fleet.last_heard(name) == heard_at
   } else {
     identical(state, old state)
   }
+
+  // ## For callers' proofs
 
   claim state.follows_from(old state)
   claim touches_only(name, old state, state)
@@ -215,24 +236,35 @@ pub fn report_healthy(edit state: State, name: Name, outage: Outage, heard_at: M
 // The machine already counts as down, and its agent has checked that it really is. So its orders
 // cost its services nothing, and they go out even if a service is short of copies.
 pub fn report_broken(edit state: State, name: Name, outage: Outage, now: Moment) -> Answer {
-  claim if succeeds { result.sends_only_open_orders(name, old state, state) }
+  // ## Rules
+
+  // It's accepted for just the current outage, and starts a new one. What the agent is told is
+  // true.
+  claim succeeds == ((old state).fleet.outage_of(name) == outage)
+  claim if fails { identical(state, old state) }
   claim if succeeds {
     result.is_true_of(state, name) and state.fleet.has_new_outage((old state).fleet, name)
   }
 
-  claim succeeds == ((old state).fleet.outage_of(name) == outage)
-  claim if fails { identical(state, old state) }
+  // It takes every pending order once none is unconfirmed, and none before then. No bundle has an
+  // order that has ended, and only a new one renews the time before the machine is late.
   claim if succeeds and not (old state).orders.has_unconfirmed(name) {
     result is :outage(_, _) and not state.orders.has_pending(name)
   }
 
   claim if (old state).orders.has_unconfirmed(name) { identical(state.orders, (old state).orders) }
-  claim touches_only(name, old state, state)
+  claim if succeeds { result.sends_only_open_orders(name, old state, state) }
   claim times_only_new_bundles(name, old state, state, now)
-  claim state.follows_from(old state) and keeps_lateness(name, old state, state, now)
+
+  // It costs no service a copy.
   claim every service: Name {
     state.fleet.healthy_copies(service) == (old state).fleet.healthy_copies(service)
   }
+
+  // ## For callers' proofs
+
+  claim touches_only(name, old state, state)
+  claim state.follows_from(old state) and keeps_lateness(name, old state, state, now)
 
   if state.fleet.machine(name).health.outage() != outage { fail Rejection.stale_outage }
   if state.orders.unconfirmed_count(name) == 0 and state.orders.pending_count(name) > 0 {
@@ -243,13 +275,22 @@ pub fn report_broken(edit state: State, name: Name, outage: Outage, now: Moment)
   :outage(new_outage, state.orders.bundle(name))
 }
 
+// ## Accidents
+
 // Even a machine that's down already gets a new outage, so that a health check which was made
 // before this report can't undo it. One that has orders to confirm takes them into the new outage.
 pub fn report_down(edit state: State, name: Name) -> Outage {
+  // ## Rules
+
+  // It's accepted for any machine in the map, gives that one a new outage, and leaves the rest
+  // alone.
   claim if (old state).fleet.machines.has(name) { succeeds }
-  claim state.fleet.machines.differs_only_at((old state).fleet.machines, name)
-  claim if succeeds { state.follows_from(old state) }
   claim if succeeds { state.fleet.has_new_outage((old state).fleet, name) }
+  claim state.fleet.machines.differs_only_at((old state).fleet.machines, name)
+
+  // ## For callers' proofs
+
+  claim if succeeds { state.follows_from(old state) }
   claim starts_no_maintenance(old state, state)
     and state.fleet.has_same_rack_and_replicas((old state).fleet, name)
 
@@ -262,9 +303,10 @@ pub fn report_down(edit state: State, name: Name) -> Outage {
 pub fn report_rack_down(edit state: State, rack: Name) {
   spec before = old state
 
-  claim if succeeds { state.follows_from(before) }
-  claim starts_no_maintenance(before, state)
-  claim every name: Name { state.fleet.has_same_rack_and_replicas(before.fleet, name) }
+  // ## Rules
+
+  // It's accepted for any rack that holds a machine, gives each of those a new outage, and leaves
+  // the rest alone.
   claim every name: Name {
     if before.fleet.machines.row(name)?.rack == rack {
       succeeds and state.fleet.has_new_outage(before.fleet, name)
@@ -272,6 +314,12 @@ pub fn report_rack_down(edit state: State, rack: Name) {
       identical(state.fleet.machines.row(name), before.fleet.machines.row(name))
     }
   }
+
+  // ## For callers' proofs
+
+  claim if succeeds { state.follows_from(before) }
+  claim starts_no_maintenance(before, state)
+  claim every name: Name { state.fleet.has_same_rack_and_replicas(before.fleet, name) }
 
   names = state.fleet.machines_in(rack)
   for done, name in names {
