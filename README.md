@@ -1,35 +1,73 @@
 # Fleet maintenance work queue
 
-A TCP server that releases reboot and repair orders to machines only while every service they host can spare them. Operators load a map and queue orders. Each machine's agent calls in, and gets all of its pending orders as one outage when that's safe. Machines take turns in one line, with urgent work first: a machine can go early only if that leaves enough for those ahead of it. NOTES.md has the exact rules. Everything is saved before it's acknowledged.
+This is a TCP server for a data center team that has thousands of reboots and repairs to get through without taking a service down. Operators load a map of the machines and the services that they host, say how many healthy copies each service needs, and queue orders. An agent on each machine calls in. Once every service on that machine can spare it, the server *releases* all of its pending orders as one *bundle*, and the machine's *outage* begins. The agent confirms each order, and then reports that the machine is healthy, which ends the outage.
 
-## Running it
+Machines take turns in one line, with urgent work first and then the oldest. A machine in line *holds* its copies for its own turn, so one behind it can go early only if that leaves enough for both. A machine that's already down doesn't wait: it gets its orders as soon as its own agent says that it's still broken. Everything is saved before it's acknowledged. NOTES.md has the exact rules.
+
+## An example
+
+Build the server and start it, with a token for the operator ann and one for each of two machines:
 
     stet build
     export OPERATOR_TOKENS=ann:ann-example-token-0001
     printf 'm1 0 m1-example-token-0001\nm2 0 m2-example-token-0001\n' > tmp/agents
-    tmp/main --listen 127.0.0.1:7400 --data data --agents tmp/agents
+    tmp/main --listen 127.0.0.1:7400 --data tmp/data --agents tmp/agents --silence-limit 1h
+
+Then run this in bash, in another terminal. It takes both machines through their orders, one at a time, since db needs one of its two copies. The comments are the replies.
+
+    as() { exec 3<>/dev/tcp/127.0.0.1/7400; printf '%s\n' "AUTH $1" "$2" >&3; timeout 1 cat <&3 | tail -n +2; }
+    ann() { as 'OPERATOR ann-example-token-0001' "$*"; }
+    m1() { as 'AGENT m1-example-token-0001' "$*"; }
+    m2() { as 'AGENT m2-example-token-0001' "$*"; }
+
+    ann SERVICE db 1             # OK
+    ann MACHINE m1 rack-1 db     # OK
+    ann MACHINE m2 rack-2 db     # OK
+    m1 CALL                      # OK IDLE
+    m2 CALL                      # OK IDLE
+
+    ann ORDER m1 kernel reboot   # OK pending
+    ann ORDER m1 disk repair     # OK pending
+    ann ORDER m2 kernel reboot   # OK pending
+    m1 CALL                      # OK OUTAGE 1 kernel:reboot disk:repair
+    m2 CALL                      # OK WAIT db
+    ann WHY m2                   # OK 1
+                                 # db required=1 elsewhere=0 held=0 ahead= down=m1
+
+    m1 CONFIRM kernel            # OK
+    m1 CONFIRM disk              # OK
+    m1 HEALTHY 1                 # OK
+    m2 CALL                      # OK OUTAGE 2 kernel:reboot
+    m2 CONFIRM kernel            # OK
+    m2 HEALTHY 2                 # OK
+
+The server remembers all of that, so to run the example again, stop it and remove tmp/data.
+
+## What you can rely on
+
+Stet's compiler proves claims about the code for every input, where a test tries only some. These things are proved:
+- A release never takes a service below the healthy copies that it requires. Machines that were reported down, or have been quiet for too long, don't count as healthy.
+- A machine that has taken an order counts as down until its own agent reports it healthy.
+- A confirmed order is never sent again.
+- When a machine that isn't in an outage calls with orders pending, it gets them exactly if no service blocks it. Otherwise it's told just the services that do.
+- An agent's request acts only for the machine that its token was found to belong to, and only an operator's changes the map or queues an order.
+
+These things are only tested: that nothing acknowledged is lost in a crash, that simultaneous requests act one after another, finding whose a token is, reading requests and noting when they came, wording replies, and the server's speed and use of memory. So is that no machine is starved of its turn, and that holds only while outages end on time.
+
+The server has to take the map, the agents and the clock at their word. The last three sections of this page say exactly what's proved and what isn't.
+
+## Running it for a real fleet
 
 - `OPERATOR_TOKENS` is a list of `name:token`, with commas between them.
-- The `--agents` file has a line for each machine: its name, a 0, and its token or `sha256:` and the token's hash. To change it while the server runs, rename a new file over it. If the new one has a bad line, the server logs that and keeps all of the old tokens. To withdraw the last token, leave a blank line in the file and send SIGHUP.
+- The `--agents` file has a line for each machine: its name, a 0, and its token or `sha256:` and the token's hash in hex. To change it while the server runs, rename a new file over it. If the new one has a bad line, the server logs that and keeps all of the old tokens. To withdraw the last token, leave a blank line in the file and send SIGHUP.
 - `--silence-limit` is how long a machine counts as healthy after the server reads its agent's last `CALL` or `HEALTHY`, however long the answer takes. The default is `2m`.
-- `--outage-limit` is how long after its bundle's release a machine in maintenance becomes late. The default is `30m`.
+- `--outage-limit` is how long after its bundle's release a machine in maintenance becomes late. The default is `30m`. **Set it above the time that an outage usually takes.** A machine that waits for a late one holds nothing, so those behind it can pass it. If outages keep running late, even an urgent machine can wait forever.
 
 Make each real token from 16 random bytes. Nothing is encrypted, so use a trusted network or a TLS proxy. After the first start, set `DATA_THERE=1`, so that the server refuses to start if its data is missing. Data from before there was a line is upgraded at the first start, and the earlier server can't open it after that, so take a backup.
 
-Then, in bash in another terminal:
+**Agents that stay connected can shut operators out.** No connection is set aside for operators, so once the server is full, their sign-ins get `try_again` too. With a limit of 20,000 file descriptors, 9,936 agents filled it. The server needs two descriptors for each open connection, and 128 more. So a fleet of 20,000 agents that stay connected needs 40,128, and two more for each operator's connection. It's the hard limit that counts, which `ulimit -Hn` shows. Agents that close their connection after each reply need far fewer.
 
-    as() { exec 3<>/dev/tcp/127.0.0.1/7400; printf '%s\n' "AUTH $1" "${@:2}" >&3; timeout 1 cat <&3 | tail -n +2; }
-    ann() { as 'OPERATOR ann-example-token-0001' "$@"; }
-    m1() { as 'AGENT m1-example-token-0001' "$@"; }
-    m2() { as 'AGENT m2-example-token-0001' "$@"; }
-
-    ann 'SERVICE db 1' 'MACHINE m1 rack-1 db' 'MACHINE m2 rack-2 db'
-    ann 'ORDER m1 kernel reboot' 'ORDER m1 disk repair' 'ORDER m2 kernel reboot'
-    m1 CALL        # OK WAIT db, since m2 has yet to call
-    m2 CALL        # OK OUTAGE 1 kernel:reboot
-    ann 'WHY m1'   # OK 1, and then: db required=1 elsewhere=0 held=0 ahead= down=m2
-    m2 'CONFIRM kernel' 'HEALTHY 1'
-    m1 CALL        # OK OUTAGE 2 kernel:reboot disk:repair
+**New hardware under a retired name inherits the old machine's order ids.** If the old one had confirmed an order, `ORDER` with that id gets `OK confirmed` and queues nothing. Give the new machine a new name, or its orders new ids.
 
 ## The protocol
 
@@ -80,11 +118,11 @@ Those run one at a time. So for the last two, raise `--silence-limit` until a ca
 
 ## Memory
 
-Set the limit with `STET_MEMORY`, as in `STET_MEMORY=256M`. Allow roughly 8 MB, plus 1.5 KB for each machine, 30 bytes for each replica (80 on a machine that has over 50 or so), 700 bytes for each order that has ever been queued, and 40 KB for each open connection. Names of over 30 bytes or so take more. So 20,000 machines of 20 replicas, with an order each, need about 64 MB, and 50,000 of 256 about 1.2 GB.
+Set the limit with `STET_MEMORY`, as in `STET_MEMORY=256M`. Allow roughly 8 MB, plus 1.5 KB for each machine, 30 bytes for each replica (80 on a machine that has over 50 or so), 700 bytes for each order that has ever been queued, and 40 KB for each open connection. Names of over 30 bytes or so take more. So 20,000 machines of 20 replicas, with an order each, need about 64 MB, and 50,000 of 256 about 1.2 GB. The server also takes no more than one connection for each 40 KB of the limit.
 
 The server refuses new services, machines, replicas and orders with `try_again` while it still has the memory to record accidents, list the line, and release and finish the orders that it has. If you lower the limit, or an earlier server filled it, `QUEUE` and `MACHINES` may fail until it's raised.
 
-## What's proved
+## What's proved, in detail
 
 The numbers are those of the rules in NOTES.md. A machine is *in service* if it isn't in an outage, so it's either healthy or silent. A *command* is an operator's request that changes something, and a *report* is any request from an agent. A report is *recent* if the server read it within the silence limit.
 
@@ -151,7 +189,17 @@ The numbers are those of the rules in NOTES.md. A machine is *in service* if it 
 - Parsing requests, wording replies, the order of a bundle, the numbers and names in `WHY`, which of `QUEUE`'s machines are urgent, and the other listings.
 - That accidents are saved in seconds, and that the work already accepted goes on when new orders are refused for lack of memory.
 - That quiet and late machines are marked before a query is answered.
-- That every order and bundle in data from before the line is given its place or its time, and that no machine is starved by orders that keep arriving.
+- That every order and bundle in data from before the line is given its place or its time, and that no machine is starved by orders that keep arriving, so long as outages end on time.
 - That valid commands other than `DOWN`, `URGENT` and `REQUEUE` are accepted, the reason that each refusal gives, which commands are refused first when room is short, the quotas, and the limits on connections.
 
-Every kind of request is compared with a plain model, both directly and through the whole server with power failures between requests. src/harm.tests checks on the same runs, from the replies alone, that only `HEALTHY` brings a machine back, and that no confirmed order is sent again. test/rollout.py takes 2,000 machines through 4,000 orders and kills the server halfway. test/long_line.py times a line of 20,000 machines, test/dense_fleet.py and test/flapping.py time accidents in one, and test/short_memory.py fills the server's memory. test/accidents.py does both with smaller fleets of several shapes. test/old_data.py starts on data from before the line and requeues its orders. slow/largest.py runs the largest fleet, all of it in line, and is the only test of the quotas on services and machines. slow/silence.py lets a machine in a long line go silent in real time.
+Every kind of request is compared with a plain model, both directly and through the whole server with power failures between requests. src/harm.tests checks on the same runs, from the replies alone, that only `HEALTHY` brings a machine back, and that no confirmed order is sent again.
+
+The scripts run the built server. The gate runs those in test/, and those in slow/ are run by hand.
+- test/readme.py runs the example above.
+- test/rollout.py takes 2,000 machines through 4,000 orders, and kills the server halfway.
+- test/long_line.py times a line of 20,000 machines, and test/dense_fleet.py and test/flapping.py time accidents in one.
+- test/short_memory.py fills the server's memory. test/accidents.py does that and times accidents, with smaller fleets of several shapes.
+- test/connections.py checks that one agent can't take every connection.
+- test/old_data.py starts on data that earlier servers saved, both before and after there was a line.
+- slow/largest.py runs the largest fleet, all of it in line, and is the only test of the quotas on services and machines.
+- slow/silence.py lets a machine in a long line go silent in real time.
